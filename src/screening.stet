@@ -1,0 +1,79 @@
+// Decides which cells of a table can be published beside everything that's been seen.
+import ./disclosure { Cell, is_tiny, leaks }
+import ./seen { Place, Published, Seen }
+
+pub type Verdict =
+  | publish
+  | too_small
+  | near_release(Place)
+  | near_row(Size)  // the index of an earlier row of the same table
+
+// No count that these verdicts publish is tiny, or leaks with another, old or new.
+pub spec fn is_safe(seen: Seen, cells: [Cell], verdicts: [Verdict]) -> Bool {
+  verdicts.size == cells.size and every row in 0..cells.size {
+    if verdicts[row] is :publish {
+      not is_tiny(cells[row].count, seen.threshold)
+        and (every other in seen.counts { not leaks(cells[row], other.cell, seen.threshold) })
+        and (every above in 0..row {
+          if verdicts[above] is :publish { not leaks(cells[row], cells[above], seen.threshold) }
+        })
+    }
+  }
+}
+
+// The reason that's given for this row's blank is true, so publishing it would have been unsafe.
+spec fn is_justified(seen: Seen, cells: [Cell], verdicts: [Verdict], row: Int) -> Bool {
+  0 <= row < cells.size and row < verdicts.size and match verdicts[row] {
+    :publish => true
+    :too_small => is_tiny(cells[row].count, seen.threshold)
+    :near_release(place) => any other in seen.counts {
+      other.place == place and leaks(cells[row], other.cell, seen.threshold)
+    }
+    :near_row(above) => above < row
+      and verdicts[above] is :publish
+      and leaks(cells[row], cells[above], seen.threshold)
+  }
+}
+
+// Returns a verdict for each cell. Of two cells that clash with each other, the earlier is kept.
+pub fn screen(seen: Seen, cells: [Cell]) -> List<Verdict> {
+  claim is_safe(seen, cells, result)
+  claim every row in 0..cells.size { is_justified(seen, cells, result, row) }
+
+  var verdicts = List<Verdict>(), kept = Seen.new(seen.threshold)
+  for row, cell in cells {
+    invariant is_safe(seen, cells[..row], verdicts)
+    invariant every above in 0..row { is_justified(seen, cells, verdicts, above) }
+    invariant kept.threshold == seen.threshold
+    invariant every other in kept.counts {
+      other.place.row < row
+        and verdicts[other.place.row] is :publish
+        and other.cell == cells[other.place.row]
+    }
+
+    invariant every above in 0..row {
+      if verdicts[above] is :publish {
+        any other in kept.counts { other.cell == cells[above] }
+      }
+    }
+
+    verdict: Verdict = if cell.is_small(seen.threshold) {
+      :too_small
+    } else if seen.find_clash(cell) is some(place) {
+      :near_release(place)
+    } else if kept.find_clash(cell) is some(place) {
+      :near_row(place.row)
+    } else {
+      :publish
+    }
+
+    // This table has no number yet, and only the row is read back.
+    if verdict is :publish {
+      kept.add(Published { place: Place { release: 0, row }, cell })
+    }
+
+    verdicts.push(verdict)
+  }
+
+  verdicts
+}

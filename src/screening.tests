@@ -1,0 +1,83 @@
+import ./disclosure { Count }
+import ./helpers { cell }
+
+fn seen_in_releases(cells: [Cell]) -> Seen {
+  var seen = Seen.new(5)
+  for index, each_cell in cells {
+    seen.add(Published { place: Place { release: index + 1, row: 0 }, cell: each_cell })
+  }
+
+  seen
+}
+
+test "small counts are blanked, and zero isn't" {
+  expect screen(Seen.new(5), [cell([0], [0], 0), cell([1], [0], 4), cell([2], [0], 5)])
+    == [:publish, :too_small, :publish]
+}
+
+test "a count is blanked by the earliest release that it clashes with" {
+  seen = seen_in_releases([cell([2], [0], 41), cell([0], [0], 44), cell([1], [0], 38)])
+  expect screen(seen, [cell([0, 1], [0], 42)]) == [:near_release(Place { release: 2, row: 0 })]
+}
+
+test "of two rows that clash, the earlier is kept" {
+  (part, total) = (cell([0], [0], 40), cell([0, 1], [0], 42))
+  expect screen(Seen.new(5), [part, total]) == [:publish, :near_row(0)]
+  expect screen(Seen.new(5), [total, part]) == [:publish, :near_row(0)]
+}
+
+test "a blanked row doesn't force another blank" {
+  expect screen(Seen.new(5), [cell([0], [0], 3), cell([0, 1], [0], 6)]) == [:too_small, :publish]
+}
+
+test "only pairs are checked, so a total and two parts can still reveal a third" {
+  cells = [cell([0], [0], 20), cell([1], [0], 30), cell([2], [0], 2), cell([0, 1, 2], [0], 52)]
+  expect screen(Seen.new(5), cells) == [:publish, :publish, :too_small, :publish]
+}
+
+expect screen(Seen.new(5), []).is_empty()
+
+// The model knows nothing of groups. It lists the (district, band) pairs that a count is about.
+type Mask = Int where 1 <= it <= 7
+type NearCount = Int where 0 <= it <= 24
+data Sample { districts: Mask, bands: Mask, count: NearCount }
+
+fn positions(mask: Mask) -> List<Size> {
+  all: List<Size> = [0, 1, 2]
+  all.filter(position => ((mask >> position) & 1) == 1)
+}
+
+fn Sample.people(self) -> Set<(Size, Size)> {
+  Set.of(
+    positions(@districts).flat_map(district => positions(@bands).map(band => (district, band)))
+  )
+}
+
+fn Sample.reveals(self, other: Sample) -> Bool {
+  (@people().has_all(other.people()) or other.people().has_all(@people()))
+    and (@count - other.count).abs() is 1..=4
+}
+
+test "a series of tables is screened as a plain model would" (tables: List<List<Sample>>) {
+  var seen = Seen.new(5), public = List<(Place, Sample)>()
+  for index, samples in tables {
+    release = index + 1
+    cells = samples.map(each => cell(positions(each.districts), positions(each.bands), each.count))
+    verdicts = screen(seen, cells)
+    for row, sample in samples {
+      expected: Verdict = if sample.count is 1..=4 {
+        :too_small
+      } else if public.first_where(((_, other)) => sample.reveals(other)) is some((place, _)) {
+        if place.release == release { :near_row(place.row) } else { :near_release(place) }
+      } else {
+        :publish
+      }
+
+      expect verdicts[row] == expected
+      if expected is :publish {
+        public.push((Place { release, row }, sample))
+        seen.add(Published { place: Place { release, row }, cell: cells[row] })
+      }
+    }
+  }
+}
