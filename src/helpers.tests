@@ -1,5 +1,16 @@
 import ./disclosure { Cell, Count, Group }
+import ./policy { Policy, Terms }
 
 pub fn cell(districts: [Size], bands: [Size], count: Count) -> Cell {
   Cell { group: Group.of(districts, bands) else panic("a test's group isn't empty"), count }
+}
+
+pub fn sample_policy() -> Policy {
+  Policy.new(Terms {
+    threshold: 5,
+    districts: ["North", "South", "East"],
+    age_bands: ["0-17", "18-64", "65+"],
+  }) catch e {
+    panic("the sample policy is valid")
+  }
 }
