@@ -1,0 +1,72 @@
+// The shared folder. Each file in it is created once, whole, and is never changed or removed. So
+// nobody takes a lock, and an analyst who is suspended or killed can't hold up the others.
+import file_changes
+import file_details
+import io
+import json { Json }
+import ./policy { Policy, Terms }
+
+pub type ReleaseFolder { path: Path, folder: io.Folder, pub readonly policy: Policy }
+
+pub type Problem =
+  | no_policy(folder: Text)
+  | other_policy(folder: Text)
+  | damaged(file: Text, why: Text)
+
+pub Problem is Shown {
+  fn text(self) -> LogLine {
+    match self {
+      :no_policy(folder) => "{folder} isn't a release folder, since it has no policy.json"
+      :other_policy(folder) => "{folder} already has a different policy, which can't be changed"
+      :damaged(file, why) => "{file} is damaged, and has to be restored: {why}"
+    }
+  }
+}
+
+const policy_name = "policy.json"
+
+// Makes a release folder. It's fine if one with the same terms is already there.
+pub fn set_up(path: Path, terms: Terms) {
+  _ = Policy.new(terms)
+  folder = io.Folder.open_or_create(path)
+  if create_once(path, folder, policy_name, json.encode(terms)) { return }
+  if read_saved<Terms>(folder, policy_name) != terms { fail Problem.other_policy(folder.name) }
+  folder.sync()  // Whoever created the policy may not have got this far.
+}
+
+pub fn ReleaseFolder.open(path: Path) -> ReleaseFolder {
+  folder = io.Folder.open_to_edit(path)
+  terms = read_saved<Terms>(folder, policy_name) else fail Problem.no_policy(folder.name)
+  folder_policy = Policy.new(terms) catch problem {
+    fail Problem.damaged(folder.name_of(policy_name), "{problem}")
+  }
+
+  ReleaseFolder { path, folder, policy: folder_policy }
+}
+
+// Returns none only if nothing has that name.
+fn read_saved<T: Json + Owned>(folder: io.Folder, name: Str) -> T? {
+  contents = folder.read(name) catch io.Error { reason: :missing, .. } { return none }
+  json.decode_saved<T>(contents) catch e { fail Problem.damaged(folder.name_of(name), "{e}") }
+}
+
+// Creates a file by exclusive creation, and returns false if the name was taken.
+//
+// A draft that loses its name may hold counts that aren't safe beside the winner's. So it's written
+// in a folder that only its author can enter, which keeps it private even if the program is killed.
+fn create_once(path: Path, folder: io.Folder, name: Str, contents: Str) -> Bool {
+  file_changes.with_temp_folder_in(path, (_, drafts) => {
+    draft = drafts.create_new(name, replacing: none)
+    draft.add(contents + "\n")
+
+    // Every analyst has to read this, whatever its author's umask. The folder's own permissions
+    // decide who gets in.
+    file_details.set_metadata(draft, mode: 0o444)
+    draft.sync()
+    drafts.rename_new(name, name, into: folder) catch io.Error { reason: :exists, .. } {
+      return false
+    }
+
+    true
+  })
+}
