@@ -1,21 +1,36 @@
 // The command line. Each command returns the text to print, once its work is done.
 import cli
+import error
 import io
 import ./disclosure { Threshold }
 import ./policy { Terms }
-import ./release_folder
+import ./publishing
+import ./release_folder { ReleaseFolder }
+import ./report
+import ./tables { Table }
 
 // Checks count tables against all that's been released, and blanks the cells that would reveal a
 // tiny group, alone or by subtracting one count from another.
 type Command =
   | init(folder: cli.File, districts: List<Text>, Init)  // set up a shared release folder
+  // blank a CSV table's risky cells, and release it
+  | release(folder: cli.File, table: cli.File, Heading)
+  | show(folder: cli.File, number: ReleaseNumber)  // print a released table as CSV
 
 data Init {
   threshold: Threshold,  // the smallest positive count or difference that may be seen
   age_bands: Text,       // the finest age bands, as in 0-17,18-64,65+
 }
 
+data Heading {
+  analyst: Text,  // who is releasing it
+  title: Text,    // what the table shows
+}
+
+type ReleaseNumber = Size where it >= 1, "must be at least 1"
+
 Command is cli.Cli
+Heading is cli.Cli { analyst as "--analyst NAME", title as "--title TITLE" }
 
 Init is cli.Cli {
   threshold as "--threshold N", age_bands as "--age-bands BANDS"
@@ -32,9 +47,30 @@ fn init(path: Path, districts: [Text], options: Init) -> Text {
   "The release folder is ready, with a threshold of {terms.threshold}.\n"
 }
 
+fn read_table(file: Path, folder: ReleaseFolder) -> Table {
+  Table.read(io.read_text(file), folder.policy)
+}
+
+fn release(folder: ReleaseFolder, file: Path, heading: Heading) -> Text {
+  table = read_table(file, folder)
+  report.of_release(table, publishing.release(folder, table, heading.analyst, heading.title))
+}
+
+fn show(folder: ReleaseFolder, number: ReleaseNumber) -> Text {
+  if number > folder.listing().latest { fail error.other("there's no release {number}") }
+  rows = folder.read_release(number).rows
+
+  // Otherwise a power cut could make the folder forget a table that has been shown.
+  folder.sync()
+  tables.to_csv(rows)
+}
+
 fn run(command: Command) -> Text {
   match command {
     :init(folder, districts, options) => init(folder.path(), districts, options)
+    :release(folder, table, heading) =>
+      release(ReleaseFolder.open(folder.path()), table.path(), heading)
+    :show(folder, number) => show(ReleaseFolder.open(folder.path()), number)
   }
 }
 

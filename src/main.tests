@@ -1,11 +1,40 @@
 // These tests run the real main on a simulated machine.
 import server/scenarios {
-  CommandResult, check_all_or_nothing, check_concurrent, read_file, run_command,
+  CommandResult, check_all_or_nothing, check_concurrent, read_file, remove_file, run_command,
+  write_file,
 }
 
 const init_command = "init shared --threshold 5 --age-bands 0-17,18-64,65+ North South East"
 
 fn with_empty_disk(scene: fn()) { scenarios.run(main, autostart: false, scene) }
+
+fn with_folder(scene: fn()) {
+  with_empty_disk(() => {
+    expect run_command(init_command).exit_code == 0
+    scene()
+  })
+}
+
+const header = "districts,ages,count\n"
+
+const caveat =
+  "Only pairs of counts were checked. Three or more together may still reveal a tiny group.\n"
+
+const privacy = "Keep this report to yourself, since its reasons narrow down the blanked counts.\n"
+
+// Saves an analyst's table, and returns the command that releases it.
+fn prepare(analyst: Str, rows: Str) -> Text {
+  write_file("{analyst}.csv", header + rows)
+  "release shared {analyst}.csv --analyst {analyst} --title Cases"
+}
+
+fn output_of(command: Str) -> Text {
+  outcome = run_command(command)
+  expect outcome.exit_code == 0 and outcome.stderr == ""
+  outcome.stdout
+}
+
+fn release_rows(analyst: Str, rows: Str) -> Text { output_of(prepare(analyst, rows)) }
 
 fn refusal(message: Str) -> CommandResult {
   CommandResult { exit_code: 1, stderr: "safe-tables: {message}\n" }
@@ -40,4 +69,63 @@ test "of two policies that are set at once, one wins" with scenarios {
 
 test "whatever fails, a policy is saved whole or not at all" with scenarios {
   with_empty_disk(() => check_all_or_nothing(init_command))
+}
+
+// ## Releasing
+
+test "a table is checked against itself and every earlier release" with scenarios {
+  with_folder(() => {
+    expect release_rows("ann", "North,all,40\nSouth,65+,0\n")
+      == "Released as number 1: 2 published, 0 blanked.\n{caveat}"
+    _ = release_rows("bob", "East,all,90\n")
+    expect release_rows("cat", "North,0-64,37\nEast,0-17,3\nSouth,0-17,20\nSouth,0-64,24\n") == """
+      Released as number 3: 1 published, 3 blanked.
+        row 1 (North, ages 0-64): too close to row 1 of release 1
+        row 2 (East, ages 0-17): below the threshold
+        row 4 (South, ages 0-64): too close to row 3 of this table
+      {privacy}{caveat}
+      """
+    expect output_of("show shared 3")
+      == "{header}North,0-64,\nEast,0-17,\nSouth,0-17,20\nSouth,0-64,\n"
+    expect run_command("show shared 4") == refusal("there's no release 4")
+  })
+}
+
+test "a table that's refused takes no number" with scenarios {
+  with_folder(() => {
+    expect run_command(prepare("ann", "North,all,40\nWest,all,9\n"))
+      == refusal(`line 3: "West" isn't one of this folder's districts`)
+    expect release_rows("ann", "North,all,41\n").starts_with("Released as number 1: 1 published")
+  })
+}
+
+test "nothing is released while an earlier release can't be read" with scenarios {
+  with_folder(() => {
+    _ = release_rows("ann", "North,all,40\n")
+    _ = release_rows("bob", "South,all,50\n")
+    saved = read_file("shared/release-000001.json") else panic("it was released")
+    remove_file("shared/release-000001.json")
+    command = prepare("cat", "North,0-64,38\n")
+    expect run_command(command)
+      == refusal(`"shared/release-000001.json" is missing, and has to be restored`)
+
+    write_file(
+      "shared/release-000001.json",
+      each("", saved.first_bytes(70), saved.replace("North", "West"), saved.replace("count", "n")),
+    )
+    outcome = run_command(command)
+    expect outcome.exit_code == 1 and outcome.stderr.contains("is damaged, and has to be restored")
+    expect read_file("shared/release-000003.json") is none
+  })
+}
+
+test "releases whose policy is gone can't be added to, or given a new one" with scenarios {
+  with_folder(() => {
+    _ = release_rows("ann", "North,all,40\n")
+    remove_file("shared/policy.json")
+    expect run_command(prepare("bob", "South,all,50\n"))
+      == refusal(`"shared" isn't a release folder, since it has no policy.json`)
+    expect run_command(init_command)
+      == refusal(`"shared/policy.json" is missing, and has to be restored`)
+  })
 }

@@ -5,12 +5,21 @@ import file_details
 import io
 import json { Json }
 import ./policy { Policy, Terms }
+import ./tables { Row }
+
+pub data Release { analyst: Text, title: Text, released_at: Moment, rows: List<Row> }
+pub Release is Json { is_saved = true }
+
+// What a listing of the folder showed. A listing can miss a file that's being created, so ask for
+// each release up to `latest` by its name.
+pub data Listing { latest: Size = 0 }
 
 pub type ReleaseFolder { path: Path, folder: io.Folder, pub readonly policy: Policy }
 
 pub type Problem =
   | no_policy(folder: Text)
   | other_policy(folder: Text)
+  | missing(file: Text)
   | damaged(file: Text, why: Text)
 
 pub Problem is Shown {
@@ -18,6 +27,7 @@ pub Problem is Shown {
     match self {
       :no_policy(folder) => "{folder} isn't a release folder, since it has no policy.json"
       :other_policy(folder) => "{folder} already has a different policy, which can't be changed"
+      :missing(file) => "{file} is missing, and has to be restored"
       :damaged(file, why) => "{file} is damaged, and has to be restored: {why}"
     }
   }
@@ -25,10 +35,23 @@ pub Problem is Shown {
 
 const policy_name = "policy.json"
 
+fn release_name(number: Size) -> Text { "release-{number.zero_pad(6)}.json" }
+
+fn number_in(name: Str, prefix: Str) -> Size? {
+  digits = try name.strip_prefix(prefix)?.strip_suffix(".json")
+  Size.of(try digits.parse_digits(10))
+}
+
 // Makes a release folder. It's fine if one with the same terms is already there.
 pub fn set_up(path: Path, terms: Terms) {
   _ = Policy.new(terms)
   folder = io.Folder.open_or_create(path)
+
+  // A new policy could give the old releases another meaning, or a lower threshold.
+  if list(folder).latest > 0 and not folder.exists(policy_name) {
+    fail Problem.missing(folder.name_of(policy_name))
+  }
+
   if create_once(path, folder, policy_name, json.encode(terms)) { return }
   if read_saved<Terms>(folder, policy_name) != terms { fail Problem.other_policy(folder.name) }
   folder.sync()  // Whoever created the policy may not have got this far.
@@ -43,6 +66,35 @@ pub fn ReleaseFolder.open(path: Path) -> ReleaseFolder {
 
   ReleaseFolder { path, folder, policy: folder_policy }
 }
+
+pub fn ReleaseFolder.listing(self) -> Listing { list(@folder) }
+
+fn list(folder: io.Folder) -> Listing {
+  var listing = Listing {}
+  for name in folder.list_names() {
+    if number_in(name, "release-") is some(number) { listing.latest = max(listing.latest, number) }
+  }
+
+  listing
+}
+
+// Reads a release that's known to have been made.
+pub fn ReleaseFolder.read_release(self, number: Size) -> Release {
+  read_saved<Release>(@folder, release_name(number))
+    else fail Problem.missing(@name_of_release(number))
+}
+
+pub fn ReleaseFolder.name_of_release(self, number: Size) -> Text {
+  @folder.name_of(release_name(number))
+}
+
+// Returns false, and saves nothing, if someone else has that number.
+pub fn ReleaseFolder.create_release(self, number: Size, release: Release) -> Bool {
+  create_once(@path, @folder, release_name(number), json.encode(release))
+}
+
+// Makes what others have just created durable, in case they haven't yet.
+pub fn ReleaseFolder.sync(self) { @folder.sync() }
 
 // Returns none only if nothing has that name.
 fn read_saved<T: Json + Owned>(folder: io.Folder, name: Str) -> T? {

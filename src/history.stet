@@ -1,0 +1,31 @@
+// Everything that a folder has released, read in order and with no release left out.
+import ./disclosure { Cell }
+import ./release_folder { Problem, ReleaseFolder }
+import ./seen { Place, Published, Seen }
+
+// It covers the releases from 1 to `size`.
+pub type History { pub readonly size: Size = 0, pub readonly seen: Seen }
+
+pub fn History.read(folder: ReleaseFolder, latest: Size) -> History {
+  var history = History { seen: Seen.new(folder.policy.threshold) }
+  while history.size < latest { history.read_next(folder) }
+  history
+}
+
+// Adds the next release, which has to exist.
+pub fn History.read_next(edit self, folder: ReleaseFolder) {
+  number = @size + 1
+  for index, row in folder.read_release(number).rows {
+    count = row.count else continue
+    group = folder.policy.read_group(row.districts, row.ages) catch problem {
+      fail Problem.damaged(folder.name_of_release(number), "{problem}")
+    }
+
+    @seen.add(Published {
+      place: Place { release: number, row: index },
+      cell: Cell { group, count },
+    })
+  }
+
+  @size = number
+}

@@ -1,0 +1,42 @@
+// What an analyst is told about a table. A report names rows and releases, and never a count.
+import printf
+import ./publishing { Outcome }
+import ./screening { Verdict }
+import ./tables { Table }
+
+const caveat =
+  "Only pairs of counts were checked. Three or more together may still reveal a tiny group.\n"
+
+const privacy = "Keep this report to yourself, since its reasons narrow down the blanked counts.\n"
+
+pub fn of_release(table: Table, outcome: Outcome) -> Text {
+  "Released as number {outcome.number}: {totals(outcome.verdicts)}.\n"
+    + blanks(table, outcome.verdicts)
+    + caveat
+}
+
+fn totals(verdicts: [Verdict]) -> Text {
+  published = verdicts.count(verdict => verdict is :publish)
+  "{published} published, {verdicts.size - published} blanked"
+}
+
+fn blanks(table: Table, verdicts: [Verdict]) -> Text {
+  var lines = ""
+  for row, verdict in verdicts {
+    why = reason(verdict) else continue
+    label = table.labels[row]
+    group = printf.replace_control_chars("{label.districts}, ages {label.ages}")
+    lines.add("  row {row + 1} ({group}): {why}\n")
+  }
+
+  if lines.is_empty() { "" } else { lines + privacy }
+}
+
+fn reason(verdict: Verdict) -> Text? {
+  match verdict {
+    :publish => none
+    :too_small => "below the threshold"
+    :near_release(place) => "too close to row {place.row + 1} of release {place.release}"
+    :near_row(row) => "too close to row {row + 1} of this table"
+  }
+}
