@@ -1,4 +1,6 @@
 // These tests run the real main on a simulated machine.
+import sim
+import tasks
 import server/scenarios {
   CommandResult, check_all_or_nothing, check_concurrent, read_file, remove_file, run_command,
   write_file,
@@ -127,5 +129,110 @@ test "releases whose policy is gone can't be added to, or given a new one" with 
       == refusal(`"shared" isn't a release folder, since it has no policy.json`)
     expect run_command(init_command)
       == refusal(`"shared/policy.json" is missing, and has to be restored`)
+  })
+}
+
+// ## Releasing at the same time
+
+// Pauses a release just after it has checked its table, while the rivals release theirs, and
+// returns its report. That moment is found by trying each of its file operations, on a new folder
+// each time.
+fn report_when_overtaken(rows: Str, rivals: [Str]) -> Text {
+  for operation in 1..100 {
+    folder = "race{operation}"
+    _ = output_of(init_command.replace("shared", folder))
+    command = prepare("ann", rows).replace("shared", folder)
+    (report, _) = sim.pause_at_file_operation(
+      operation,
+      1m,
+      () => output_of(command),
+      _ => {
+        for rival in rivals {
+          _ = output_of(prepare("bob", rival).replace("shared", folder))
+        }
+      },
+    )
+
+    if report.contains("got there first") { return report }
+  }
+
+  panic("the release was never overtaken")
+}
+
+test "the loser of a race is told which release forced each additional blank" with scenarios {
+  with_empty_disk(() => {
+    rows = "North,all,40\nSouth,all,60\nEast,all,2\nNorth,65+,10\nSouth,65+,20\n"
+    rivals: [Str] = ["South,0-64,58\n", "East,0-17,0\n", "North,0-64,37\nNorth,18+,12\n"]
+    expect report_when_overtaken(rows, rivals) == """
+      Released as number 4: 1 published, 4 blanked.
+      Release 1 got there first, and forced a blank in row 2.
+      Release 2 got there first, and forced no more blanks.
+      Release 3 got there first, and forced a blank in row 1, row 4.
+        row 1 (North, ages all): too close to row 1 of release 3
+        row 2 (South, ages all): too close to row 1 of release 1
+        row 3 (East, ages all): below the threshold
+        row 4 (North, ages 65+): too close to row 2 of release 3
+      {privacy}{caveat}
+      """
+  })
+}
+
+test "a release that frees one row is named for the blank that this causes" with scenarios {
+  with_empty_disk(() => {
+    rows = "North,0-17,40\nNorth,0-64,44\nNorth,all,48\n"
+    expect report_when_overtaken(rows, ["North,0-17,36\n"]) == """
+      Released as number 2: 1 published, 2 blanked.
+      Release 1 got there first, and forced a blank in row 1, row 3.
+        row 1 (North, ages 0-17): too close to row 1 of release 1
+        row 3 (North, ages all): too close to row 2 of this table
+      {privacy}{caveat}
+      """
+  })
+}
+
+test "three analysts at once publish only one of three counts that clash" with scenarios {
+  with_folder(() => {
+    commands = [
+      prepare("ann", "North,0-17,40\n"),
+      prepare("bob", "North,0-64,41\n"),
+      prepare("cat", "North,all,42\n"),
+    ]
+
+    reports = simulate(only: [], () => tasks.map_index(3, index => output_of(commands[index])))
+    expect reports.map(report => report.lines()[0]).sorted() == [
+      "Released as number 1: 1 published, 0 blanked.",
+      "Released as number 2: 0 published, 1 blanked.",
+      "Released as number 3: 0 published, 1 blanked.",
+    ]
+    expect [1, 2, 3].map(number => output_of("show shared {number}").ends_with(",\n"))
+      == [false, true, true]
+  })
+}
+
+const past_last_operation = 60
+
+test "wherever a release is suspended, another goes ahead, and the later one yields"
+    with scenarios {
+  with_folder(() => {
+    (part, total) = (prepare("ann", "North,all,40\n"), prepare("bob", "North;East,all,42\n"))
+    operation = each(1..=past_last_operation)
+    (_, waited) = sim.pause_at_file_operation(
+      operation,
+      1m,
+      () => output_of(part),
+      _ => {
+        start = Clock.monotonic()
+        _ = output_of(total)
+        Clock.monotonic() - start
+      },
+    )
+
+    if operation == past_last_operation { expect waited is none }
+    if waited is some(time) {
+      expect time < 1s
+      shown = (output_of("show shared 1"), output_of("show shared 2"))
+      expect shown == ("{header}North,all,40\n", "{header}\"North;East\",\"all\",\"\"\n")
+        or shown == ("{header}\"North;East\",\"all\",\"42\"\n", "{header}North,all,\n")
+    }
   })
 }

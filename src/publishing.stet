@@ -7,17 +7,50 @@ import ./release_folder { Release, ReleaseFolder }
 import ./screening { Verdict, screen }
 import ./tables { Table }
 
-pub data Outcome { number: Size, verdicts: List<Verdict> }
+// A table's verdicts, and how they changed as other releases got there first.
+pub data Draft {
+  verdicts: List<Verdict>,
+  overtaken_by: List<Size> = [],
+  // for each additional blank's row, the release that forced it
+  forced_by: Map<Size, Size> = Map(),
+}
+
+pub data Outcome { number: Size, draft: Draft }
 
 pub fn release(folder: ReleaseFolder, table: Table, analyst: Str, title: Str) -> Outcome {
   var history = History.read(folder, folder.listing().latest)
+  var draft = Draft { verdicts: screen(history.seen, table.cells) }
   loop {
-    verdicts = screen(history.seen, table.cells)
     number = history.size + 1
-    offer = Release { analyst, title, released_at: Clock.now(), rows: table.blanked(verdicts) }
-    if folder.create_release(number, offer) { return Outcome { number, verdicts } }
+    offer = Release {
+      analyst,
+      title,
+      released_at: Clock.now(),
+      rows: table.blanked(draft.verdicts),
+    }
 
-    // Someone else got there first.
-    history.read_next(folder)
+    if folder.create_release(number, offer) { return Outcome { number, draft } }
+
+    // The newcomers are taken one at a time, to see which of them forces each blank.
+    latest = max(number, folder.listing().latest)
+    while history.size < latest {
+      history.read_next(folder)
+      draft.revise(screen(history.seen, table.cells), history.size)
+    }
   }
+}
+
+// A newcomer can also free a row, by blanking the row that it was too close to. If the freed row
+// then blanks a third, the newcomer has forced that blank too.
+fn Draft.revise(edit self, take verdicts: List<Verdict>, newcomer: Size) {
+  for row, verdict in verdicts {
+    if verdict is :publish {
+      _ = @forced_by.swap_remove(row)
+    } else if @verdicts[row] is :publish {
+      @forced_by[row] = newcomer
+    }
+  }
+
+  @verdicts = verdicts
+  @overtaken_by.push(newcomer)
 }

@@ -1,6 +1,6 @@
 // What an analyst is told about a table. A report names rows and releases, and never a count.
 import printf
-import ./publishing { Outcome }
+import ./publishing { Draft, Outcome }
 import ./screening { Verdict }
 import ./tables { Table }
 
@@ -10,9 +10,26 @@ const caveat =
 const privacy = "Keep this report to yourself, since its reasons narrow down the blanked counts.\n"
 
 pub fn of_release(table: Table, outcome: Outcome) -> Text {
-  "Released as number {outcome.number}: {totals(outcome.verdicts)}.\n"
-    + blanks(table, outcome.verdicts)
+  "Released as number {outcome.number}: {totals(outcome.draft.verdicts)}.\n"
+    + rechecks(outcome.draft)
+    + blanks(table, outcome.draft.verdicts)
     + caveat
+}
+
+fn rechecks(draft: Draft) -> Text {
+  var lines = ""
+  for newcomer in draft.overtaken_by {
+    rows = draft.forced_by.keys().filter(row => draft.forced_by[row] == newcomer).sorted()
+    forced = if rows.is_empty() {
+      "no more blanks"
+    } else {
+      "a blank in " + rows.map(row => "row {row + 1}").join(", ")
+    }
+
+    lines.add("Release {newcomer} got there first, and forced {forced}.\n")
+  }
+
+  lines
 }
 
 fn totals(verdicts: [Verdict]) -> Text {
