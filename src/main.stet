@@ -3,19 +3,23 @@ import cli
 import error
 import io
 import ./disclosure { Threshold }
+import ./history { History }
 import ./policy { Terms }
 import ./publishing
 import ./release_folder { ReleaseFolder }
 import ./report
+import ./screening { screen }
 import ./tables { Table }
 
 // Checks count tables against all that's been released, and blanks the cells that would reveal a
 // tiny group, alone or by subtracting one count from another.
 type Command =
   | init(folder: cli.File, districts: List<Text>, Init)  // set up a shared release folder
+  | check(folder: cli.File, table: cli.File)  // say what a release would blank, and save nothing
   // blank a CSV table's risky cells, and release it
   | release(folder: cli.File, table: cli.File, Heading)
   | show(folder: cli.File, number: ReleaseNumber)  // print a released table as CSV
+  | list(folder: cli.File)                         // list the releases
 
 data Init {
   threshold: Threshold,  // the smallest positive count or difference that may be seen
@@ -51,6 +55,12 @@ fn read_table(file: Path, folder: ReleaseFolder) -> Table {
   Table.read(io.read_text(file), folder.policy)
 }
 
+fn check_table(folder: ReleaseFolder, file: Path) -> Text {
+  table = read_table(file, folder)
+  history = History.read(folder, folder.listing().latest)
+  report.of_check(table, screen(history.seen, table.cells))
+}
+
 fn release(folder: ReleaseFolder, file: Path, heading: Heading) -> Text {
   table = read_table(file, folder)
   report.of_release(table, publishing.release(folder, table, heading.analyst, heading.title))
@@ -65,12 +75,23 @@ fn show(folder: ReleaseFolder, number: ReleaseNumber) -> Text {
   tables.to_csv(rows)
 }
 
+fn list(folder: ReleaseFolder) -> Text {
+  var lines = List<List<Text>>()
+  for number in 1..=folder.listing().latest {
+    lines.push(report.list_line(number, folder.read_release(number)))
+  }
+
+  report.of_releases(folder.policy.threshold, lines)
+}
+
 fn run(command: Command) -> Text {
   match command {
     :init(folder, districts, options) => init(folder.path(), districts, options)
+    :check(folder, table) => check_table(ReleaseFolder.open(folder.path()), table.path())
     :release(folder, table, heading) =>
       release(ReleaseFolder.open(folder.path()), table.path(), heading)
     :show(folder, number) => show(ReleaseFolder.open(folder.path()), number)
+    :list(folder) => list(ReleaseFolder.open(folder.path()))
   }
 }
 

@@ -1,6 +1,7 @@
 // These tests run the real main on a simulated machine.
 import sim
 import tasks
+import time
 import server/scenarios {
   CommandResult, check_all_or_nothing, check_concurrent, read_file, remove_file, run_command,
   write_file,
@@ -129,6 +130,36 @@ test "releases whose policy is gone can't be added to, or given a new one" with 
       == refusal(`"shared" isn't a release folder, since it has no policy.json`)
     expect run_command(init_command)
       == refusal(`"shared/policy.json" is missing, and has to be restored`)
+  })
+}
+
+// ## Checking and listing
+
+test "a check says what would be blanked, and saves nothing" with scenarios {
+  with_folder(() => {
+    _ = release_rows("ann", "North,all,40\n")
+    _ = prepare("bob", "North,0-64,39\nSouth,all,50\n")
+    expect output_of("check shared bob.csv") == """
+      Nothing was released. As things stand: 1 published, 1 blanked.
+        row 1 (North, ages 0-64): too close to row 1 of release 1
+      {privacy}{caveat}
+      """
+    expect release_rows("cat", "South,all,51\n").starts_with("Released as number 2: 1 published")
+  })
+}
+
+test "the list has a line for each release" with scenarios {
+  with_folder(() => {
+    _ = release_rows("ann", "North,all,40\nEast,all,1\nSouth,all,0\n")
+    _ = release_rows("bob", "South,all,50\n")
+    today = time.date(Clock.now())
+    expect output_of("list shared") == """
+      number  date        analyst  published  blanked  title
+      1       {today}  ann      2          1        Cases
+      2       {today}  bob      1          0        Cases
+      The threshold is 5.
+      {caveat}
+      """
   })
 }
 

@@ -1,6 +1,10 @@
 // What an analyst is told about a table. A report names rows and releases, and never a count.
 import printf
+import time
+import unicode
+import ./disclosure { Threshold }
 import ./publishing { Draft, Outcome }
+import ./release_folder { Release }
 import ./screening { Verdict }
 import ./tables { Table }
 
@@ -9,11 +13,32 @@ const caveat =
 
 const privacy = "Keep this report to yourself, since its reasons narrow down the blanked counts.\n"
 
+pub fn of_check(table: Table, verdicts: [Verdict]) -> Text {
+  "Nothing was released. As things stand: {totals(verdicts)}.\n" + blanks(table, verdicts) + caveat
+}
+
 pub fn of_release(table: Table, outcome: Outcome) -> Text {
   "Released as number {outcome.number}: {totals(outcome.draft.verdicts)}.\n"
     + rechecks(outcome.draft)
     + blanks(table, outcome.draft.verdicts)
     + caveat
+}
+
+pub fn list_line(number: Size, release: Release) -> List<Text> {
+  blanked = release.rows.count(row => row.count is none)
+  [
+    "{number}",
+    "{time.date(release.released_at)}",
+    release.analyst,
+    "{release.rows.size - blanked}",
+    "{blanked}",
+    release.title,
+  ]
+}
+
+pub fn of_releases(threshold: Threshold, lines: List<List<Text>>) -> Text {
+  headings: List<Text> = ["number", "date", "analyst", "published", "blanked", "title"]
+  unicode.format_table([headings] + lines, []) + "The threshold is {threshold}.\n" + caveat
 }
 
 fn rechecks(draft: Draft) -> Text {
