@@ -6,7 +6,7 @@ import ./disclosure { Threshold }
 import ./history { History }
 import ./policy { Terms }
 import ./publishing
-import ./release_folder { ReleaseFolder }
+import ./release_folder { Release, ReleaseFolder, Withdrawal }
 import ./report
 import ./screening { screen }
 import ./tables { Table }
@@ -20,6 +20,8 @@ type Command =
   | release(folder: cli.File, table: cli.File, Heading)
   | show(folder: cli.File, number: ReleaseNumber)  // print a released table as CSV
   | list(folder: cli.File)                         // list the releases
+  // stop showing a release, which still counts as seen
+  | withdraw(folder: cli.File, number: ReleaseNumber, Withdraw)
 
 data Init {
   threshold: Threshold,  // the smallest positive count or difference that may be seen
@@ -31,10 +33,16 @@ data Heading {
   title: Text,    // what the table shows
 }
 
+data Withdraw {
+  analyst: Text,  // who is withdrawing it
+  reason: Text,   // why, for the list of releases
+}
+
 type ReleaseNumber = Size where it >= 1, "must be at least 1"
 
 Command is cli.Cli
 Heading is cli.Cli { analyst as "--analyst NAME", title as "--title TITLE" }
+Withdraw is cli.Cli { analyst as "--analyst NAME", reason as "--reason TEXT" }
 
 Init is cli.Cli {
   threshold as "--threshold N", age_bands as "--age-bands BANDS"
@@ -57,8 +65,9 @@ fn read_table(file: Path, folder: ReleaseFolder) -> Table {
 
 fn check_table(folder: ReleaseFolder, file: Path) -> Text {
   table = read_table(file, folder)
-  history = History.read(folder, folder.listing().latest)
-  report.of_check(table, screen(history.seen, table.cells))
+  listing = folder.listing()
+  history = History.read(folder, listing.latest)
+  report.of_check(table, screen(history.seen, table.cells), listing.withdrawn)
 }
 
 fn release(folder: ReleaseFolder, file: Path, heading: Heading) -> Text {
@@ -66,9 +75,16 @@ fn release(folder: ReleaseFolder, file: Path, heading: Heading) -> Text {
   report.of_release(table, publishing.release(folder, table, heading.analyst, heading.title))
 }
 
-fn show(folder: ReleaseFolder, number: ReleaseNumber) -> Text {
+fn find_release(folder: ReleaseFolder, number: ReleaseNumber) -> Release {
   if number > folder.listing().latest { fail error.other("there's no release {number}") }
-  rows = folder.read_release(number).rows
+  folder.read_release(number)
+}
+
+fn show(folder: ReleaseFolder, number: ReleaseNumber) -> Text {
+  rows = find_release(folder, number).rows
+  if folder.read_withdrawal(number) is some(withdrawal) {
+    fail error.other("release {number} was withdrawn: {withdrawal.reason}")
+  }
 
   // Otherwise a power cut could make the folder forget a table that has been shown.
   folder.sync()
@@ -78,10 +94,28 @@ fn show(folder: ReleaseFolder, number: ReleaseNumber) -> Text {
 fn list(folder: ReleaseFolder) -> Text {
   var lines = List<List<Text>>()
   for number in 1..=folder.listing().latest {
-    lines.push(report.list_line(number, folder.read_release(number)))
+    lines.push(
+      report.list_line(number, folder.read_release(number), folder.read_withdrawal(number))
+    )
   }
 
   report.of_releases(folder.policy.threshold, lines)
+}
+
+fn withdraw(folder: ReleaseFolder, number: ReleaseNumber, options: Withdraw) -> Text {
+  _ = find_release(folder, number)
+  withdrawal = Withdrawal {
+    analyst: options.analyst,
+    reason: options.reason,
+    withdrawn_at: Clock.now(),
+  }
+
+  if folder.create_withdrawal(number, withdrawal) {
+    return "Release {number} is withdrawn. Its counts still count as seen.\n"
+  }
+
+  folder.sync()
+  "Release {number} was already withdrawn. Its counts still count as seen.\n"
 }
 
 fn run(command: Command) -> Text {
@@ -92,6 +126,8 @@ fn run(command: Command) -> Text {
       release(ReleaseFolder.open(folder.path()), table.path(), heading)
     :show(folder, number) => show(ReleaseFolder.open(folder.path()), number)
     :list(folder) => list(ReleaseFolder.open(folder.path()))
+    :withdraw(folder, number, options) =>
+      withdraw(ReleaseFolder.open(folder.path()), number, options)
   }
 }
 

@@ -9,6 +9,8 @@ import server/scenarios {
 
 const init_command = "init shared --threshold 5 --age-bands 0-17,18-64,65+ North South East"
 
+const withdraw_first = "withdraw shared 1 --analyst bob --reason Miscounted"
+
 fn with_empty_disk(scene: fn()) { scenarios.run(main, autostart: false, scene) }
 
 fn with_folder(scene: fn()) {
@@ -152,14 +154,50 @@ test "the list has a line for each release" with scenarios {
   with_folder(() => {
     _ = release_rows("ann", "North,all,40\nEast,all,1\nSouth,all,0\n")
     _ = release_rows("bob", "South,all,50\n")
+    _ = output_of(withdraw_first)
     today = time.date(Clock.now())
     expect output_of("list shared") == """
-      number  date        analyst  published  blanked  title
-      1       {today}  ann      2          1        Cases
-      2       {today}  bob      1          0        Cases
+      number  date        analyst  published  blanked  title  status
+      1       {today}  ann      2          1        Cases  withdrawn by bob: Miscounted
+      2       {today}  bob      1          0        Cases  current
       The threshold is 5.
       {caveat}
       """
+  })
+}
+
+// ## Withdrawing
+
+test "a withdrawn table isn't shown, but still counts as seen" with scenarios {
+  with_folder(() => {
+    _ = release_rows("ann", "North,all,40\n")
+    expect output_of(withdraw_first) == "Release 1 is withdrawn. Its counts still count as seen.\n"
+    expect output_of("withdraw shared 1 --analyst cat --reason Other")
+      == "Release 1 was already withdrawn. Its counts still count as seen.\n"
+    expect run_command("show shared 1") == refusal("release 1 was withdrawn: Miscounted")
+    expect release_rows("ann", "North,all,41\n") == """
+      Released as number 2: 0 published, 1 blanked.
+        row 1 (North, ages all): too close to row 1 of release 1 (withdrawn, but already seen)
+      {privacy}{caveat}
+      """
+  })
+}
+
+test "a number can't be withdrawn before it's released" with scenarios {
+  with_folder(() => {
+    expect run_command(withdraw_first) == refusal("there's no release 1")
+    _ = release_rows("ann", "North,all,40\n")
+    expect output_of("show shared 1") == "{header}North,all,40\n"
+  })
+}
+
+test "deleting a withdrawn release doesn't make it unseen" with scenarios {
+  with_folder(() => {
+    _ = release_rows("ann", "North,all,40\n")
+    _ = output_of(withdraw_first)
+    remove_file("shared/release-000001.json")
+    expect run_command(prepare("ann", "North,all,41\n"))
+      == refusal(`"shared/release-000001.json" is missing, and has to be restored`)
   })
 }
 

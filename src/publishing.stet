@@ -15,10 +15,11 @@ pub data Draft {
   forced_by: Map<Size, Size> = Map(),
 }
 
-pub data Outcome { number: Size, draft: Draft }
+pub data Outcome { number: Size, draft: Draft, withdrawn: Set<Size> }
 
 pub fn release(folder: ReleaseFolder, table: Table, analyst: Str, title: Str) -> Outcome {
-  var history = History.read(folder, folder.listing().latest)
+  var listing = folder.listing()
+  var history = History.read(folder, listing.latest)
   var draft = Draft { verdicts: screen(history.seen, table.cells) }
   loop {
     number = history.size + 1
@@ -29,11 +30,13 @@ pub fn release(folder: ReleaseFolder, table: Table, analyst: Str, title: Str) ->
       rows: table.blanked(draft.verdicts),
     }
 
-    if folder.create_release(number, offer) { return Outcome { number, draft } }
+    if folder.create_release(number, offer) {
+      return Outcome { number, draft, withdrawn: listing.withdrawn }
+    }
 
     // The newcomers are taken one at a time, to see which of them forces each blank.
-    latest = max(number, folder.listing().latest)
-    while history.size < latest {
+    listing = folder.listing()
+    while history.size < max(number, listing.latest) {
       history.read_next(folder)
       draft.revise(screen(history.seen, table.cells), history.size)
     }

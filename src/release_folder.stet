@@ -10,9 +10,13 @@ import ./tables { Row }
 pub data Release { analyst: Text, title: Text, released_at: Moment, rows: List<Row> }
 pub Release is Json { is_saved = true }
 
+// A withdrawal is a file beside the release, which stays as it was and so still counts as seen.
+pub data Withdrawal { analyst: Text, reason: Text, withdrawn_at: Moment }
+pub Withdrawal is Json { is_saved = true }
+
 // What a listing of the folder showed. A listing can miss a file that's being created, so ask for
 // each release up to `latest` by its name.
-pub data Listing { latest: Size = 0 }
+pub data Listing { latest: Size = 0, withdrawn: Set<Size> = Set() }
 
 pub type ReleaseFolder { path: Path, folder: io.Folder, pub readonly policy: Policy }
 
@@ -36,6 +40,8 @@ pub Problem is Shown {
 const policy_name = "policy.json"
 
 fn release_name(number: Size) -> Text { "release-{number.zero_pad(6)}.json" }
+
+fn withdrawal_name(number: Size) -> Text { "withdrawal-{number.zero_pad(6)}.json" }
 
 fn number_in(name: Str, prefix: Str) -> Size? {
   digits = try name.strip_prefix(prefix)?.strip_suffix(".json")
@@ -73,6 +79,12 @@ fn list(folder: io.Folder) -> Listing {
   var listing = Listing {}
   for name in folder.list_names() {
     if number_in(name, "release-") is some(number) { listing.latest = max(listing.latest, number) }
+    if number_in(name, "withdrawal-") is some(number) {
+      _ = listing.withdrawn.add(number)
+
+      // So a withdrawn release is missed if someone deletes it, even if it was the last.
+      listing.latest = max(listing.latest, number)
+    }
   }
 
   listing
@@ -91,6 +103,15 @@ pub fn ReleaseFolder.name_of_release(self, number: Size) -> Text {
 // Returns false, and saves nothing, if someone else has that number.
 pub fn ReleaseFolder.create_release(self, number: Size, release: Release) -> Bool {
   create_once(@path, @folder, release_name(number), json.encode(release))
+}
+
+pub fn ReleaseFolder.read_withdrawal(self, number: Size) -> Withdrawal? {
+  read_saved<Withdrawal>(@folder, withdrawal_name(number))
+}
+
+// Returns false, and saves nothing, if that release has been withdrawn already.
+pub fn ReleaseFolder.create_withdrawal(self, number: Size, withdrawal: Withdrawal) -> Bool {
+  create_once(@path, @folder, withdrawal_name(number), json.encode(withdrawal))
 }
 
 // Makes what others have just created durable, in case they haven't yet.

@@ -4,7 +4,7 @@ import time
 import unicode
 import ./disclosure { Threshold }
 import ./publishing { Draft, Outcome }
-import ./release_folder { Release }
+import ./release_folder { Release, Withdrawal }
 import ./screening { Verdict }
 import ./tables { Table }
 
@@ -13,18 +13,20 @@ const caveat =
 
 const privacy = "Keep this report to yourself, since its reasons narrow down the blanked counts.\n"
 
-pub fn of_check(table: Table, verdicts: [Verdict]) -> Text {
-  "Nothing was released. As things stand: {totals(verdicts)}.\n" + blanks(table, verdicts) + caveat
+pub fn of_check(table: Table, verdicts: [Verdict], withdrawn: Set<Size>) -> Text {
+  "Nothing was released. As things stand: {totals(verdicts)}.\n"
+    + blanks(table, verdicts, withdrawn)
+    + caveat
 }
 
 pub fn of_release(table: Table, outcome: Outcome) -> Text {
   "Released as number {outcome.number}: {totals(outcome.draft.verdicts)}.\n"
     + rechecks(outcome.draft)
-    + blanks(table, outcome.draft.verdicts)
+    + blanks(table, outcome.draft.verdicts, outcome.withdrawn)
     + caveat
 }
 
-pub fn list_line(number: Size, release: Release) -> List<Text> {
+pub fn list_line(number: Size, release: Release, withdrawal: Withdrawal?) -> List<Text> {
   blanked = release.rows.count(row => row.count is none)
   [
     "{number}",
@@ -33,11 +35,16 @@ pub fn list_line(number: Size, release: Release) -> List<Text> {
     "{release.rows.size - blanked}",
     "{blanked}",
     release.title,
+    if withdrawal is some(notice) {
+      "withdrawn by {notice.analyst}: {notice.reason}"
+    } else {
+      "current"
+    },
   ]
 }
 
 pub fn of_releases(threshold: Threshold, lines: List<List<Text>>) -> Text {
-  headings: List<Text> = ["number", "date", "analyst", "published", "blanked", "title"]
+  headings: List<Text> = ["number", "date", "analyst", "published", "blanked", "title", "status"]
   unicode.format_table([headings] + lines, []) + "The threshold is {threshold}.\n" + caveat
 }
 
@@ -62,10 +69,10 @@ fn totals(verdicts: [Verdict]) -> Text {
   "{published} published, {verdicts.size - published} blanked"
 }
 
-fn blanks(table: Table, verdicts: [Verdict]) -> Text {
+fn blanks(table: Table, verdicts: [Verdict], withdrawn: Set<Size>) -> Text {
   var lines = ""
   for row, verdict in verdicts {
-    why = reason(verdict) else continue
+    why = reason(verdict, withdrawn) else continue
     label = table.labels[row]
     group = printf.replace_control_chars("{label.districts}, ages {label.ages}")
     lines.add("  row {row + 1} ({group}): {why}\n")
@@ -74,11 +81,14 @@ fn blanks(table: Table, verdicts: [Verdict]) -> Text {
   if lines.is_empty() { "" } else { lines + privacy }
 }
 
-fn reason(verdict: Verdict) -> Text? {
+fn reason(verdict: Verdict, withdrawn: Set<Size>) -> Text? {
   match verdict {
     :publish => none
     :too_small => "below the threshold"
-    :near_release(place) => "too close to row {place.row + 1} of release {place.release}"
+    :near_release(place) => {
+      note = if withdrawn.has(place.release) { " (withdrawn, but already seen)" } else { "" }
+      "too close to row {place.row + 1} of release {place.release}{note}"
+    }
     :near_row(row) => "too close to row {row + 1} of this table"
   }
 }
