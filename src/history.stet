@@ -1,10 +1,14 @@
 // Everything that a folder has released, read in order and with no release left out.
 import ./disclosure { Cell }
-import ./release_folder { Problem, ReleaseFolder }
+import ./release_folder { Problem, Release, ReleaseFolder }
 import ./seen { Place, Published, Seen }
 
 // It covers the releases from 1 to `size`.
-pub type History { pub readonly size: Size = 0, pub readonly seen: Seen }
+pub type History {
+  pub readonly size: Size = 0,
+  pub readonly seen: Seen,
+  numbers_by_heading: Map<(Text, Text), List<Size>> = Map(),  // by analyst and title
+}
 
 pub fn History.read(folder: ReleaseFolder, latest: Size) -> History {
   var history = History { seen: Seen.new(folder.policy.threshold) }
@@ -15,7 +19,8 @@ pub fn History.read(folder: ReleaseFolder, latest: Size) -> History {
 // Adds the next release, which has to exist.
 pub fn History.read_next(edit self, folder: ReleaseFolder) {
   number = @size + 1
-  for index, row in folder.read_release(number).rows {
+  release = folder.read_release(number)
+  for index, row in release.rows {
     count = row.count else continue
     group = folder.policy.read_group(row.districts, row.ages) catch problem {
       fail Problem.damaged(folder.name_of_release(number), "{problem}")
@@ -27,5 +32,11 @@ pub fn History.read_next(edit self, folder: ReleaseFolder) {
     })
   }
 
+  @numbers_by_heading.get_or_insert((release.analyst, release.title), []).push(number)
   @size = number
+}
+
+// Returns the numbers of the releases that have this one's analyst and title.
+pub fn History.namesakes(self, release: Release) -> List<Size> {
+  @numbers_by_heading.get((release.analyst, release.title)) else []
 }

@@ -3,8 +3,8 @@ import sim
 import tasks
 import time
 import server/scenarios {
-  CommandResult, check_all_or_nothing, check_concurrent, read_file, remove_file, run_command,
-  write_file,
+  CommandResult, check_all_or_nothing, check_concurrent, power_loss, read_file, remove_file,
+  run_command, start_command, write_file,
 }
 
 const init_command = "init shared --threshold 5 --age-bands 0-17,18-64,65+ North South East"
@@ -303,5 +303,61 @@ test "wherever a release is suspended, another goes ahead, and the later one yie
       expect shown == ("{header}North,all,40\n", "{header}\"North;East\",\"all\",\"\"\n")
         or shown == ("{header}\"North;East\",\"all\",\"42\"\n", "{header}North,all,\n")
     }
+  })
+}
+
+// ## Running again, and failures
+
+test "the same table takes no new number, unless it was withdrawn" with scenarios {
+  with_folder(() => {
+    rows = "North,0-17,40\nNorth,0-64,44\nNorth,all,48\nEast,all,1\n"
+    _ = release_rows("ann", rows)
+    _ = release_rows("bob", "North,0-64,44\nSouth,all,9\n")
+    expect release_rows("ann", rows)
+      .starts_with("Already released as number 1: 2 published, 2 blanked.")
+    expect release_rows("ann", rows + "South,all,9\n").starts_with("Released as number 3:")
+    expect release_rows("cat", rows).starts_with("Released as number 4:")
+    _ = output_of(withdraw_first)
+    expect release_rows("ann", rows).starts_with("Released as number 5:")
+  })
+}
+
+test "whatever fails, a table is released whole and once, or not at all" with scenarios {
+  with_folder(() => {
+    _ = release_rows("ann", "North,all,40\n")
+    command = prepare("bob", "North,0-64,39\nSouth,all,50\n")
+    check_all_or_nothing(command, reads: ["show shared 1", "show shared 2", "show shared 3"])
+  })
+}
+
+test "whatever fails, a withdrawal is made or not" with scenarios {
+  with_folder(() => {
+    _ = release_rows("ann", "North,all,40\n")
+    check_all_or_nothing(withdraw_first, reads: ["show shared 1"])
+  })
+}
+
+test "a table that has been shown outlasts a power cut, wherever its release was killed"
+    with scenarios {
+  with_folder(() => {
+    command = prepare("ann", "North,all,40\n")
+    _ = sim.pause_at_file_operation(
+      each(1..=past_last_operation),
+      1m,
+      () => run_command(command),
+      caller => sim.kill(caller),
+    )
+    shown = run_command("show shared 1")
+    power_loss()
+    if shown.exit_code == 0 { expect run_command("show shared 1") == shown }
+  })
+}
+
+test "a release whose report is lost says that it went through" with scenarios {
+  with_folder(() => {
+    process = start_command(prepare("ann", "North,all,40\n"))
+    process.close_output()
+    expect process.wait_for_exit(1m) == 3
+    expect output_of("show shared 1") == "{header}North,all,40\n"
   })
 }

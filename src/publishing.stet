@@ -15,7 +15,7 @@ pub data Draft {
   forced_by: Map<Size, Size> = Map(),
 }
 
-pub data Outcome { number: Size, draft: Draft, withdrawn: Set<Size> }
+pub data Outcome { number: Size, is_repeat: Bool, draft: Draft, withdrawn: Set<Size> }
 
 pub fn release(folder: ReleaseFolder, table: Table, analyst: Str, title: Str) -> Outcome {
   var listing = folder.listing()
@@ -30,8 +30,13 @@ pub fn release(folder: ReleaseFolder, table: Table, analyst: Str, title: Str) ->
       rows: table.blanked(draft.verdicts),
     }
 
+    if find_repeat(folder, history, listing.withdrawn, offer) is some(earlier) {
+      folder.sync()  // The run that made it may have been killed before it could.
+      return Outcome { number: earlier, is_repeat: true, draft, withdrawn: listing.withdrawn }
+    }
+
     if folder.create_release(number, offer) {
-      return Outcome { number, draft, withdrawn: listing.withdrawn }
+      return Outcome { number, is_repeat: false, draft, withdrawn: listing.withdrawn }
     }
 
     // The newcomers are taken one at a time, to see which of them forces each blank.
@@ -41,6 +46,24 @@ pub fn release(folder: ReleaseFolder, table: Table, analyst: Str, title: Str) ->
       draft.revise(screen(history.seen, table.cells), history.size)
     }
   }
+}
+
+// Finds a current release that's the same as the offer, so that a command is safe to run again
+// after a crash. A table gets the same blanks the second time: each later release has kept clear of
+// the counts that it published, and whatever forced its blanks is still seen.
+fn find_repeat(
+  folder: ReleaseFolder,
+  history: History,
+  withdrawn: Set<Size>,
+  offer: Release,
+) -> Size? {
+  for number in history.namesakes(offer) {
+    if not withdrawn.has(number) and folder.read_release(number).rows == offer.rows {
+      return number
+    }
+  }
+
+  none
 }
 
 // A newcomer can also free a row, by blanking the row that it was too close to. If the freed row

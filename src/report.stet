@@ -20,7 +20,8 @@ pub fn of_check(table: Table, verdicts: [Verdict], withdrawn: Set<Size>) -> Text
 }
 
 pub fn of_release(table: Table, outcome: Outcome) -> Text {
-  "Released as number {outcome.number}: {totals(outcome.draft.verdicts)}.\n"
+  verb = if outcome.is_repeat { "Already released" } else { "Released" }
+  "{verb} as number {outcome.number}: {totals(outcome.draft.verdicts)}.\n"
     + rechecks(outcome.draft)
     + blanks(table, outcome.draft.verdicts, outcome.withdrawn)
     + caveat
