@@ -5,7 +5,35 @@ import ./disclosure { Cell, Threshold, leaks }
 pub data Place { release: Size, row: Size }
 pub data Published { place: Place, cell: Cell }
 
-pub type Seen { pub readonly threshold: Threshold, pub readonly counts: List<Published> = [] }
+// Positions in a list of counts, by a district and a bucket, which is the count over the threshold.
+type Index = Map<(Size, Int), List<Size>>
+
+// If one group covers another, it has the other's first district. So `by_each_district` finds the
+// groups that may cover a new one, and `by_first_district` those that it may cover. The first
+// index alone would do, but a search would then visit a wide group once for each shared district.
+pub type Seen {
+  pub readonly threshold: Threshold,
+  pub readonly counts: List<Published> = [],
+  by_each_district: Index = Map(),
+  by_first_district: Index = Map(),
+}
+  claim every position, other in @counts {
+    every district in other.cell.group.districts {
+      is_listed(@by_each_district, district, other.cell.count / @threshold, position)
+    }
+  }
+  claim every position, other in @counts {
+    is_listed(
+      @by_first_district,
+      other.cell.group.districts[0],
+      other.cell.count / @threshold,
+      position,
+    )
+  }
+
+spec fn is_listed(index: Index, district: Size, bucket: Int, position: Int) -> Bool {
+  index.get((district, bucket)) is some(positions) and any each in positions { each == position }
+}
 
 pub fn Seen.new(threshold: Threshold) -> Seen {
   claim result.threshold == threshold and result.counts.is_empty()
@@ -16,7 +44,26 @@ pub fn Seen.new(threshold: Threshold) -> Seen {
 pub fn Seen.add(edit self, take published: Published) {
   claim @counts == old @counts + [old published] and @threshold == old @threshold
 
+  bucket = published.cell.count / @threshold
+  districts = published.cell.group.districts
+  list_under(edit @by_each_district, districts, bucket, @counts.size)
+  list_under(edit @by_first_district, districts[..1], bucket, @counts.size)
   @counts.push(published)
+}
+
+fn list_under(edit index: Index, districts: [Size], bucket: Int, position: Size) {
+  claim every district in districts { is_listed(index, district, bucket, position) }
+  claim every district: Size {
+    every other_bucket: Int {
+      every other: Int {
+        if is_listed(old index, district, other_bucket, other) {
+          is_listed(index, district, other_bucket, other)
+        }
+      }
+    }
+  }
+
+  for district in districts { index.get_or_insert((district, bucket), []).push(position) }
 }
 
 // Returns the place of the earliest count that would reveal a tiny group together with this cell.
@@ -27,5 +74,56 @@ pub fn Seen.find_clash(self, cell: Cell) -> Place? {
     every other in @counts { not leaks(cell, other.cell, @threshold) }
   }
 
-  @counts.first_where(other => cell.clashes_with(other.cell, @threshold))?.place
+  districts = cell.group.districts
+  var earliest = @search(@by_each_district, districts[0], cell)
+  for done, district in districts {
+    invariant if earliest < @counts.size { leaks(cell, @counts[earliest].cell, @threshold) }
+    invariant every position, other in @counts {
+      if leaks(cell, other.cell, @threshold)
+          and (other.cell.group.districts.has(districts[0])
+            or districts[..done].has(other.cell.group.districts[0])) {
+        earliest <= position
+      }
+    }
+
+    earliest = min(earliest, @search(@by_first_district, district, cell))
+  }
+
+  @counts.get(earliest)?.place
+}
+
+// Returns the position of the earliest clash that's listed under this district, or `counts.size`.
+fn Seen.search(self, index: Index, district: Size, cell: Cell) -> Size {
+  claim if result < @counts.size { leaks(cell, @counts[result].cell, @threshold) }
+  claim every position, other in @counts {
+    if is_listed(index, district, other.cell.count / @threshold, position)
+        and leaks(cell, other.cell, @threshold) {
+      result <= position
+    }
+  }
+
+  // Counts that are less than a threshold apart are in the same bucket, or in neighboring ones.
+  bucket = cell.count / @threshold
+  below = @search_bucket(index, district, bucket - 1, cell)
+  beside = @search_bucket(index, district, bucket, cell)
+  above = @search_bucket(index, district, bucket + 1, cell)
+  min(below, min(beside, above))
+}
+
+fn Seen.search_bucket(self, index: Index, district: Size, bucket: Int, cell: Cell) -> Size {
+  claim if result < @counts.size { leaks(cell, @counts[result].cell, @threshold) }
+  claim every position, other in @counts {
+    if is_listed(index, district, bucket, position) and leaks(cell, other.cell, @threshold) {
+      result <= position
+    }
+  }
+
+  var earliest = @counts.size
+  for position in index.get((district, bucket)) else return earliest {
+    if position < earliest and cell.clashes_with(@counts[position].cell, @threshold) {
+      earliest = position
+    }
+  }
+
+  earliest
 }
