@@ -38,6 +38,19 @@ pub spec fn leaks(a: Cell, b: Cell, threshold: Int) -> Bool {
     and (is_tiny(a.count - b.count, threshold) or is_tiny(b.count - a.count, threshold))
 }
 
+// The harm, without the word "covers": if everyone whom one count is about is in another count too,
+// subtracting them counts those who are left over. A pair that passes leaves none, or enough.
+pub proof fn nobody_is_singled_out(whole: Cell, part: Cell, threshold: Threshold) {
+  require every district in part.group.districts {
+    every band in part.group.bands {
+      whole.group.districts.has(district) and whole.group.bands.has(band)
+    }
+  }
+
+  require not whole.clashes_with(part, threshold) or not part.clashes_with(whole, threshold)
+  claim whole.count == part.count or (whole.count - part.count).abs() >= threshold
+}
+
 // ## The code that applies it
 
 pub fn Cell.is_small(self, threshold: Threshold) -> Bool {

@@ -11,6 +11,10 @@ pub type History {
 }
 
 pub fn History.read(folder: ReleaseFolder, latest: Size) -> History {
+  claim if succeeds {
+    result.size == latest and result.seen.threshold == folder.policy.threshold
+  }
+
   var history = History { seen: Seen.new(folder.policy.threshold) }
   while history.size < latest { history.read_next(folder) }
   history
@@ -18,6 +22,25 @@ pub fn History.read(folder: ReleaseFolder, latest: Size) -> History {
 
 // Adds the next release, which has to exist.
 pub fn History.read_next(edit self, folder: ReleaseFolder) {
+  claim if succeeds {
+    @size == old @size + 1 and @seen.threshold == old @seen.threshold
+  }
+
+  // Nothing that was seen is forgotten, and no count in the release is passed over.
+  claim @seen.counts.size >= old @seen.counts.size
+    and @seen.counts[..old @seen.counts.size] == old @seen.counts
+  claim if succeeds {
+    last ReleaseFolder.read_release(_, read_number) returned saved
+      and read_number == @size
+      and every index, row in saved.rows {
+        if row.count is some(count) {
+          any other in @seen.counts {
+            other.place.release == @size and other.place.row == index and other.cell.count == count
+          }
+        }
+      }
+  }
+
   number = @size + 1
   release = folder.read_release(number)
   for index, row in release.rows {

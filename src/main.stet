@@ -11,6 +11,18 @@ import ./report
 import ./screening { screen }
 import ./tables { Table }
 
+// Every release goes through the function that requires it to be safe.
+claim never uses ReleaseFolder.create_release except [publishing.claim_next_number]
+
+// Files are written only by exclusive creation.
+claim never uses files except [
+  files.read,
+  io.Folder.open_or_create,
+  io.Folder.open_to_edit,
+  io.Folder.sync,
+  release_folder.create_once,
+]
+
 // Checks count tables against all that's been released, and blanks the cells that would reveal a
 // tiny group, alone or by subtracting one count from another.
 type Command =

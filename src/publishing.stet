@@ -2,10 +2,12 @@
 //
 // A table is only ever offered for number n once it's been screened against releases 1 to n - 1,
 // and only one table can get that number. So of any two releases, the later has seen the earlier.
+import ./disclosure { Cell, is_tiny, leaks }
 import ./history { History }
 import ./release_folder { Release, ReleaseFolder }
-import ./screening { Verdict, screen }
-import ./tables { Table }
+import ./screening { Verdict, is_safe, screen }
+import ./seen { Seen }
+import ./tables { Row, Table }
 
 // A table's verdicts, and how they changed as other releases got there first.
 pub data Draft {
@@ -22,6 +24,8 @@ pub fn release(folder: ReleaseFolder, table: Table, analyst: Str, title: Str) ->
   var history = History.read(folder, listing.latest)
   var draft = Draft { verdicts: screen(history.seen, table.cells) }
   loop {
+    invariant is_safe(history.seen, table.cells, draft.verdicts)
+
     number = history.size + 1
     offer = Release {
       analyst,
@@ -35,17 +39,48 @@ pub fn release(folder: ReleaseFolder, table: Table, analyst: Str, title: Str) ->
       return Outcome { number: earlier, is_repeat: true, draft, withdrawn: listing.withdrawn }
     }
 
-    if folder.create_release(number, offer) {
+    if claim_next_number(folder, history, offer, proof_only(table)) {
       return Outcome { number, is_repeat: false, draft, withdrawn: listing.withdrawn }
     }
 
     // The newcomers are taken one at a time, to see which of them forces each blank.
     listing = folder.listing()
     while history.size < max(number, listing.latest) {
+      invariant is_safe(history.seen, table.cells, draft.verdicts)
+
       history.read_next(folder)
       draft.revise(screen(history.seen, table.cells), history.size)
     }
   }
+}
+
+// Every count in these rows is the table's own, isn't tiny, and leaks with no other, old or new.
+spec fn may_be_seen(rows: [Row], cells: [Cell], seen: Seen) -> Bool {
+  rows.size == cells.size and every index, row in rows {
+    if row.count is some(count) {
+      count == cells[index].count
+        and not is_tiny(count, seen.threshold)
+        and (every other in seen.counts { not leaks(cells[index], other.cell, seen.threshold) })
+        and (every above in 0..index {
+          if rows[above].count is not none { not leaks(cells[index], cells[above], seen.threshold) }
+        })
+    }
+  }
+}
+
+// This is the only way to save a release. Returns false if someone else got there first.
+fn claim_next_number(
+  folder: ReleaseFolder,
+  history: History,
+  offer: Release,
+  table: ProofOnly<Table>,
+) -> Bool {
+  proved require may_be_seen(offer.rows, table.cells, history.seen)
+  claim before ReleaseFolder.create_release(_, number, saved) {
+    number == history.size + 1 and saved == offer
+  }
+
+  folder.create_release(history.size + 1, offer)
 }
 
 // Finds a current release that's the same as the offer, so that a command is safe to run again
