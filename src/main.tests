@@ -1,4 +1,6 @@
 // These tests run the real main on a simulated machine.
+import file_details
+import io
 import sim
 import tasks
 import time
@@ -359,5 +361,33 @@ test "a release whose report is lost says that it went through" with scenarios {
     process.close_output()
     expect process.wait_for_exit(1m) == 3
     expect output_of("show shared 1") == "{header}North,all,40\n"
+  })
+}
+
+test "wherever a release is killed, others can't read a count that wasn't published"
+    with scenarios {
+  with_folder(() => {
+    command = prepare("ann", "North,all,70001\nNorth,0-64,70002\n")
+    _ = sim.pause_at_file_operation(
+      each(1..=past_last_operation),
+      1m,
+      () => run_command(command),
+      caller => sim.kill(caller),
+    )
+
+    // What's left doesn't get in the way of a release that makes ann's first count unsafe.
+    _ = release_rows("bob", "North,18+,70000\n")
+    var files_with_a_count = 0
+    for entry in io.list("shared") {
+      if entry.stat.kind is :folder {
+        expect file_details.metadata("shared/{entry.name}", false)?.mode == 0o700
+      } else {
+        contents = io.read_text("shared/{entry.name}")
+        expect not contents.contains(":70002")
+        if contents.contains(":70000") or contents.contains(":70001") { files_with_a_count += 1 }
+      }
+    }
+
+    expect files_with_a_count == 1
   })
 }
