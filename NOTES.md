@@ -23,3 +23,25 @@
 6. A count is blanked only if publishing it would break rule 1 or 2, and the report says which
    release or row forced it.
 7. Every report says that only pairs were checked.
+
+## Other rules
+- Zero is published, and so are equal counts. A group covers itself, so a revised count that's
+  close to the released one is blanked.
+- A count that was blanked hasn't been seen, and forces no other blank.
+- A table is refused whole, and takes no number, if it has no rows, an extra column, an empty count,
+  an unknown district, part of an age band, or a district or band twice in one row.
+- A table whose counts are all blanked is still released, and takes a number.
+- Districts match whatever their case, surrounding spaces or way of typing accents. A name can't be
+  "all", or have a semicolon or a control character.
+- Age bands are given in order, with no gaps or overlaps. The threshold is at least 2.
+- Reports count rows from 1, without the header. Errors give the file's line number.
+- If a count clashes with several releases, the report names the earliest.
+- A release that gets there first can blank one row and so free another. If the freed row then
+  blanks a third, that release is named for it too.
+- A table with the same analyst, title, labels and published counts as a current release is
+  reported as already released, and takes no new number.
+- Anyone who can write to the folder can withdraw any release, and the first reason stands. `show`
+  refuses a withdrawn table, though its file stays readable. A withdrawal can't be undone, but the
+  table can be released again.
+- Analysts' names, titles and reasons are saved as given, and aren't checked for counts.
+- Dates in `list` are in UTC.
