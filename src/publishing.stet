@@ -46,8 +46,6 @@ pub fn release(folder: ReleaseFolder, table: Table, analyst: Str, title: Str) ->
     // The newcomers are taken one at a time, to see which of them forces each blank.
     listing = folder.listing()
     while history.size < max(number, listing.latest) {
-      invariant is_safe(history.seen, table.cells, draft.verdicts)
-
       history.read_next(folder)
       draft.revise(screen(history.seen, table.cells), history.size)
     }

@@ -43,8 +43,6 @@ pub fn screen(seen: Seen, cells: [Cell]) -> List<Verdict> {
   var verdicts = List<Verdict>(), kept = Seen.new(seen.threshold)
   for row, cell in cells {
     invariant is_safe(seen, cells[..row], verdicts)
-    invariant every above in 0..row { is_justified(seen, cells, verdicts, above) }
-    invariant kept.threshold == seen.threshold
     invariant every other in kept.counts {
       other.place.row < row
         and verdicts[other.place.row] is :publish

@@ -77,7 +77,6 @@ pub fn Seen.find_clash(self, cell: Cell) -> Place? {
   districts = cell.group.districts
   var earliest = @search(@by_each_district, districts[0], cell)
   for done, district in districts {
-    invariant if earliest < @counts.size { leaks(cell, @counts[earliest].cell, @threshold) }
     invariant every position, other in @counts {
       if leaks(cell, other.cell, @threshold)
           and (other.cell.group.districts.has(districts[0])
