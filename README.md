@@ -9,9 +9,9 @@ blanked. Any number of analysts can release at once.
 may still reveal a tiny group.
 
 ## Using it
-Build it on Linux with `stet release`, which writes out/main. Then:
+Build it on Linux with `stet release -o out/safe-tables`. Then:
 
-    PATH="$PWD/out:$PATH"; ln -sf main out/safe-tables; cd "$(mktemp -d)"
+    PATH="$PWD/out:$PATH"; cd "$(mktemp -d)"
 
     safe-tables init shared --threshold 5 --age-bands 0-17,18-64,65+ North South East
 
@@ -64,8 +64,8 @@ Proved, for all inputs:
   That holds after a lost race too, and the index that speeds up the search misses no such pair.
 - A table is offered only for the number after the last release that it was checked against. When a
   release is read, none of its counts is skipped.
-- A cell is blanked only if it's below the threshold or clashes with a published count, and the
-  reason that screening gives is true. A blanked row is saved with no count.
+- Screening blanks a cell only if it's below the threshold or clashes with a published count, and
+  the reason that it gives is true. Blanking a row removes its count.
 
 Only tested:
 - Reading CSV, saved JSON, and the names of districts and ages, on which the proofs rely to know each

@@ -15,6 +15,8 @@ pub fn History.read(folder: ReleaseFolder, latest: Size) -> History {
     result.size == latest and result.seen.threshold == folder.policy.threshold
   }
 
+  claim if succeeds { History.read_next.calls.size == latest }
+
   var history = History { seen: Seen.new(folder.policy.threshold) }
   while history.size < latest { history.read_next(folder) }
   history
