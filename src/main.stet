@@ -61,6 +61,8 @@ Init is cli.Cli {
 }
 
 fn init(path: Path, districts: [Text], options: Init) -> Text {
+  claim before release_folder.set_up(_, saved) { saved.threshold == options.threshold }
+
   terms = Terms {
     threshold: options.threshold,
     districts: districts.map(name => copy name.trim()),

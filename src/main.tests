@@ -70,6 +70,32 @@ test "an invalid policy isn't saved" with scenarios {
   })
 }
 
+test "counts and differences are held to the threshold that was set up" with scenarios {
+  with_empty_disk(() => {
+    threshold = each(2, 10, 1_000_000)
+    expect output_of(init_command.replace("threshold 5", "threshold {threshold}"))
+      == "The release folder is ready, with a threshold of {threshold}.\n"
+
+    _ = release_rows("ann", "North,0-17,{threshold - 1}\nSouth,0-17,{threshold}\n")
+    _ = release_rows("bob", "South,0-64,{2 * threshold - 1}\nSouth,all,{2 * threshold}\n")
+    expect output_of("show shared 1") == "{header}North,0-17,\nSouth,0-17,{threshold}\n"
+    expect output_of("show shared 2") == "{header}South,0-64,\nSouth,all,{2 * threshold}\n"
+    expect output_of("list shared").contains("The threshold is {threshold}.\n")
+  })
+}
+
+test "nothing is released under a policy that init would have refused" with scenarios {
+  with_folder(() => {
+    saved = read_file("shared/policy.json") else panic("it was set up")
+    (good, bad) = each((":5,", ":1,"), (`"threshold":5,`, ""), ("South", "north"), ("18-", "19-"))
+    write_file("shared/policy.json", saved.replace(good, bad))
+    outcome = run_command(prepare("ann", "North,all,40\n"))
+    expect outcome.exit_code == 1
+      and outcome.stderr.starts_with(`safe-tables: "shared/policy.json" is damaged`)
+    expect read_file("shared/release-000001.json") is none
+  })
+}
+
 test "of two policies that are set at once, one wins" with scenarios {
   with_empty_disk(() => check_concurrent(init_command, "{init_command} West"))
 }

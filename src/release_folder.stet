@@ -50,6 +50,13 @@ fn number_in(name: Str, prefix: Str) -> Size? {
 
 // Makes a release folder. It's fine if one with the same terms is already there.
 pub fn set_up(path: Path, terms: Terms) {
+  claim before create_once(_, _, name, contents) {
+    name == policy_name and json.spells(contents, terms)
+  }
+
+  // It only succeeds if these are now the folder's terms.
+  claim if succeeds { create_once returned true or was_read(policy_name, terms) }
+
   _ = Policy.new(terms)
   folder = io.Folder.open_or_create(path)
 
@@ -64,6 +71,16 @@ pub fn set_up(path: Path, terms: Terms) {
 }
 
 pub fn ReleaseFolder.open(path: Path) -> ReleaseFolder {
+  // The threshold, the districts and the age bands are the saved ones.
+  claim if succeeds {
+    any terms: Terms {
+      was_read(policy_name, terms)
+        and result.policy.threshold == terms.threshold
+        and Policy.new(terms) returns saved_policy
+        and identical(result.policy, saved_policy)
+    }
+  }
+
   folder = io.Folder.open_to_edit(path)
   terms = read_saved<Terms>(folder, policy_name) else fail Problem.no_policy(folder.name)
   folder_policy = Policy.new(terms) catch problem {
@@ -116,6 +133,13 @@ pub fn ReleaseFolder.create_withdrawal(self, number: Size, withdrawal: Withdrawa
 
 // Makes what others have just created durable, in case they haven't yet.
 pub fn ReleaseFolder.sync(self) { @folder.sync() }
+
+// A file with this name has been read, and held this value.
+spec fn was_read<T: Json + Owned + Equal>(name: Str, value: T) -> Bool {
+  any io.Folder.read(_, file, _) returned contents {
+    file == name and json.decode_saved<T>(contents) returns saved and saved == value
+  }
+}
 
 // Returns none only if nothing has that name.
 fn read_saved<T: Json + Owned>(folder: io.Folder, name: Str) -> T? {
