@@ -1,64 +1,133 @@
 // Everything that a folder has released, read in order and with no release left out.
 import ./disclosure { Cell }
+import ./policy { Policy }
 import ./release_folder { Problem, Release, ReleaseFolder }
 import ./seen { Place, Published, Seen }
+import ./tables { Row, cell_in }
 
 // It covers the releases from 1 to `size`.
 pub type History {
   pub readonly size: Size = 0,
   pub readonly seen: Seen,
   numbers_by_heading: Map<(Text, Text), List<Size>> = Map(),  // by analyst and title
+  pub readonly policy: ProofOnly<Policy>,
+  pub readonly releases: ProofOnly<List<Release>> = proof_only([]),
+}
+  claim @releases.size == @size and @seen.threshold == @policy.threshold
+
+  // Every count in those releases is seen, as the group that its row names.
+  claim every index, release in @releases {
+    has_rows(@seen.counts, index + 1, release.rows, @policy)
+  }
+
+  // Nothing else is, so no blank is forced by a count that was never published.
+  claim every other in @seen.counts {
+    1 <= other.place.release <= @releases.size
+      and is_row(other, @releases[other.place.release - 1].rows, @policy)
+  }
+
+spec fn has_rows(counts: [Published], number: Int, rows: [Row], folder_policy: Policy) -> Bool {
+  every index, row in rows {
+    if row.count is not none {
+      any other in counts {
+        other.place.release == number
+          and other.place.row == index
+          and cell_in(row, folder_policy) == other.cell
+      }
+    }
+  }
+}
+
+spec fn is_row(published: Published, rows: [Row], folder_policy: Policy) -> Bool {
+  published.place.row < rows.size
+    and cell_in(rows[published.place.row], folder_policy) == published.cell
+}
+
+// Each of these is what reading the release with its number gave.
+pub spec fn were_read(releases: [Release]) -> Bool {
+  every index, release in releases {
+    any ReleaseFolder.read_release(_, number) returned saved {
+      number == index + 1 and saved == release
+    }
+  }
 }
 
 pub fn History.read(folder: ReleaseFolder, latest: Size) -> History {
   claim if succeeds {
-    result.size == latest and result.seen.threshold == folder.policy.threshold
+    result.size == latest and identical(result.policy, folder.policy)
   }
 
-  claim if succeeds { History.read_next.calls.size == latest }
+  claim if succeeds { were_read(result.releases) }
 
-  var history = History { seen: Seen.new(folder.policy.threshold) }
-  while history.size < latest { history.read_next(folder) }
+  var history = History {
+    seen: Seen.new(folder.policy.threshold),
+    policy: proof_only(folder.policy),
+  }
+
+  while history.size < latest {
+    invariant identical(history.policy, folder.policy) and were_read(history.releases)
+
+    history.read_next(folder)
+  }
+
   history
 }
 
 // Adds the next release, which has to exist.
 pub fn History.read_next(edit self, folder: ReleaseFolder) {
-  claim if succeeds {
-    @size == old @size + 1 and @seen.threshold == old @seen.threshold
-  }
-
-  // Nothing that was seen is forgotten, and no count in the release is passed over.
-  claim @seen.counts.size >= old @seen.counts.size
-    and @seen.counts[..old @seen.counts.size] == old @seen.counts
+  proved require identical(@policy, folder.policy)
+  claim identical(@policy, old @policy)
   claim if succeeds {
     last ReleaseFolder.read_release(_, read_number) returned saved
       and read_number == @size
-      and every index, row in saved.rows {
-        if row.count is some(count) {
-          any other in @seen.counts {
-            other.place.release == @size and other.place.row == index and other.cell.count == count
-          }
-        }
-      }
+      and @releases == old @releases + [saved]
   }
+
+  // Nothing that was seen is forgotten.
+  claim @seen.counts.size >= old @seen.counts.size
+    and @seen.counts[..old @seen.counts.size] == old @seen.counts
 
   number = @size + 1
   release = folder.read_release(number)
-  for index, row in release.rows {
-    count = row.count else continue
-    group = folder.policy.read_group(row.districts, row.ages) catch problem {
-      fail Problem.damaged(folder.name_of_release(number), "{problem}")
+  counts = published_in(release.rows, number, folder.policy) catch problem {
+    fail Problem.damaged(folder.name_of_release(number), "{problem}")
+  }
+
+  spec added = counts
+  for done, published in take counts {
+    invariant @seen.counts == old @seen.counts + added[..done]
+
+    @seen.add(published)
+  }
+
+  @releases = proof_only(@releases + [release])
+  @numbers_by_heading.get_or_insert((release.analyst, release.title), []).push(number)
+  @size = number
+}
+
+fn published_in(rows: [Row], number: Size, folder_policy: Policy) -> List<Published> {
+  claim if succeeds { has_rows(result, number, rows, folder_policy) }
+  claim if succeeds {
+    every other in result {
+      other.place.release == number and is_row(other, rows, folder_policy)
+    }
+  }
+
+  var counts = List<Published>()
+  for index, row in rows {
+    invariant has_rows(counts, number, rows[..index], folder_policy)
+    invariant every other in counts {
+      other.place.release == number and is_row(other, rows, folder_policy)
     }
 
-    @seen.add(Published {
+    count = row.count else continue
+    counts.push(Published {
       place: Place { release: number, row: index },
-      cell: Cell { group, count },
+      cell: Cell { group: folder_policy.read_group(row.districts, row.ages), count },
     })
   }
 
-  @numbers_by_heading.get_or_insert((release.analyst, release.title), []).push(number)
-  @size = number
+  counts
 }
 
 // Returns the numbers of the releases that have this one's analyst and title.

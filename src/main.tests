@@ -124,6 +124,24 @@ test "a table is checked against itself and every earlier release" with scenario
   })
 }
 
+test "a released count is read back as just the group that it was released for" with scenarios {
+  with_folder(() => {
+    _ = release_rows("ann", "East;North,65+;0-17,40\n")
+
+    // The groups that are published would clash with hers if it were any narrower or wider.
+    (group, is_blanked) = each(
+      ("North,0-17", true),
+      ("all,all", true),
+      ("North,18-64", false),
+      ("South,0-17", false),
+      ("all,18+", false),
+      ("East,all", false),
+    )
+
+    expect release_rows("bob", "{group},42\n").contains("row 1 of release 1") == is_blanked
+  })
+}
+
 test "a table that's refused takes no number" with scenarios {
   with_folder(() => {
     expect run_command(prepare("ann", "North,all,40\nWest,all,9\n"))

@@ -3,11 +3,11 @@
 // A table is only ever offered for number n once it's been screened against releases 1 to n - 1,
 // and only one table can get that number. So of any two releases, the later has seen the earlier.
 import ./disclosure { Cell, is_tiny, leaks }
-import ./history { History }
+import ./history { History, were_read }
+import ./policy { Policy }
 import ./release_folder { Release, ReleaseFolder }
 import ./screening { Verdict, is_safe, screen }
-import ./seen { Seen }
-import ./tables { Row, Table }
+import ./tables { Row, Table, cell_in, is_labeled }
 
 // A table's verdicts, and how they changed as other releases got there first.
 pub data Draft {
@@ -20,11 +20,14 @@ pub data Draft {
 pub data Outcome { number: Size, is_repeat: Bool, draft: Draft, withdrawn: Set<Size> }
 
 pub fn release(folder: ReleaseFolder, table: Table, analyst: Str, title: Str) -> Outcome {
+  proved require is_labeled(table.labels, table.cells, folder.policy)
+
   var listing = folder.listing()
   var history = History.read(folder, listing.latest)
   var draft = Draft { verdicts: screen(history.seen, table.cells) }
   loop {
     invariant is_safe(history.seen, table.cells, draft.verdicts)
+    invariant identical(history.policy, folder.policy)
 
     number = history.size + 1
     offer = Release {
@@ -52,17 +55,33 @@ pub fn release(folder: ReleaseFolder, table: Table, analyst: Str, title: Str) ->
   }
 }
 
-// Every count in these rows is the table's own, isn't tiny, and leaks with no other, old or new.
-spec fn may_be_seen(rows: [Row], cells: [Cell], seen: Seen) -> Bool {
-  rows.size == cells.size and every index, row in rows {
-    if row.count is some(count) {
-      count == cells[index].count
-        and not is_tiny(count, seen.threshold)
-        and (every other in seen.counts { not leaks(cells[index], other.cell, seen.threshold) })
-        and (every above in 0..index {
-          if rows[above].count is not none { not leaks(cells[index], cells[above], seen.threshold) }
-        })
+// No count in these rows is tiny, or leaks with another, old or new. This is about the rows as
+// they're saved, so each count's group is the one that a reader would take from its labels.
+spec fn may_be_seen(rows: [Row], earlier: [Release], folder_policy: Policy) -> Bool {
+  every index, row in rows {
+    if row.count is not none {
+      cell_in(row, folder_policy) is some(cell)
+        and not is_tiny(cell.count, folder_policy.threshold)
+        and is_clear_of(cell, rows[..index], folder_policy)
+        and every release in earlier { is_clear_of(cell, release.rows, folder_policy) }
     }
+  }
+}
+
+spec fn is_clear_of(cell: Cell, rows: [Row], folder_policy: Policy) -> Bool {
+  every row in rows {
+    if row.count is not none {
+      cell_in(row, folder_policy) is some(other) and not leaks(cell, other, folder_policy.threshold)
+    }
+  }
+}
+
+// These are the table's own rows, apart from any blanks.
+spec fn is_copy_of(rows: [Row], table: Table) -> Bool {
+  rows.size == table.cells.size and every index, row in rows {
+    row.districts == table.labels[index].districts
+      and row.ages == table.labels[index].ages
+      and (row.count is none or row.count == table.cells[index].count)
   }
 }
 
@@ -73,7 +92,8 @@ fn claim_next_number(
   offer: Release,
   table: ProofOnly<Table>,
 ) -> Bool {
-  proved require may_be_seen(offer.rows, table.cells, history.seen)
+  proved require is_copy_of(offer.rows, table)
+  proved require may_be_seen(offer.rows, history.releases, folder.policy)
   claim before ReleaseFolder.create_release(_, number, saved) {
     number == history.size + 1 and saved == offer
   }

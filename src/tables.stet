@@ -17,6 +17,23 @@ pub type Table { pub readonly labels: List<Label>, pub readonly cells: List<Cell
 pub data Row { districts: Text, ages: Text, count: Count? }
 pub Row is Json
 
+// What a row tells anyone who reads its labels by this policy. It's none for a blank.
+pub spec fn cell_in(row: Row, folder_policy: Policy) -> Cell? {
+  if row.count is some(count) and folder_policy.read_group(row.districts, row.ages) returns group {
+    Cell { group, count }
+  } else {
+    none
+  }
+}
+
+// Each cell's group is the one that its label names.
+pub spec fn is_labeled(labels: [Label], cells: [Cell], folder_policy: Policy) -> Bool {
+  labels.size == cells.size and every index, label in labels {
+    folder_policy.read_group(label.districts, label.ages) returns group
+      and group == cells[index].group
+  }
+}
+
 pub type Problem =
   | bad_csv(csv.ParseError)
   | wrong_columns
@@ -39,6 +56,8 @@ pub Problem is Shown {
 const columns: List<Text> = ["districts", "ages", "count"]
 
 pub fn Table.read(text: Str, folder_policy: Policy) -> Table {
+  claim if succeeds { is_labeled(result.labels, result.cells, folder_policy) }
+
   read_rows(text, folder_policy) catch csv.ParseError(e) { fail Problem.bad_csv(e) }
 }
 
@@ -51,6 +70,8 @@ fn read_rows(text: Str, folder_policy: Policy) -> Table {
 
   var labels = List<Label>(), cells = List<Cell>()
   while reader.next() {
+    invariant is_labeled(labels, cells, folder_policy)
+
     label = Label { districts: field(reader, "districts"), ages: field(reader, "ages") }
     group = folder_policy.read_group(label.districts, label.ages) catch problem {
       fail Problem.bad_group(reader.line, problem)
