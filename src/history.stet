@@ -45,9 +45,9 @@ spec fn is_row(published: Published, rows: [Row], folder_policy: Policy) -> Bool
 
 // Each of these is what reading the release with its number gave.
 pub spec fn were_read(releases: [Release]) -> Bool {
-  every index, release in releases {
-    any ReleaseFolder.read_release(_, number) returned saved {
-      number == index + 1 and saved == release
+  every number in 1..releases.size + 1 {
+    any ReleaseFolder.read_release(_, read_number) returned saved {
+      read_number == number and saved == releases[number - 1]
     }
   }
 }

@@ -14,6 +14,13 @@ import ./tables { Table }
 // Every release goes through the function that requires it to be safe.
 claim never uses ReleaseFolder.create_release except [publishing.claim_next_number]
 
+// A release is only saved under the folder's own policy, and once every lower number has been read
+// and found to be safe beside it. No withdrawal comes into this.
+claim before ReleaseFolder.create_release(folder, number, saved) {
+  (any ReleaseFolder.open(_) returned opened { identical(opened.policy, folder.policy) })
+    and publishing.may_be_saved(saved.rows, number, folder.policy)
+}
+
 // Files are written only by exclusive creation.
 claim never uses files except [
   files.read,
@@ -74,6 +81,10 @@ fn init(path: Path, districts: [Text], options: Init) -> Text {
 }
 
 fn read_table(file: Path, folder: ReleaseFolder) -> Table {
+  claim if succeeds {
+    tables.is_labeled(result.labels, result.cells, folder.policy)
+  }
+
   Table.read(io.read_text(file), folder.policy)
 }
 

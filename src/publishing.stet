@@ -21,13 +21,16 @@ pub data Outcome { number: Size, is_repeat: Bool, draft: Draft, withdrawn: Set<S
 
 pub fn release(folder: ReleaseFolder, table: Table, analyst: Str, title: Str) -> Outcome {
   proved require is_labeled(table.labels, table.cells, folder.policy)
+  claim before ReleaseFolder.create_release(into, number, saved) {
+    identical(into.policy, folder.policy) and may_be_saved(saved.rows, number, folder.policy)
+  }
 
   var listing = folder.listing()
   var history = History.read(folder, listing.latest)
   var draft = Draft { verdicts: screen(history.seen, table.cells) }
   loop {
     invariant is_safe(history.seen, table.cells, draft.verdicts)
-    invariant identical(history.policy, folder.policy)
+    invariant identical(history.policy, folder.policy) and were_read(history.releases)
 
     number = history.size + 1
     offer = Release {
@@ -42,6 +45,13 @@ pub fn release(folder: ReleaseFolder, table: Table, analyst: Str, title: Str) ->
       return Outcome { number: earlier, is_repeat: true, draft, withdrawn: listing.withdrawn }
     }
 
+    prove is_safe_alone(offer.rows, folder.policy)
+    prove every earlier in history.releases {
+      is_safe_beside(offer.rows, earlier.rows, folder.policy)
+    }
+
+    prove were_read(history.releases)
+    prove may_be_saved(offer.rows, number, folder.policy)
     if claim_next_number(folder, history, offer, proof_only(table)) {
       return Outcome { number, is_repeat: false, draft, withdrawn: listing.withdrawn }
     }
@@ -49,21 +59,39 @@ pub fn release(folder: ReleaseFolder, table: Table, analyst: Str, title: Str) ->
     // The newcomers are taken one at a time, to see which of them forces each blank.
     listing = folder.listing()
     while history.size < max(number, listing.latest) {
+      invariant were_read(history.releases)
+
       history.read_next(folder)
       draft.revise(screen(history.seen, table.cells), history.size)
     }
   }
 }
 
-// No count in these rows is tiny, or leaks with another, old or new. This is about the rows as
-// they're saved, so each count's group is the one that a reader would take from its labels.
-spec fn may_be_seen(rows: [Row], earlier: [Release], folder_policy: Policy) -> Bool {
+// These rows are safe by themselves, and beside what was read for every lower number.
+pub spec fn may_be_saved(rows: [Row], number: Int, folder_policy: Policy) -> Bool {
+  number >= 1 and is_safe_alone(rows, folder_policy) and every lower in 1..number {
+    any ReleaseFolder.read_release(_, read_number) returned earlier {
+      read_number == lower and is_safe_beside(rows, earlier.rows, folder_policy)
+    }
+  }
+}
+
+// No count in these rows is tiny, or leaks with another of them. This is about the rows as they're
+// saved, so each count's group is the one that a reader would take from its labels.
+spec fn is_safe_alone(rows: [Row], folder_policy: Policy) -> Bool {
   every index, row in rows {
     if row.count is not none {
       cell_in(row, folder_policy) is some(cell)
         and not is_tiny(cell.count, folder_policy.threshold)
         and is_clear_of(cell, rows[..index], folder_policy)
-        and every release in earlier { is_clear_of(cell, release.rows, folder_policy) }
+    }
+  }
+}
+
+spec fn is_safe_beside(rows: [Row], earlier: [Row], folder_policy: Policy) -> Bool {
+  every row in rows {
+    if row.count is not none {
+      cell_in(row, folder_policy) is some(cell) and is_clear_of(cell, earlier, folder_policy)
     }
   }
 }
@@ -93,9 +121,13 @@ fn claim_next_number(
   table: ProofOnly<Table>,
 ) -> Bool {
   proved require is_copy_of(offer.rows, table)
-  proved require may_be_seen(offer.rows, history.releases, folder.policy)
-  claim before ReleaseFolder.create_release(_, number, saved) {
-    number == history.size + 1 and saved == offer
+  proved require is_safe_alone(offer.rows, folder.policy)
+  proved require every earlier in history.releases {
+    is_safe_beside(offer.rows, earlier.rows, folder.policy)
+  }
+
+  claim before ReleaseFolder.create_release(into, number, saved) {
+    identical(into.policy, folder.policy) and number == history.size + 1 and saved == offer
   }
 
   folder.create_release(history.size + 1, offer)
