@@ -30,6 +30,13 @@ claim never uses files except [
   release_folder.create_once,
 ]
 
+// Each of these claims which name it creates, so nothing else can pass for a release.
+claim never uses release_folder.create_once except [
+  release_folder.set_up,
+  ReleaseFolder.create_release,
+  ReleaseFolder.create_withdrawal,
+]
+
 // Checks count tables against all that's been released, and blanks the cells that would reveal a
 // tiny group, alone or by subtracting one count from another.
 type Command =

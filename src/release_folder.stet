@@ -93,6 +93,11 @@ pub fn ReleaseFolder.open(path: Path) -> ReleaseFolder {
 pub fn ReleaseFolder.listing(self) -> Listing { list(@folder) }
 
 fn list(folder: io.Folder) -> Listing {
+  // No release or withdrawal that the folder lists is passed over.
+  claim if succeeds {
+    last io.Folder.list_names returned names and every name in names { result.accounts_for(name) }
+  }
+
   var listing = Listing {}
   for name in folder.list_names() {
     if number_in(name, "release-") is some(number) { listing.latest = max(listing.latest, number) }
@@ -107,8 +112,17 @@ fn list(folder: io.Folder) -> Listing {
   listing
 }
 
+spec fn Listing.accounts_for(self, name: Str) -> Bool {
+  (if number_in(name, "release-") is some(number) { number <= @latest })
+    and if number_in(name, "withdrawal-") is some(number) {
+      number <= @latest and @withdrawn.has(number)
+    }
+}
+
 // Reads a release that's known to have been made.
 pub fn ReleaseFolder.read_release(self, number: Size) -> Release {
+  claim if succeeds { was_read(release_name(number), result) }
+
   read_saved<Release>(@folder, release_name(number))
     else fail Problem.missing(@name_of_release(number))
 }
@@ -119,6 +133,14 @@ pub fn ReleaseFolder.name_of_release(self, number: Size) -> Text {
 
 // Returns false, and saves nothing, if someone else has that number.
 pub fn ReleaseFolder.create_release(self, number: Size, release: Release) -> Bool {
+  claim before create_once(_, _, name, contents) {
+    name == release_name(number) and json.spells(contents, release)
+  }
+
+  claim if succeeds {
+    last create_once returned is_created and result == is_created
+  }
+
   create_once(@path, @folder, release_name(number), json.encode(release))
 }
 
@@ -128,6 +150,8 @@ pub fn ReleaseFolder.read_withdrawal(self, number: Size) -> Withdrawal? {
 
 // Returns false, and saves nothing, if that release has been withdrawn already.
 pub fn ReleaseFolder.create_withdrawal(self, number: Size, withdrawal: Withdrawal) -> Bool {
+  claim before create_once(_, _, name, _) { name == withdrawal_name(number) }
+
   create_once(@path, @folder, withdrawal_name(number), json.encode(withdrawal))
 }
 
@@ -152,6 +176,23 @@ fn read_saved<T: Json + Owned>(folder: io.Folder, name: Str) -> T? {
 // A draft that loses its name may hold counts that aren't safe beside the winner's. So it's written
 // in a folder that only its author can enter, which keeps it private even if the program is killed.
 fn create_once(path: Path, folder: io.Folder, name: Str, contents: Str) -> Bool {
+  // The name is only taken by a rename that replaces nothing, once the whole draft is on the disk.
+  claim before io.Folder.rename_new(_, _, to, durable, _) {
+    to == name and durable and io.File.sync returned _
+  }
+
+  claim before io.File.sync(_) { io.File.add returned _ }
+  claim before io.File.add(_, data) { data == (contents + "\n").bytes and not io.File.add called }
+  claim if succeeds { result == (io.Folder.rename_new returned _) }
+  claim never uses files except [
+    file_changes.with_temp_folder_in,
+    file_details.set_metadata,
+    io.File.add,
+    io.File.sync,
+    io.Folder.create_new,
+    io.Folder.rename_new,
+  ]
+
   file_changes.with_temp_folder_in(path, (_, drafts) => {
     draft = drafts.create_new(name, replacing: none)
     draft.add(contents + "\n")
@@ -166,4 +207,11 @@ fn create_once(path: Path, folder: io.Folder, name: Str, contents: Str) -> Bool 
 
     true
   })
+}
+
+// What `create_once` writes for a release or a policy is read back as the same value.
+pub proof fn reads_back(contents: Str, file: Str, release: Release, terms: Terms) {
+  require file == contents + "\n"
+  claim if json.spells(contents, release) { json.decode_saved<Release>(file) == release }
+  claim if json.spells(contents, terms) { json.decode_saved<Terms>(file) == terms }
 }
