@@ -305,6 +305,20 @@ test "a release that frees one row is named for the blank that this causes" with
   })
 }
 
+test "a blank that a later release frees again isn't reported" with scenarios {
+  with_empty_disk(() => {
+    rows = "North,0-17,40\nNorth,0-64,44\nNorth,all,48\n"
+    expect report_when_overtaken(rows, ["North,0-17,36\n", "North,18-64,41\n"]) == """
+      Released as number 3: 1 published, 2 blanked.
+      Release 1 got there first, and forced a blank in row 1.
+      Release 2 got there first, and forced a blank in row 2.
+        row 1 (North, ages 0-17): too close to row 1 of release 1
+        row 2 (North, ages 0-64): too close to row 1 of release 2
+      {privacy}{caveat}
+      """
+  })
+}
+
 test "three analysts at once publish only one of three counts that clash" with scenarios {
   with_folder(() => {
     commands = [

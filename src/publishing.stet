@@ -10,12 +10,22 @@ import ./screening { Verdict, is_safe, screen }
 import ./tables { Row, Table, cell_in, is_labeled }
 
 // A table's verdicts, and how they changed as other releases got there first.
-pub data Draft {
-  verdicts: List<Verdict>,
-  overtaken_by: List<Size> = [],
+pub type Draft {
+  pub readonly verdicts: List<Verdict>,
+  pub readonly overtaken_by: List<Size> = [],
   // for each additional blank's row, the release that forced it
-  forced_by: Map<Size, Size> = Map(),
+  pub readonly forced_by: Map<Size, Size> = Map(),
+  first_verdicts: ProofOnly<List<Verdict>>,
 }
+  // A release is only named for a blank that's there, and only if it got there first.
+  claim every row, newcomer in @forced_by {
+    row < @verdicts.size and @verdicts[row] is not :publish and @overtaken_by.has(newcomer)
+  }
+
+  // One is named for every blank that the first screening didn't have.
+  claim @first_verdicts.size == @verdicts.size and every row, verdict in @verdicts {
+    if @first_verdicts[row] is :publish and verdict is not :publish { @forced_by.has(row) }
+  }
 
 pub data Outcome { number: Size, is_repeat: Bool, draft: Draft, withdrawn: Set<Size> }
 
@@ -27,7 +37,7 @@ pub fn release(folder: ReleaseFolder, table: Table, analyst: Str, title: Str) ->
 
   var listing = folder.listing()
   var history = History.read(folder, listing.latest)
-  var draft = Draft { verdicts: screen(history.seen, table.cells) }
+  var draft = Draft.new(screen(history.seen, table.cells))
   loop {
     invariant is_safe(history.seen, table.cells, draft.verdicts)
     invariant identical(history.policy, folder.policy) and were_read(history.releases)
@@ -151,9 +161,27 @@ fn find_repeat(
   none
 }
 
+fn Draft.new(take verdicts: List<Verdict>) -> Draft {
+  Draft { first_verdicts: proof_only(verdicts), verdicts }
+}
+
 // A newcomer can also free a row, by blanking the row that it was too close to. If the freed row
 // then blanks a third, the newcomer has forced that blank too.
 fn Draft.revise(edit self, take verdicts: List<Verdict>, newcomer: Size) {
+  proved require verdicts.size == @verdicts.size
+  claim @verdicts == old verdicts and @overtaken_by == old @overtaken_by + [newcomer]
+
+  // A blank is put down to the release that turned it from a count into a blank.
+  claim every row, verdict in @verdicts {
+    if verdict is not :publish {
+      if (old @verdicts)[row] is :publish {
+        @forced_by.get(row) == newcomer
+      } else {
+        @forced_by.get(row) == (old @forced_by).get(row)
+      }
+    }
+  }
+
   for row, verdict in verdicts {
     if verdict is :publish {
       _ = @forced_by.swap_remove(row)
