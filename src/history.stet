@@ -26,6 +26,20 @@ pub type History {
       and is_row(other, @releases[other.place.release - 1].rows, @policy)
   }
 
+  // Each release is listed under its own analyst and title, and under no others.
+  claim every heading, numbers in @numbers_by_heading {
+    every number in numbers {
+      1 <= number <= @releases.size and heading_of(@releases[number - 1]) == heading
+    }
+  }
+
+  claim every index, release in @releases {
+    @numbers_by_heading.get(heading_of(release)) is some(numbers)
+      and any number in numbers { number == index + 1 }
+  }
+
+pub spec fn heading_of(release: Release) -> (Text, Text) { (release.analyst, release.title) }
+
 spec fn has_rows(counts: [Published], number: Int, rows: [Row], folder_policy: Policy) -> Bool {
   every index, row in rows {
     if row.count is not none {
@@ -132,5 +146,15 @@ fn published_in(rows: [Row], number: Size, folder_policy: Policy) -> List<Publis
 
 // Returns the numbers of the releases that have this one's analyst and title.
 pub fn History.namesakes(self, release: Release) -> List<Size> {
+  claim every number in result {
+    1 <= number <= @size and heading_of(@releases[number - 1]) == heading_of(release)
+  }
+
+  claim every index, earlier in @releases {
+    if heading_of(earlier) == heading_of(release) {
+      any number in result { number == index + 1 }
+    }
+  }
+
   @numbers_by_heading.get((release.analyst, release.title)) else []
 }

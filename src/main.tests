@@ -382,6 +382,36 @@ test "the same table takes no new number, unless it was withdrawn" with scenario
   })
 }
 
+test "a table isn't a repeat if its title, a label or a published count differs" with scenarios {
+  with_folder(() => {
+    _ = release_rows("ann", "North,all,40\n")
+    (title, row) = each(
+      ("Deaths", "North,all,40\n"),
+      ("cases", "North,all,40\n"),
+      ("Cases", "South,all,40\n"),
+      ("Cases", "North,0+,40\n"),
+      ("Cases", "North,all,50\n"),
+    )
+
+    second = prepare("ann", row).replace("Cases", title)
+    expect output_of(second).starts_with("Released as number 2:")
+    expect output_of(second).starts_with("Already released as number 2:")
+    expect output_of("show shared 2") == header + row
+  })
+}
+
+test "the same table, released twice at once, takes one number" with scenarios {
+  with_folder(() => {
+    command = prepare("ann", "North,all,40\n")
+    reports = simulate(only: [], () => tasks.map_index(2, _ => output_of(command)))
+    expect reports.map(report => report.lines()[0]).sorted() == [
+      "Already released as number 1: 1 published, 0 blanked.",
+      "Released as number 1: 1 published, 0 blanked.",
+    ]
+    expect run_command("show shared 2") == refusal("there's no release 2")
+  })
+}
+
 test "whatever fails, a table is released whole and once, or not at all" with scenarios {
   with_folder(() => {
     _ = release_rows("ann", "North,all,40\n")

@@ -3,7 +3,7 @@
 // A table is only ever offered for number n once it's been screened against releases 1 to n - 1,
 // and only one table can get that number. So of any two releases, the later has seen the earlier.
 import ./disclosure { Cell, is_tiny, leaks }
-import ./history { History, were_read }
+import ./history { History, heading_of, were_read }
 import ./policy { Policy }
 import ./release_folder { Release, ReleaseFolder }
 import ./screening { Verdict, is_safe, screen }
@@ -152,13 +152,41 @@ fn find_repeat(
   withdrawn: Set<Size>,
   offer: Release,
 ) -> Size? {
-  for number in history.namesakes(offer) {
+  claim if succeeds and result is some(number) {
+    1 <= number <= history.size
+      and heading_of(history.releases[number - 1]) == heading_of(offer)
+      and not withdrawn.has(number)
+      and last ReleaseFolder.read_release(_, read_number) returned earlier
+      and read_number == number
+      and earlier.rows == offer.rows
+  }
+
+  claim if succeeds and result is none {
+    every index, namesake in history.releases {
+      if heading_of(namesake) == heading_of(offer) and not withdrawn.has(index + 1) {
+        has_other_rows(index + 1, offer.rows)
+      }
+    }
+  }
+
+  namesakes = history.namesakes(offer)
+  for done, number in namesakes {
+    invariant every tried in namesakes[..done] {
+      withdrawn.has(tried) or has_other_rows(tried, offer.rows)
+    }
+
     if not withdrawn.has(number) and folder.read_release(number).rows == offer.rows {
       return number
     }
   }
 
   none
+}
+
+spec fn has_other_rows(number: Int, rows: [Row]) -> Bool {
+  any ReleaseFolder.read_release(_, read_number) returned earlier {
+    read_number == number and earlier.rows != rows
+  }
 }
 
 fn Draft.new(take verdicts: List<Verdict>) -> Draft {
