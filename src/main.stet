@@ -96,6 +96,19 @@ fn read_table(file: Path, folder: ReleaseFolder) -> Table {
 }
 
 fn check_table(folder: ReleaseFolder, file: Path) -> Text {
+  // It screens the table as a release would, against every release that's listed.
+  claim before report.of_check(reported, verdicts, withdrawn) {
+    last read_table returned given
+      and last ReleaseFolder.listing returned listed
+      and last History.read returned past
+      and past.size == listed.latest
+      and reported == given
+      and verdicts == screen(past.seen, given.cells)
+      and withdrawn == listed.withdrawn
+  }
+
+  claim never uses files except [files.read]
+
   table = read_table(file, folder)
   listing = folder.listing()
   history = History.read(folder, listing.latest)

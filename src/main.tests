@@ -196,6 +196,37 @@ test "a check says what would be blanked, and saves nothing" with scenarios {
   })
 }
 
+test "a check gives the reasons that a release would, for every earlier release" with scenarios {
+  with_folder(() => {
+    for row in ["North,all,40\n", "South,all,50\n", "East,all,60\n"] {
+      _ = release_rows("ann", row)
+    }
+
+    _ = output_of("withdraw shared 2 --analyst ann --reason Miscounted")
+    command = prepare("bob", "East,18+,59\nSouth,18+,49\nNorth,18+,39\nNorth,65+,9\n")
+    reasons = """
+      1 published, 3 blanked.
+        row 1 (East, ages 18+): too close to row 1 of release 3
+        row 2 (South, ages 18+): too close to row 1 of release 2 (withdrawn, but already seen)
+        row 3 (North, ages 18+): too close to row 1 of release 1
+      {privacy}{caveat}
+      """
+    expect output_of("check shared bob.csv") == "Nothing was released. As things stand: {reasons}"
+    expect output_of(command) == "Released as number 4: {reasons}"
+  })
+}
+
+test "a check is refused while an earlier release can't be read" with scenarios {
+  with_folder(() => {
+    _ = release_rows("ann", "North,all,40\n")
+    _ = release_rows("bob", "South,all,50\n")
+    write_file("shared/release-000002.json", "")
+    outcome = run_command("check shared ann.csv")
+    expect outcome.exit_code == 1 and outcome.stdout == ""
+    expect outcome.stderr.starts_with(`safe-tables: "shared/release-000002.json" is damaged`)
+  })
+}
+
 test "the list has a line for each release" with scenarios {
   with_folder(() => {
     _ = release_rows("ann", "North,all,40\nEast,all,1\nSouth,all,0\n")

@@ -35,11 +35,33 @@ pub fn release(folder: ReleaseFolder, table: Table, analyst: Str, title: Str) ->
     identical(into.policy, folder.policy) and may_be_saved(saved.rows, number, folder.policy)
   }
 
+  // The number and the verdicts that are reported are those of what was saved.
+  claim if succeeds and not result.is_repeat {
+    last ReleaseFolder.create_release(_, number, saved) returned true
+      and number == result.number
+      and saved.analyst == analyst
+      and saved.title == title
+      and saved.rows == table.blanked(result.draft.verdicts)
+  }
+
+  // It takes one number at most, and none for a repeat.
+  claim before ReleaseFolder.create_release(_, _, _) {
+    not ReleaseFolder.create_release returned true
+  }
+
+  claim if succeeds and result.is_repeat {
+    last find_repeat returned repeat
+      and repeat == result.number
+      and not ReleaseFolder.create_release returned true
+  }
+
   var listing = folder.listing()
   var history = History.read(folder, listing.latest)
   var draft = Draft.new(screen(history.seen, table.cells))
   loop {
     invariant is_safe(history.seen, table.cells, draft.verdicts)
+    invariant draft.verdicts == screen(history.seen, table.cells)
+    invariant not ReleaseFolder.create_release returned true
     invariant identical(history.policy, folder.policy) and were_read(history.releases)
 
     number = history.size + 1
@@ -70,6 +92,7 @@ pub fn release(folder: ReleaseFolder, table: Table, analyst: Str, title: Str) ->
     listing = folder.listing()
     while history.size < max(number, listing.latest) {
       invariant were_read(history.releases)
+      invariant draft.verdicts == screen(history.seen, table.cells)
 
       history.read_next(folder)
       draft.revise(screen(history.seen, table.cells), history.size)
@@ -131,6 +154,7 @@ fn claim_next_number(
   table: ProofOnly<Table>,
 ) -> Bool {
   proved require is_copy_of(offer.rows, table)
+  proved require offer.rows == table.blanked(screen(history.seen, table.cells))
   proved require is_safe_alone(offer.rows, folder.policy)
   proved require every earlier in history.releases {
     is_safe_beside(offer.rows, earlier.rows, folder.policy)
@@ -138,6 +162,13 @@ fn claim_next_number(
 
   claim before ReleaseFolder.create_release(into, number, saved) {
     identical(into.policy, folder.policy) and number == history.size + 1 and saved == offer
+  }
+
+  claim if succeeds {
+    last ReleaseFolder.create_release(_, number, saved) returned is_created
+      and number == history.size + 1
+      and saved == offer
+      and result == is_created
   }
 
   folder.create_release(history.size + 1, offer)

@@ -90,14 +90,16 @@ pub fn ReleaseFolder.open(path: Path) -> ReleaseFolder {
   ReleaseFolder { path, folder, policy: folder_policy }
 }
 
-pub fn ReleaseFolder.listing(self) -> Listing { list(@folder) }
-
-fn list(folder: io.Folder) -> Listing {
+pub fn ReleaseFolder.listing(self) -> Listing {
   // No release or withdrawal that the folder lists is passed over.
   claim if succeeds {
     last io.Folder.list_names returned names and every name in names { result.accounts_for(name) }
   }
 
+  list(@folder)
+}
+
+fn list(folder: io.Folder) -> Listing {
   var listing = Listing {}
   for name in folder.list_names() {
     if number_in(name, "release-") is some(number) { listing.latest = max(listing.latest, number) }
