@@ -97,12 +97,12 @@ fn read_table(file: Path, folder: ReleaseFolder) -> Table {
 
 fn check_table(folder: ReleaseFolder, file: Path) -> Text {
   // It screens the table as a release would, against every release that's listed.
-  claim before report.of_check(reported, verdicts, withdrawn) {
+  claim before report.of_check(labels, verdicts, withdrawn) {
     last read_table returned given
       and last ReleaseFolder.listing returned listed
       and last History.read returned past
       and past.size == listed.latest
-      and reported == given
+      and labels == given.labels
       and verdicts == screen(past.seen, given.cells)
       and withdrawn == listed.withdrawn
   }
@@ -112,12 +112,13 @@ fn check_table(folder: ReleaseFolder, file: Path) -> Text {
   table = read_table(file, folder)
   listing = folder.listing()
   history = History.read(folder, listing.latest)
-  report.of_check(table, screen(history.seen, table.cells), listing.withdrawn)
+  report.of_check(table.labels, screen(history.seen, table.cells), listing.withdrawn)
 }
 
 fn release(folder: ReleaseFolder, file: Path, heading: Heading) -> Text {
   table = read_table(file, folder)
-  report.of_release(table, publishing.release(folder, table, heading.analyst, heading.title))
+  outcome = publishing.release(folder, table, heading.analyst, heading.title)
+  report.of_release(table.labels, outcome)
 }
 
 fn find_release(folder: ReleaseFolder, number: ReleaseNumber) -> Release {
@@ -126,6 +127,16 @@ fn find_release(folder: ReleaseFolder, number: ReleaseNumber) -> Release {
 }
 
 fn show(folder: ReleaseFolder, number: ReleaseNumber) -> Text {
+  // It shows that release's saved rows, only if it isn't withdrawn, and after a sync.
+  claim if succeeds {
+    last ReleaseFolder.read_release(_, read_number) returned saved
+      and read_number == number
+      and result == tables.to_csv(saved.rows)
+      and last ReleaseFolder.read_withdrawal(_, asked_number) returned none
+      and asked_number == number
+      and io.Folder.sync returned _
+  }
+
   rows = find_release(folder, number).rows
   if folder.read_withdrawal(number) is some(withdrawal) {
     fail error.other("release {number} was withdrawn: {withdrawal.reason}")
@@ -164,6 +175,11 @@ fn withdraw(folder: ReleaseFolder, number: ReleaseNumber, options: Withdraw) -> 
 }
 
 fn run(command: Command) -> Text {
+  // Every report ends by saying that only pairs were checked.
+  claim if succeeds and command is :check(_, _) | :release(_, _, _) | :list(_) {
+    result.ends_with(report.caveat)
+  }
+
   match command {
     :init(folder, districts, options) => init(folder.path(), districts, options)
     :check(folder, table) => check_table(ReleaseFolder.open(folder.path()), table.path())

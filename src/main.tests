@@ -142,6 +142,34 @@ test "a released count is read back as just the group that it was released for" 
   })
 }
 
+test "nothing that's printed or saved depends on the counts that were blanked" with scenarios {
+  with_empty_disk(() => {
+    var traces = List<List<Text>>()
+    for index, (tiny, near_old, near_new) in [(1, 36, 56), (4, 44, 64)] {
+      folder = "shared{index}"
+      commands = [
+        init_command,
+        prepare("ann", "North,all,40\n"),
+        "check shared bob.csv",
+        prepare(
+          "bob",
+          "East,all,{tiny}\nNorth,18+,{near_old}\nSouth,all,60\nSouth,18+,{near_new}\n",
+        ),
+        "show shared 2",
+        "list shared",
+      ]
+
+      printed = commands.map(command => output_of(command.replace("shared", folder)))
+      saved = read_file("{folder}/release-000002.json") else panic("it was released")
+      (_, saved_rows) = saved.cut_text(`"rows"`)
+      traces.push(printed + [copy saved_rows else panic("it has rows")])
+    }
+
+    expect traces[0] == traces[1]
+    expect traces[0][3].starts_with("Released as number 2: 1 published, 3 blanked.")
+  })
+}
+
 test "a table that's refused takes no number" with scenarios {
   with_folder(() => {
     expect run_command(prepare("ann", "North,all,40\nWest,all,9\n"))

@@ -1,4 +1,5 @@
-// What an analyst is told about a table. A report names rows and releases, and never a count.
+// What an analyst is told about a table. A report names rows and releases, and never a count, so
+// it's given only the table's labels.
 import printf
 import time
 import unicode
@@ -6,24 +7,24 @@ import ./disclosure { Threshold }
 import ./publishing { Draft, Outcome }
 import ./release_folder { Release, Withdrawal }
 import ./screening { Verdict }
-import ./tables { Table }
+import ./tables { Label }
 
-const caveat =
+pub const caveat =
   "Only pairs of counts were checked. Three or more together may still reveal a tiny group.\n"
 
 const privacy = "Keep this report to yourself, since its reasons narrow down the blanked counts.\n"
 
-pub fn of_check(table: Table, verdicts: [Verdict], withdrawn: Set<Size>) -> Text {
+pub fn of_check(labels: [Label], verdicts: [Verdict], withdrawn: Set<Size>) -> Text {
   "Nothing was released. As things stand: {totals(verdicts)}.\n"
-    + blanks(table, verdicts, withdrawn)
+    + blanks(labels, verdicts, withdrawn)
     + caveat
 }
 
-pub fn of_release(table: Table, outcome: Outcome) -> Text {
+pub fn of_release(labels: [Label], outcome: Outcome) -> Text {
   verb = if outcome.is_repeat { "Already released" } else { "Released" }
   "{verb} as number {outcome.number}: {totals(outcome.draft.verdicts)}.\n"
     + rechecks(outcome.draft)
-    + blanks(table, outcome.draft.verdicts, outcome.withdrawn)
+    + blanks(labels, outcome.draft.verdicts, outcome.withdrawn)
     + caveat
 }
 
@@ -70,11 +71,11 @@ fn totals(verdicts: [Verdict]) -> Text {
   "{published} published, {verdicts.size - published} blanked"
 }
 
-fn blanks(table: Table, verdicts: [Verdict], withdrawn: Set<Size>) -> Text {
+fn blanks(labels: [Label], verdicts: [Verdict], withdrawn: Set<Size>) -> Text {
   var lines = ""
   for row, verdict in verdicts {
     why = reason(verdict, withdrawn) else continue
-    label = table.labels[row]
+    label = labels[row]
     group = printf.replace_control_chars("{label.districts}, ages {label.ages}")
     lines.add("  row {row + 1} ({group}): {why}\n")
   }
