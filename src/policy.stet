@@ -13,9 +13,24 @@ pub type Policy {
   district_positions: Map<Text, Size>,  // by `unicode.name_key`
   bands: List<Ages>,
 }
+  claim @district_positions.size > 0 and @bands.size > 0
+  claim are_in_step(@bands)
 
 // `last` is none if there's no upper end.
 data Ages { first: Int, last: Int? }
+
+spec fn Ages.has(self, age: Int) -> Bool {
+  @first <= age and if @last is some(last) { age <= last }
+}
+
+// No band is empty, each starts right after the one before it, and no two share an age.
+spec fn are_in_step(bands: [Ages]) -> Bool {
+  every position, band in bands {
+    band.has(band.first)
+      and (if position > 0 { bands[position - 1].last == band.first - 1 })
+      and every lower in bands[..position] { lower.last is some(last) and last < band.first }
+  }
+}
 
 pub type Problem =
   | empty
@@ -47,6 +62,13 @@ const everyone = "all"
 pub fn Policy.new(terms: Terms) -> Policy {
   claim if succeeds { result.threshold == terms.threshold }
 
+  // Each district has a position of its own, and each band has the ages that were given.
+  claim if succeeds {
+    every position, name in terms.districts { result.position_of(name) == position }
+  }
+
+  claim if succeeds { result.has_bands(terms.age_bands) }
+
   if terms.districts.is_empty() or terms.age_bands.is_empty() { fail Problem.empty }
 
   var district_positions = Map<Text, Size>()
@@ -77,16 +99,65 @@ pub fn Policy.new(terms: Terms) -> Policy {
   Policy { threshold: terms.threshold, district_positions, bands }
 }
 
+pub spec fn Policy.position_of(self, district: Str) -> Size? {
+  @district_positions.get(unicode.name_key(district))
+}
+
+pub spec fn Policy.has_bands(self, texts: [Text]) -> Bool {
+  @bands.size == texts.size
+    and every position, text in texts { parse_ages(text) == @bands[position] }
+}
+
+// The text is "all", or has the name of the district at this position.
+pub spec fn Policy.names_district(self, text: Str, position: Size) -> Bool {
+  if means_everyone(text) {
+    @district_positions.values().has(position)
+  } else {
+    any name in text.split(';') { @position_of(name) == position }
+  }
+}
+
+// The text is "all", or has a range that takes in the band at this position.
+pub spec fn Policy.names_band(self, text: Str, position: Size) -> Bool {
+  if means_everyone(text) {
+    position < @bands.size
+  } else {
+    any run in text.split(';') { @is_in_run(run, position) }
+  }
+}
+
+spec fn Policy.is_in_run(self, run: Str, position: Size) -> Bool {
+  position < @bands.size and parse_ages(run) is some(ages) and ages.has(@bands[position].first)
+}
+
 // Reads a group such as "North;South" and "0-17;65+". Either may be "all".
 pub fn Policy.read_group(self, districts: Str, ages: Str) -> Group {
+  claim if succeeds {
+    every position: Size {
+      result.districts.has(position) == @names_district(districts, position)
+        and result.bands.has(position) == @names_band(ages, position)
+    }
+  }
+
   Group.of(@read_districts(districts), @read_bands(ages)) else panic("neither list is ever empty")
 }
 
 fn Policy.read_districts(self, text: Str) -> List<Size> {
+  claim if succeeds {
+    result.size > 0
+      and every position: Size { result.has(position) == @names_district(text, position) }
+  }
+
   if means_everyone(text) { return @district_positions.values() }
 
   var positions = Set<Size>()
-  for name in text.split(';') {
+  spec names = text.split(';').remaining()
+  for done, name in text.split(';') {
+    invariant done <= names.size and _rest.remaining() == names[done..]
+    invariant every position: Size {
+      positions.has(position) == any earlier in names[..done] { @position_of(earlier) == position }
+    }
+
     position = @district_positions.get(unicode.name_key(name))
       else fail Problem.unknown_district(name.trim())
     if not positions.add(position) { fail Problem.repeated_district(name.trim()) }
@@ -96,15 +167,33 @@ fn Policy.read_districts(self, text: Str) -> List<Size> {
 }
 
 fn Policy.read_bands(self, text: Str) -> List<Size> {
+  claim if succeeds {
+    result.size > 0 and every position: Size { result.has(position) == @names_band(text, position) }
+  }
+
   if means_everyone(text) { return List.filled_by(@bands.size, position => position) }
 
   var positions = Set<Size>()
-  for run in text.split(';') {
+  spec runs = text.split(';').remaining()
+  for done, run in text.split(';') {
+    invariant done <= runs.size and _rest.remaining() == runs[done..]
+    invariant done == 0 or positions.size > 0
+    invariant every position: Size {
+      positions.has(position) == any earlier in runs[..done] { @is_in_run(earlier, position) }
+    }
+
     ages = parse_ages(run) else fail Problem.bad_ages(run.trim())
     first = @bands.find_where(band => band.first == ages.first)
     last = @bands.find_where(band => band.last == ages.last)
     (some(from), some(to)) = (first, last) else fail Problem.not_whole_bands(run.trim())
+    prove from <= to
+    prove every position: Size { @is_in_run(run, position) == (from <= position <= to) }
+    spec before = positions
     for position in from..=to {
+      invariant every other: Size {
+        positions.has(other) == (before.has(other) or from <= other < position)
+      }
+
       if not positions.add(position) { fail Problem.repeated_ages(run.trim()) }
     }
   }

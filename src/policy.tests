@@ -53,3 +53,19 @@ test "no text makes reading a group panic" (districts: Text, ages: Text) {
   _ = sample_policy().read_group(districts, "all") catch _ {}
   _ = sample_policy().read_group("all", ages) catch _ {}
 }
+
+test "a range is accepted just when it's a run of whole bands, and then has just those" {
+  policy = policy_of(["A"], ["1", "2-4", "5-9", "10+"])
+  band_of_age: [Size?] = [none, 0, 1, 1, 1, 2, 2, 2, 2, 2, 3, 3]
+  first = each(0..=11)
+  for last in first..=12 {
+    is_open = last == 12
+    ages = if is_open { "{first}+" } else { "{first}-{last}" }
+    if first is 1 | 2 | 5 | 10 and (is_open or last is 1 | 4 | 9) {
+      bands = Set.of(band_of_age[first..min(last + 1, 12)].filter_map(band => band))
+      expect policy.read_group("A", ages) == cell([0], bands.keys(), 0).group
+    } else {
+      expect policy.read_group("A", ages) fails :not_whole_bands(_)
+    }
+  }
+}
