@@ -8,6 +8,7 @@ import server/scenarios {
   CommandResult, check_all_or_nothing, check_concurrent, power_loss, read_file, remove_file,
   run_command, start_command, write_file,
 }
+import ./model { Model, Samples, to_rows }
 
 const init_command = "init shared --threshold 5 --age-bands 0-17,18-64,65+ North South East"
 
@@ -536,5 +537,57 @@ test "wherever a release is killed, others can't read a count that wasn't publis
     }
 
     expect files_with_a_count == 1
+  })
+}
+
+// ## Against a plain model
+
+type SmallThreshold = Int where 2 <= it <= 12
+type SmallNumber = Int where 1 <= it <= 4
+type Author = ann | bob
+type Title = cases | deaths
+
+// A step is about the latest table, so the same one is often checked, or released more than once.
+type Step = release(Author, Title) | check | withdraw(SmallNumber)
+type Steps = List<Step> where 1 <= it.size <= 4
+type Work = List<(Samples, Steps)> where it.size <= 6
+
+// Puts the closing notes after a model's lines.
+fn whole_report(lines: [Text]) -> Text {
+  has_blanks = lines.any(line => line.starts_with("  row"))
+  lines.join("\n") + "\n" + (if has_blanks { privacy } else { "" }) + caveat
+}
+
+test "every command agrees with a plain model" (threshold: SmallThreshold, work: Work)
+    with scenarios {
+  with_empty_disk(() => {
+    _ = output_of(init_command.replace("threshold 5", "threshold {threshold}"))
+    var model = Model.new(threshold)
+    for (samples, steps) in work {
+      write_file("table.csv", header + to_rows(samples))
+      for step in steps {
+        match step {
+          :release(author, title) => {
+            heading = "--analyst {author} --title {title}"
+            expect output_of("release shared table.csv {heading}")
+              == whole_report(model.release(heading, samples))
+          }
+          :check => expect output_of("check shared table.csv") == whole_report(model.check(samples))
+          :withdraw(number) => {
+            outcome = run_command("withdraw shared {number} --analyst cat --reason Other")
+            expect outcome.exit_code == if model.withdraw(number) { 0 } else { 1 }
+          }
+        }
+      }
+    }
+
+    for number in 1..=model.latest() + 1 {
+      shown = run_command("show shared {number}")
+      if model.show(number) is some(rows) {
+        expect shown.exit_code == 0 and shown.stdout.replace(`"`, "") == header + rows
+      } else {
+        expect shown.exit_code == 1 and shown.stdout == ""
+      }
+    }
   })
 }
