@@ -591,3 +591,18 @@ test "every command agrees with a plain model" (threshold: SmallThreshold, work:
     }
   })
 }
+
+type Rivals = List<Samples> where 1 <= it.size <= 3
+
+test "the loser of any race is told what a plain model would say" (samples: Samples, rivals: Rivals)
+    with scenarios {
+  with_empty_disk(() => {
+    var model = Model.new(5)
+    for rival in rivals { _ = model.release("bob", rival) }
+    rechecks = model.rechecks(samples)
+    lines = model.release("ann", samples)
+    tables = rivals.map(rival => to_rows(rival))
+    expect report_when_overtaken(to_rows(samples), tables.map(table => table[..]))
+      == whole_report(lines[..1] + rechecks + lines[1..])
+  })
+}

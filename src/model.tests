@@ -106,6 +106,29 @@ pub fn Model.release(edit self, heading: Str, samples: [Sample]) -> List<Text> {
   lines
 }
 
+// What's said to an analyst whom every release so far has overtaken. A release forced a blank if
+// the row would have been published just before it, and at no time since.
+pub fn Model.rechecks(self, samples: [Sample]) -> List<Text> {
+  reasons_after = List.filled_by(@entries.size + 1, size => {
+    Model { threshold: @threshold, entries: copy @entries[..size] }.reasons(samples)
+  })
+
+  var lines = List<Text>()
+  for number in 1..=@entries.size {
+    var rows = List<Text>()
+    for row in 0..samples.size {
+      if reasons_after.find_last_where(reasons => reasons[row] is none) == number - 1 {
+        rows.push("row {row + 1}")
+      }
+    }
+
+    forced = if rows.is_empty() { "no more blanks" } else { "a blank in " + rows.join(", ") }
+    lines.push("Release {number} got there first, and forced {forced}.")
+  }
+
+  lines
+}
+
 // Returns false if there's no such release.
 pub fn Model.withdraw(edit self, number: Int) -> Bool {
   edit entry = @entries.get(number - 1) else return false
