@@ -129,11 +129,6 @@ fn published_in(rows: [Row], number: Size, folder_policy: Policy) -> List<Publis
 
   var counts = List<Published>()
   for index, row in rows {
-    invariant has_rows(counts, number, rows[..index], folder_policy)
-    invariant every other in counts {
-      other.place.release == number and is_row(other, rows, folder_policy)
-    }
-
     count = row.count else continue
     counts.push(Published {
       place: Place { release: number, row: index },

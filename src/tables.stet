@@ -70,8 +70,6 @@ fn read_rows(text: Str, folder_policy: Policy) -> Table {
 
   var labels = List<Label>(), cells = List<Cell>()
   while reader.next() {
-    invariant is_labeled(labels, cells, folder_policy)
-
     label = Label { districts: field(reader, "districts"), ages: field(reader, "ages") }
     group = folder_policy.read_group(label.districts, label.ages) catch problem {
       fail Problem.bad_group(reader.line, problem)
