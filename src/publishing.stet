@@ -46,13 +46,13 @@ pub fn release(folder: ReleaseFolder, table: Table, analyst: Str, title: Str) ->
 
   // It takes one number at most, and none for a repeat.
   claim before ReleaseFolder.create_release(_, _, _) {
-    not ReleaseFolder.create_release returned true
+    ReleaseFolder.create_release never returned true
   }
 
   claim if succeeds and result.is_repeat {
     last find_repeat returned repeat
       and repeat == result.number
-      and not ReleaseFolder.create_release returned true
+      and ReleaseFolder.create_release never returned true
   }
 
   var listing = folder.listing()
@@ -61,7 +61,7 @@ pub fn release(folder: ReleaseFolder, table: Table, analyst: Str, title: Str) ->
   loop {
     invariant is_safe(history.seen, table.cells, draft.verdicts)
     invariant draft.verdicts == screen(history.seen, table.cells)
-    invariant not ReleaseFolder.create_release returned true
+    invariant ReleaseFolder.create_release never returned true
     invariant identical(history.policy, folder.policy) and were_read(history.releases)
 
     number = history.size + 1
@@ -170,6 +170,8 @@ fn claim_next_number(
       and saved == offer
       and result == is_created
   }
+
+  claim if succeeds and not result { ReleaseFolder.create_release never returned true }
 
   folder.create_release(history.size + 1, offer)
 }

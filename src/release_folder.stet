@@ -184,7 +184,7 @@ fn create_once(path: Path, folder: io.Folder, name: Str, contents: Str) -> Bool 
   }
 
   claim before io.File.sync(_) { io.File.add returned _ }
-  claim before io.File.add(_, data) { data == (contents + "\n").bytes and not io.File.add called }
+  claim before io.File.add(_, data) { data == (contents + "\n").bytes and io.File.add never called }
   claim if succeeds { result == (io.Folder.rename_new returned _) }
   claim never uses files except [
     file_changes.with_temp_folder_in,
