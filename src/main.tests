@@ -307,6 +307,59 @@ test "deleting a withdrawn release doesn't make it unseen" with scenarios {
   })
 }
 
+test "a release isn't shown while its withdrawal can't be read" with scenarios {
+  with_folder(() => {
+    _ = release_rows("ann", "North,all,40\n")
+
+    // The first is an empty file, and the second makes it a folder.
+    write_file("shared/withdrawal-000001.json" + each("", "/note"), "")
+    outcome = run_command("show shared 1")
+    expect outcome.exit_code == 1 and outcome.stdout == ""
+    expect outcome.stderr.contains("withdrawal-000001.json")
+  })
+}
+
+test "a repeat's report says that a release has been withdrawn since" with scenarios {
+  with_folder(() => {
+    _ = release_rows("ann", "North,all,40\n")
+    _ = release_rows("bob", "North,18+,39\n")
+    _ = output_of(withdraw_first)
+    expect release_rows("bob", "North,18+,39\n") == """
+      Already released as number 2: 0 published, 1 blanked.
+        row 1 (North, ages 18+): too close to row 1 of release 1 (withdrawn, but already seen)
+      {privacy}{caveat}
+      """
+  })
+}
+
+test "of two withdrawals at once, the first one's reason stands" with scenarios {
+  with_folder(() => {
+    _ = release_rows("ann", "North,all,40\n")
+    other = "withdraw shared 1 --analyst cat --reason Other"
+    check_concurrent(withdraw_first, other, reads: ["list shared"])
+  })
+}
+
+test "a release that gets there first counts as seen, even if it's withdrawn at once"
+    with scenarios {
+  with_folder(() => {
+    (command, rival) = (prepare("ann", "North,all,40\n"), prepare("bob", "North,18+,39\n"))
+    (report, rival_report) = sim.pause_at_file_operation(
+      each(1..=past_last_operation),
+      1m,
+      () => output_of(command),
+      _ => output_of(rival) + output_of(withdraw_first),
+    )
+
+    if rival_report is some(text) and text.starts_with("Released as number 1:") {
+      expect report.contains("too close to row 1 of release 1 (withdrawn, but already seen)")
+      expect output_of("show shared 2") == "{header}North,all,\n"
+    } else {
+      expect report.starts_with("Released as number 1: 1 published")
+    }
+  })
+}
+
 // ## Releasing at the same time
 
 // Pauses a release just after it has checked its table, while the rivals release theirs, and

@@ -147,6 +147,11 @@ pub fn ReleaseFolder.create_release(self, number: Size, release: Release) -> Boo
 }
 
 pub fn ReleaseFolder.read_withdrawal(self, number: Size) -> Withdrawal? {
+  // A withdrawal that can't be read isn't taken for none.
+  claim if succeeds and result is none {
+    io.Folder.read(path: withdrawal_name(number)) failed io.Error { reason: :missing, .. }
+  }
+
   read_saved<Withdrawal>(@folder, withdrawal_name(number))
 }
 
