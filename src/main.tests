@@ -56,7 +56,14 @@ test "a folder's policy can be repeated but not changed" with scenarios {
     expect run_command(init_command) == ready
     policy_file = read_file("shared/policy.json")
     expect run_command(init_command) == ready
-    expect run_command(init_command.replace("threshold 5", "threshold 3"))
+    (before, after) = each(
+      ("threshold 5", "threshold 3"),
+      ("North South", "South North"),
+      ("East", "East West"),
+      ("18-64,65+", "18+"),
+    )
+
+    expect run_command(init_command.replace(before, after))
       == refusal(`"shared" already has a different policy, which can't be changed`)
     expect read_file("shared/policy.json") == policy_file
   })
@@ -272,6 +279,15 @@ test "the list has a line for each release" with scenarios {
   })
 }
 
+test "a label or a title can't add a line to a report" with scenarios {
+  with_folder(() => {
+    command = prepare("ann", "\"North;\nEast\",all,3\n").replace("Cases", "'Cases\n2'")
+    expect output_of(command).lines()[1]
+      == "  row 1 (North;\u{fffd}East, ages all): below the threshold"
+    expect output_of("list shared").lines()[1].ends_with("Cases\u{fffd}2  current")
+  })
+}
+
 // ## Withdrawing
 
 test "a withdrawn table isn't shown, but still counts as seen" with scenarios {
@@ -420,13 +436,16 @@ test "a release that frees one row is named for the blank that this causes" with
 
 test "a blank that a later release frees again isn't reported" with scenarios {
   with_empty_disk(() => {
-    rows = "North,0-17,40\nNorth,0-64,44\nNorth,all,48\n"
-    expect report_when_overtaken(rows, ["North,0-17,36\n", "North,18-64,41\n"]) == """
-      Released as number 3: 1 published, 2 blanked.
-      Release 1 got there first, and forced a blank in row 1.
+    rows = "North,0-17,40\nNorth,0-64,44\nNorth,all,48\nNorth,0+,48\nSouth,all,70\nEast,all,80\n"
+    rivals: [Str] = ["North,0-17,36\nSouth,18+,69\nEast,18+,79\n", "North,18-64,41\n"]
+    expect report_when_overtaken(rows, rivals) == """
+      Released as number 3: 2 published, 4 blanked.
+      Release 1 got there first, and forced a blank in row 1, row 5, row 6.
       Release 2 got there first, and forced a blank in row 2.
         row 1 (North, ages 0-17): too close to row 1 of release 1
         row 2 (North, ages 0-64): too close to row 1 of release 2
+        row 5 (South, ages all): too close to row 2 of release 1
+        row 6 (East, ages all): too close to row 3 of release 1
       {privacy}{caveat}
       """
   })
