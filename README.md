@@ -58,20 +58,49 @@ private draft folder, synced, and then renamed to a name that has to be free. Th
 - The disk has to support hard links or exclusive renames, which Linux's own file systems do.
 
 ## What's proved, and what's tested
-Proved, for all inputs:
-- No count in a saved release is positive and below the threshold. Nor is its difference from a
-  count that covers it or that it covers, in the same table or among those read from the folder.
-  That holds after a lost race too, and the index that speeds up the search misses no such pair.
-- A table is offered only for the number after the last release that it was checked against. When a
-  release is read, none of its counts is skipped.
-- Screening blanks a cell only if it's below the threshold or clashes with a published count, and
-  the reason that it gives is true. Blanking a row removes its count.
+### Proved, for all inputs
+- **The pair rule.** No count in a saved release is positive and below the threshold. Nor is its
+  difference from a count that covers it or that it covers, in the same release or in the file of
+  any lower number, withdrawn or not. That holds after a lost race too. It's proved of the rows as
+  they're saved, with the groups that their labels name and the threshold in policy.json.
+- **Groups.** The threshold given to `init` is the one that's saved, and a folder is opened with its
+  saved policy. A group has just the districts and age bands that its labels name.
+- **Blanks.** A release saves the table's own labels and counts, apart from its blanks, which have
+  no count. A count is blanked only if it's below the threshold or clashes with a published one, and
+  the reason that screening gives is true.
+- **Files.** The text that's written for a release or a policy reads back as the same value. A file
+  gets its name only after it's written and synced, by a rename that replaces nothing. A run takes
+  at most one number, and hands its report that number and the blanks that it saved.
+- **Lost races.** Each blank that the first screening didn't have is put down to a release that got
+  there first, and no row that's published is.
+- **Repeats.** The search finds one just when a release has the same analyst, title and rows, and
+  isn't among the withdrawals that it's told of. A repeat takes no number.
+- **`check`** screens a table as `release` does, against every release that the folder lists, and
+  hands its report every listed withdrawal. It writes nothing.
+- **`show`** uses the saved rows of the release that was asked for, and only if that has no
+  withdrawal file.
+- **Reports** from `check`, `release` and `list` end with the note about pairs.
 
-Only tested:
-- Reading CSV, saved JSON, and the names of districts and ages, on which the proofs rely to know each
-  count's group. Also that withdrawn tables are read like any other.
+### Where the proofs stop
+They say what happens if a command gets that far, so a program that refused everything would meet
+most of them. They take a file to be what was read from it, and rely on the system to keep it, and
+to let only one rename have a name. These are only tested:
+- That valid tables are accepted, and invalid ones refused. Generated runs of `check`, `release`,
+  `withdraw` and `show`, at thresholds from 2 to 12, are compared with a plain model in
+  src/model.tests, and so are generated races.
+- Reading the command line and CSV, reading one range of ages or the word `all`, and matching a
+  district's spelling. Also the files' names, and that they're all in the one folder. The claims use
+  the program's own code for these.
 - That only one analyst gets each number, and that kills, power cuts and failing disks leave a
   release whole or absent and its draft private. These run in a simulation, and 40 real processes
   also race, all as one user on a local disk.
-- The text of reports and of `show`, and which release is named for each additional blank.
-- Speed. A table of 54,000 rows takes about half a second and 80 MB, with nine like it released.
+- The text of reports, of the note about pairs and of `show`, and that it doesn't depend on a
+  blanked count, beyond the reason for the blank.
+- That a blank's reason names the earliest release, that the right one of several is named after a
+  lost race, and that `release` takes account of withdrawals in its report and its search for a
+  repeat.
+- Speed. A table of 54,000 rows takes about half a second and 90 MB, with nine like it released.
+
+### Checked at run time
+A saved file is refused if its fields are wrong, its policy is invalid or it has a negative count.
+`check` and `release` also stop at an earlier count whose labels the policy can't place.
