@@ -79,6 +79,7 @@ pub fn History.read(folder: ReleaseFolder, latest: Size) -> History {
   }
 
   while history.size < latest {
+    // The releases so far came from the folder, and were read by its policy.
     invariant identical(history.policy, folder.policy) and were_read(history.releases)
 
     history.read_next(folder)

@@ -42,6 +42,7 @@ pub fn screen(seen: Seen, cells: [Cell]) -> List<Verdict> {
 
   var verdicts = List<Verdict>(), kept = Seen.new(seen.threshold)
   for row, cell in cells {
+    // The rows so far are safe, and `kept` has just those of them that are published.
     invariant is_safe(seen, cells[..row], verdicts)
     invariant every other in kept.counts {
       other.place.row < row
