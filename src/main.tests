@@ -575,6 +575,35 @@ test "a table that has been shown outlasts a power cut, wherever its release was
   })
 }
 
+// Kills a command as soon as it has created this file, which is before it has synced the folder.
+// That moment is found by killing it a little later each time.
+fn kill_once_created(command: Str, name: Str) {
+  for operation in 1..=past_last_operation {
+    _ = sim.pause_at_file_operation(
+      operation,
+      1m,
+      () => run_command(command),
+      caller => sim.kill(caller),
+    )
+
+    if read_file("shared/{name}") is not none { return }
+  }
+
+  panic("the file was never created")
+}
+
+// The seed decides which of the changes that weren't synced are kept.
+fn cut_power(seed: Int) { scenarios.main_host().edit_disk(disk => disk.restart(seed)) }
+
+test "a power cut doesn't keep a release and lose the one before it" with scenarios {
+  with_folder(() => {
+    kill_once_created(prepare("ann", "North,all,40\n"), "release-000001.json")
+    kill_once_created(prepare("bob", "South,all,50\n"), "release-000002.json")
+    cut_power(each(0..16))
+    expect release_rows("cat", "East,all,60\n").starts_with("Released as number")
+  })
+}
+
 test "a release whose report is lost says that it went through" with scenarios {
   with_folder(() => {
     process = start_command(prepare("ann", "North,all,40\n"))
