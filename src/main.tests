@@ -604,6 +604,31 @@ test "a power cut doesn't keep a release and lose the one before it" with scenar
   })
 }
 
+test "after a power cut, a folder works, and has all that anyone was told of" (seed: u16)
+    with scenarios {
+  with_empty_disk(() => {
+    writes: List<(Text, Text)> = [
+      (init_command, "policy.json"),
+      (prepare("ann", "North,all,40\n"), "release-000001.json"),
+      (withdraw_first, "withdrawal-000001.json"),
+      (prepare("bob", "South,all,50\n"), "release-000002.json"),
+    ]
+
+    // No command gets as far as its last sync, and each builds on what the one before it left.
+    for (command, name) in writes[..sim.one_of([1, 2, 3, 4])] { kill_once_created(command, name) }
+
+    question = sim.one_of(["", "list shared", "show shared 1", "show shared 2"])
+    answer = run_command(question)
+    cut_power(seed)
+    if answer.exit_code == 0 or answer.stderr.contains("was withdrawn") {
+      expect run_command(question) == answer
+    }
+
+    _ = output_of(init_command)
+    expect release_rows("cat", "East,all,60\n").starts_with("Released as number")
+  })
+}
+
 test "a release whose report is lost says that it went through" with scenarios {
   with_folder(() => {
     process = start_command(prepare("ann", "North,all,40\n"))

@@ -188,6 +188,11 @@ fn create_once(path: Path, folder: io.Folder, name: Str, contents: Str) -> Bool 
     to == name and durable and io.File.sync returned _
   }
 
+  // The files that this one depends on are durable before it has a name, whoever created them.
+  claim before io.Folder.rename_new(_, _, _, _, _) {
+    any io.Folder.sync(synced, below) returned _ { identical(synced, folder) and below == "" }
+  }
+
   claim before io.File.sync(_) { io.File.add returned _ }
   claim before io.File.add(_, data) { data == (contents + "\n").bytes and io.File.add never called }
   claim if succeeds { result == (io.Folder.rename_new returned _) }
