@@ -138,12 +138,14 @@ fn show(folder: ReleaseFolder, number: ReleaseNumber) -> Text {
   }
 
   rows = find_release(folder, number).rows
-  if folder.read_withdrawal(number) is some(withdrawal) {
-    fail error.other("release {number} was withdrawn: {withdrawal.reason}")
+  withdrawal = folder.read_withdrawal(number)
+
+  // Otherwise a power cut could make the folder forget a table or a withdrawal that has been shown.
+  folder.sync()
+  if withdrawal is some(notice) {
+    fail error.other("release {number} was withdrawn: {notice.reason}")
   }
 
-  // Otherwise a power cut could make the folder forget a table that has been shown.
-  folder.sync()
   tables.to_csv(rows)
 }
 
@@ -155,6 +157,7 @@ fn list(folder: ReleaseFolder) -> Text {
     )
   }
 
+  folder.sync()  // What's listed has to outlast a power cut.
   report.of_releases(folder.policy.threshold, lines)
 }
 

@@ -617,6 +617,7 @@ test "after a power cut, a folder works, and has all that anyone was told of" (s
     // No command gets as far as its last sync, and each builds on what the one before it left.
     for (command, name) in writes[..sim.one_of([1, 2, 3, 4])] { kill_once_created(command, name) }
 
+    // The empty command stands for nobody asking, since it doesn't open the folder.
     question = sim.one_of(["", "list shared", "show shared 1", "show shared 2"])
     answer = run_command(question)
     cut_power(seed)

@@ -203,8 +203,11 @@ fn create_once(path: Path, folder: io.Folder, name: Str, contents: Str) -> Bool 
     io.File.sync,
     io.Folder.create_new,
     io.Folder.rename_new,
+    io.Folder.sync,
   ]
 
+  // Otherwise a power cut could keep this file, and lose an earlier one that isn't yet synced.
+  folder.sync()
   file_changes.with_temp_folder_in(path, (_, drafts) => {
     draft = drafts.create_new(name, replacing: none)
     draft.add(contents + "\n")
