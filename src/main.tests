@@ -217,6 +217,15 @@ test "releases whose policy is gone can't be added to, or given a new one" with 
   })
 }
 
+test "someone's own file isn't taken for a release or a withdrawal" with scenarios {
+  with_folder(() => {
+    _ = release_rows("ann", "North,all,40\n")
+    write_file("shared/" + each("release-2027.json", "withdrawal-1.json"), "notes")
+    expect release_rows("ann", "North,all,40\n").starts_with("Already released as number 1:")
+    expect release_rows("bob", "South,all,50\n").starts_with("Released as number 2:")
+  })
+}
+
 // ## Checking and listing
 
 test "a check says what would be blanked, and saves nothing" with scenarios {
