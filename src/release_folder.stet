@@ -96,6 +96,11 @@ pub fn ReleaseFolder.listing(self) -> Listing {
     last io.Folder.list_names returned names and every name in names { result.accounts_for(name) }
   }
 
+  // Nor is any other file taken for one.
+  claim if succeeds {
+    last io.Folder.list_names returned names and result.comes_from(names)
+  }
+
   list(@folder)
 }
 
@@ -119,6 +124,11 @@ spec fn Listing.accounts_for(self, name: Str) -> Bool {
     and if number_in(name, "withdrawal-") is some(number) {
       number <= @latest and @withdrawn.has(number)
     }
+}
+
+spec fn Listing.comes_from(self, names: [Text]) -> Bool {
+  (@latest == 0 or names.has(release_name(@latest)) or names.has(withdrawal_name(@latest)))
+    and every number in @withdrawn { names.has(withdrawal_name(number)) }
 }
 
 // Reads a release that's known to have been made.
