@@ -44,4 +44,6 @@
   refuses a withdrawn table, though its file stays readable. A withdrawal can't be undone, but the
   table can be released again.
 - Analysts' names, titles and reasons are saved as given, and aren't checked for counts.
+- Other files in the folder are ignored. Only a name of the program's own form counts, so a release
+  has to be restored as `release-000003.json`, and not as `release-3.json`.
 - Dates in `list` are in UTC.

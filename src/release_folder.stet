@@ -39,13 +39,17 @@ pub Problem is Shown {
 
 const policy_name = "policy.json"
 
-fn release_name(number: Size) -> Text { "release-{number.zero_pad(6)}.json" }
+fn release_name(number: Size) -> Text { numbered_name("release-", number) }
 
-fn withdrawal_name(number: Size) -> Text { "withdrawal-{number.zero_pad(6)}.json" }
+fn withdrawal_name(number: Size) -> Text { numbered_name("withdrawal-", number) }
 
+fn numbered_name(prefix: Str, number: Size) -> Text { "{prefix}{number.zero_pad(6)}.json" }
+
+// Returns none for a name that this program wouldn't give, such as release-2027.json.
 fn number_in(name: Str, prefix: Str) -> Size? {
   digits = try name.strip_prefix(prefix)?.strip_suffix(".json")
-  Size.of(try digits.parse_digits(10))
+  number = try Size.of(try digits.parse_digits(10))
+  if name == numbered_name(prefix, number) { number } else { none }
 }
 
 // Makes a release folder. It's fine if one with the same terms is already there.
