@@ -8,14 +8,15 @@ pub data Published { place: Place, cell: Cell }
 // Positions in a list of counts, by a district and a bucket, which is the count over the threshold.
 type Index = Map<(Size, Int), List<Size>>
 
-// If one group covers another, it has the other's first district. So `by_each_district` finds the
-// groups that may cover a new one, and `by_first_district` those that it may cover. The first
-// index alone would do, but a search would then visit a wide group once for each shared district.
+// If one group covers another, it has every one of the other's districts, so any of those will do
+// to find the pair. `by_each_district` finds the groups that may cover a new one, and
+// `by_one_district` those that it may cover. The first index alone would do, but a search would
+// then visit a wide group once for each shared district.
 pub type Seen {
   pub readonly threshold: Threshold,
   pub readonly counts: List<Published> = [],
   by_each_district: Index = Map(),
-  by_first_district: Index = Map(),
+  by_one_district: Index = Map(),
 }
   claim every position, other in @counts {
     every district in other.cell.group.districts {
@@ -23,12 +24,9 @@ pub type Seen {
     }
   }
   claim every position, other in @counts {
-    is_listed(
-      @by_first_district,
-      other.cell.group.districts[0],
-      other.cell.count / @threshold,
-      position,
-    )
+    any district in other.cell.group.districts {
+      is_listed(@by_one_district, district, other.cell.count / @threshold, position)
+    }
   }
 
 spec fn is_listed(index: Index, district: Size, bucket: Int, position: Int) -> Bool {
@@ -46,9 +44,19 @@ pub fn Seen.add(edit self, take published: Published) {
 
   bucket = published.cell.count / @threshold
   districts = published.cell.group.districts
+  rarest = @rarest(districts, bucket)
   list_under(edit @by_each_district, districts, bucket, @counts.size)
-  list_under(edit @by_first_district, districts[..1], bucket, @counts.size)
+  list_under(edit @by_one_district, [rarest], bucket, @counts.size)
   @counts.push(published)
+}
+
+// The district with the fewest counts in this bucket. One that many groups share, such as a
+// capital, would have each of them compared with all the others.
+fn Seen.rarest(self, districts: [Size], bucket: Int) -> Size {
+  claim districts.has(result)
+
+  districts.min_by(district => @by_each_district.get((district, bucket))?.size else 0)
+    else panic("a group has a district")
 }
 
 fn list_under(edit index: Index, districts: [Size], bucket: Int, position: Size) {
@@ -74,42 +82,45 @@ pub fn Seen.find_clash(self, cell: Cell) -> Place? {
     every other in @counts { not leaks(cell, other.cell, @threshold) }
   }
 
-  districts = cell.group.districts
-  var earliest = @search(@by_each_district, districts[0], cell)
-  for done, district in districts {
-    invariant every position, other in @counts {
-      if leaks(cell, other.cell, @threshold)
-          and (other.cell.group.districts.has(districts[0])
-            or districts[..done].has(other.cell.group.districts[0])) {
-        earliest <= position
-      }
-    }
-
-    earliest = min(earliest, @search(@by_first_district, district, cell))
-  }
-
-  @counts.get(earliest)?.place
+  // Counts that are less than a threshold apart are in the same bucket, or in neighboring ones.
+  bucket = cell.count / @threshold
+  below = @search_bucket(bucket - 1, cell)
+  beside = @search_bucket(bucket, cell)
+  above = @search_bucket(bucket + 1, cell)
+  @counts.get(min(below, min(beside, above)))?.place
 }
 
-// Returns the position of the earliest clash that's listed under this district, or `counts.size`.
-fn Seen.search(self, index: Index, district: Size, cell: Cell) -> Size {
+// Returns the position of the earliest clash in this bucket, or `counts.size`.
+fn Seen.search_bucket(self, bucket: Int, cell: Cell) -> Size {
   claim if result < @counts.size { leaks(cell, @counts[result].cell, @threshold) }
   claim every position, other in @counts {
-    if is_listed(index, district, other.cell.count / @threshold, position)
-        and leaks(cell, other.cell, @threshold) {
+    if other.cell.count / @threshold == bucket and leaks(cell, other.cell, @threshold) {
       result <= position
     }
   }
 
-  // Counts that are less than a threshold apart are in the same bucket, or in neighboring ones.
-  bucket = cell.count / @threshold
-  below = @search_bucket(index, district, bucket - 1, cell)
-  beside = @search_bucket(index, district, bucket, cell)
-  above = @search_bucket(index, district, bucket + 1, cell)
-  min(below, min(beside, above))
+  districts = cell.group.districts
+  rarest = @rarest(districts, bucket)
+  var earliest = @search(@by_each_district, rarest, bucket, cell)
+  for done, district in districts {
+    invariant every position, other in @counts {
+      if leaks(cell, other.cell, @threshold)
+          and (is_listed(@by_each_district, rarest, bucket, position)
+            or any tried in districts[..done] {
+              is_listed(@by_one_district, tried, bucket, position)
+            }) {
+        earliest <= position
+      }
+    }
+
+    earliest = min(earliest, @search(@by_one_district, district, bucket, cell))
+  }
+
+  earliest
 }
 
-fn Seen.search_bucket(self, index: Index, district: Size, bucket: Int, cell: Cell) -> Size {
+// Returns the position of the earliest clash that's listed under this district, or `counts.size`.
+fn Seen.search(self, index: Index, district: Size, bucket: Int, cell: Cell) -> Size {
   claim if result < @counts.size { leaks(cell, @counts[result].cell, @threshold) }
   claim every position, other in @counts {
     if is_listed(index, district, bucket, position) and leaks(cell, other.cell, @threshold) {
