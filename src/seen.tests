@@ -39,3 +39,8 @@ test "districts that every row shares don't slow screening, wherever they are in
 
   screen_within(tasks.Limits { cpu: :total(20ms) }, 1500, rows)
 }
+
+test "a row about all districts takes no more memory than another" {
+  rows = List.filled_by(100, row => "all,{row % 18},{1000 * row}")
+  screen_within(tasks.Limits { memory: 1 << 20 }, 3000, rows)
+}

@@ -27,3 +27,8 @@ def release_twice(folder, district_count, band_count, rows):
 # Each district is pooled with the capital.
 rows = [([0, d], b, rng.choice([0, 0, 0, 5, 6, 7, 9])) for d in range(1, 3000) for b in range(18)]
 release_twice("pooled", 3000, 18, rows)
+
+# Each district's row is about the rest of the country.
+cases = [rng.choice([0, 0, 1, 2, 3, 8]) for _ in range(2000)]
+rows = [([e for e in range(2000) if e != d], 0, sum(cases) - cases[d]) for d in range(2000)]
+release_twice("rest", 2000, 1, rows)
