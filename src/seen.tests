@@ -44,3 +44,23 @@ test "a row about all districts takes no more memory than another" {
   rows = List.filled_by(100, row => "all,{row % 18},{1000 * row}")
   screen_within(tasks.Limits { memory: 1 << 20 }, 3000, rows)
 }
+
+type First = Size where it <= 40
+type Gap = Size where 60 <= it <= 90
+type Gaps = List<Gap> where it.size <= 3
+type DistrictCount = Size where 150 <= it <= 3000
+
+test "wide groups that are nearly the same cost little more than reading them" (
+  first: First,
+  gaps: Gaps,
+  district_count: DistrictCount,
+) {
+  var region = List<Size>()
+  for district in first..150 {
+    if not gaps.any(gap => gap == district) { region.push(district) }
+  }
+
+  rest = region.map(own => "{label(region.filter(district => district != own))},0,{50 + own % 5}")
+  totals = List.filled_by(100, row => "all,{row % 18},{5 * row}")
+  screen_within(tasks.Limits { cpu: :total(60ms), memory: 8 << 20 }, district_count, rest + totals)
+}
