@@ -1,4 +1,5 @@
 // What a count, or a pair of counts, gives away.
+import ./positions { Positions }
 
 // A threshold of 1 would protect nobody, since no count is positive and below it.
 pub type Threshold = Int where it >= 2, "must be at least 2"
@@ -6,22 +7,20 @@ pub type Count = Int where it >= 0
 
 // The people who live in any of these districts and are in any of these age bands. Each is given by
 // its position in the release folder's policy.
-pub type Group { pub readonly districts: List<Size>, pub readonly bands: List<Size> }
-  claim @districts.size > 0 and @bands.size > 0
-  claim @districts.is_sorted() and @bands.is_sorted()
+pub type Group { pub readonly districts: Positions, pub readonly bands: Positions }
+  claim not @districts.is_empty() and not @bands.is_empty()
 
 pub data Cell { group: Group, count: Count }
 
 // Returns none if the group would have nobody in it.
-pub fn Group.of(districts: [Size], bands: [Size]) -> Group? {
-  claim (result is none) == (districts.is_empty() or bands.is_empty())
+pub fn Group.of(take districts: Positions, take bands: Positions) -> Group? {
+  claim (result is none) == ((old districts).is_empty() or (old bands).is_empty())
   claim if result is some(group) {
-    (every district: Size { group.districts.has(district) == districts.has(district) })
-      and (every band: Size { group.bands.has(band) == bands.has(band) })
+    group.districts == old districts and group.bands == old bands
   }
 
   if districts.is_empty() or bands.is_empty() { return none }
-  Group { districts: districts.sorted(), bands: bands.sorted() }
+  Group { districts, bands }
 }
 
 // ## The rule in the spec's words, for claims
@@ -29,8 +28,12 @@ pub fn Group.of(districts: [Size], bands: [Size]) -> Group? {
 pub spec fn is_tiny(amount: Int, threshold: Int) -> Bool { 0 < amount < threshold }
 
 pub spec fn covers(whole: Group, part: Group) -> Bool {
-  (every district in part.districts { whole.districts.has(district) })
-    and (every band in part.bands { whole.bands.has(band) })
+  (every district: Size {
+    if part.districts.has(district) { whole.districts.has(district) }
+  })
+    and (every band: Size {
+      if part.bands.has(band) { whole.bands.has(band) }
+    })
 }
 
 pub spec fn leaks(a: Cell, b: Cell, threshold: Int) -> Bool {
@@ -41,9 +44,11 @@ pub spec fn leaks(a: Cell, b: Cell, threshold: Int) -> Bool {
 // The harm, without the word "covers": if everyone whom one count is about is in another count too,
 // subtracting them counts those who are left over. A pair that passes leaves none, or enough.
 pub proof fn nobody_is_singled_out(whole: Cell, part: Cell, threshold: Threshold) {
-  require every district in part.group.districts {
-    every band in part.group.bands {
-      whole.group.districts.has(district) and whole.group.bands.has(band)
+  require every district: Size {
+    every band: Size {
+      if part.group.districts.has(district) and part.group.bands.has(band) {
+        whole.group.districts.has(district) and whole.group.bands.has(band)
+      }
     }
   }
 
@@ -70,12 +75,5 @@ pub fn Cell.clashes_with(self, other: Cell, threshold: Threshold) -> Bool {
 fn Group.includes(self, part: Group) -> Bool {
   claim result == covers(self, part)
 
-  has_all(@bands, part.bands) and has_all(@districts, part.districts)
-}
-
-fn has_all(sorted: [Size], wanted: [Size]) -> Bool {
-  proved require sorted.is_sorted()
-  claim result == every position in wanted { sorted.has(position) }
-
-  wanted.all(position => sorted.get(sorted.partition_point(each => each < position)) == position)
+  @bands.has_all(part.bands) and @districts.has_all(part.districts)
 }

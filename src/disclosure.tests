@@ -30,4 +30,5 @@ test "the largest counts can be compared" {
   expect not cell([0], [0], 0).clashes_with(cell([0], [0], most), most)
 }
 
-expect Group.of([], [0]) is none and Group.of([0], []) is none
+expect Group.of(Positions.of([]), Positions.of([0])) is none
+expect Group.of(Positions.of([0]), Positions.of([])) is none

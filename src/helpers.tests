@@ -1,8 +1,10 @@
 import ./disclosure { Cell, Count, Group }
 import ./policy { Policy, Terms }
+import ./positions { Positions }
 
 pub fn cell(districts: [Size], bands: [Size], count: Count) -> Cell {
-  Cell { group: Group.of(districts, bands) else panic("a test's group isn't empty"), count }
+  group = Group.of(Positions.of(districts), Positions.of(bands))
+  Cell { group: group else panic("a test's group isn't empty"), count }
 }
 
 pub fn sample_policy() -> Policy {

@@ -74,7 +74,7 @@ pub fn History.read(folder: ReleaseFolder, latest: Size) -> History {
   claim if succeeds { were_read(result.releases) }
 
   var history = History {
-    seen: Seen.new(folder.policy.threshold),
+    seen: Seen.new(folder.policy.threshold, folder.policy.district_count()),
     policy: proof_only(folder.policy),
   }
 

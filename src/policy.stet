@@ -3,6 +3,7 @@
 import json { Json }
 import unicode
 import ./disclosure { Group, Threshold }
+import ./positions { Positions }
 
 // The policy as its owner wrote it.
 pub data Terms { threshold: Threshold, districts: List<Text>, age_bands: List<Text> }
@@ -11,10 +12,14 @@ pub Terms is Json { is_saved = true }
 pub type Policy {
   pub readonly threshold: Threshold,
   district_positions: Map<Text, Size>,  // by `unicode.name_key`
+  all_districts: Positions,
   bands: List<Ages>,
 }
   claim @district_positions.size > 0 and @bands.size > 0
   claim are_in_step(@bands)
+  claim not @all_districts.is_empty() and every position: Size {
+    @all_districts.has(position) == @district_positions.values().has(position)
+  }
 
 // `last` is none if there's no upper end.
 data Ages { first: Int, last: Int? }
@@ -96,8 +101,11 @@ pub fn Policy.new(terms: Terms) -> Policy {
     bands.push(band)
   }
 
-  Policy { threshold: terms.threshold, district_positions, bands }
+  all_districts = Positions.of(district_positions.values())
+  Policy { threshold: terms.threshold, district_positions, all_districts, bands }
 }
+
+pub fn Policy.district_count(self) -> Size { @district_positions.size }
 
 pub spec fn Policy.position_of(self, district: Str) -> Size? {
   @district_positions.get(unicode.name_key(district))
@@ -139,16 +147,17 @@ pub fn Policy.read_group(self, districts: Str, ages: Str) -> Group {
     }
   }
 
-  Group.of(@read_districts(districts), @read_bands(ages)) else panic("neither list is ever empty")
+  Group.of(@read_districts(districts), Positions.of(@read_bands(ages)))
+    else panic("neither set is ever empty")
 }
 
-fn Policy.read_districts(self, text: Str) -> List<Size> {
+fn Policy.read_districts(self, text: Str) -> Positions {
   claim if succeeds {
-    result.size > 0
+    not result.is_empty()
       and every position: Size { result.has(position) == @names_district(text, position) }
   }
 
-  if means_everyone(text) { return @district_positions.values() }
+  if means_everyone(text) { return @all_districts }
 
   var positions = Set<Size>()
   spec names = text.split(';').remaining()
@@ -163,7 +172,7 @@ fn Policy.read_districts(self, text: Str) -> List<Size> {
     if not positions.add(position) { fail Problem.repeated_district(name.trim()) }
   }
 
-  positions.keys()
+  Positions.of(positions.keys())
 }
 
 fn Policy.read_bands(self, text: Str) -> List<Size> {

@@ -40,7 +40,7 @@ pub fn screen(seen: Seen, cells: [Cell]) -> List<Verdict> {
   claim is_safe(seen, cells, result)
   claim every row in 0..cells.size { is_justified(seen, cells, result, row) }
 
-  var verdicts = List<Verdict>(), kept = Seen.new(seen.threshold)
+  var verdicts = List<Verdict>(), kept = Seen.new(seen.threshold, seen.district_count)
   for row, cell in cells {
     // The rows so far are safe, and `kept` has just those of them that are published.
     invariant is_safe(seen, cells[..row], verdicts)

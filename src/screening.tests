@@ -2,7 +2,7 @@ import ./disclosure { Count }
 import ./helpers { cell }
 
 fn seen_in_releases(cells: [Cell]) -> Seen {
-  var seen = Seen.new(5)
+  var seen = Seen.new(5, 3)
   for index, each_cell in cells {
     seen.add(Published { place: Place { release: index + 1, row: 0 }, cell: each_cell })
   }
@@ -11,7 +11,7 @@ fn seen_in_releases(cells: [Cell]) -> Seen {
 }
 
 test "small counts are blanked, and zero isn't" {
-  expect screen(Seen.new(5), [cell([0], [0], 0), cell([1], [0], 4), cell([2], [0], 5)])
+  expect screen(Seen.new(5, 3), [cell([0], [0], 0), cell([1], [0], 4), cell([2], [0], 5)])
     == [:publish, :too_small, :publish]
 }
 
@@ -22,20 +22,20 @@ test "a count is blanked by the earliest release that it clashes with" {
 
 test "of two rows that clash, the earlier is kept" {
   (part, total) = (cell([0], [0], 40), cell([0, 1], [0], 42))
-  expect screen(Seen.new(5), [part, total]) == [:publish, :near_row(0)]
-  expect screen(Seen.new(5), [total, part]) == [:publish, :near_row(0)]
+  expect screen(Seen.new(5, 3), [part, total]) == [:publish, :near_row(0)]
+  expect screen(Seen.new(5, 3), [total, part]) == [:publish, :near_row(0)]
 }
 
 test "a blanked row doesn't force another blank" {
-  expect screen(Seen.new(5), [cell([0], [0], 3), cell([0, 1], [0], 6)]) == [:too_small, :publish]
+  expect screen(Seen.new(5, 3), [cell([0], [0], 3), cell([0, 1], [0], 6)]) == [:too_small, :publish]
 }
 
 test "only pairs are checked, so a total and two parts can still reveal a third" {
   cells = [cell([0], [0], 20), cell([1], [0], 30), cell([2], [0], 2), cell([0, 1, 2], [0], 52)]
-  expect screen(Seen.new(5), cells) == [:publish, :publish, :too_small, :publish]
+  expect screen(Seen.new(5, 3), cells) == [:publish, :publish, :too_small, :publish]
 }
 
-expect screen(Seen.new(5), []).is_empty()
+expect screen(Seen.new(5, 3), []).is_empty()
 
 // The model knows nothing of groups. It lists the (district, band) pairs that a count is about.
 type Mask = Int where 1 <= it <= 7
@@ -58,8 +58,14 @@ fn Sample.reveals(self, other: Sample) -> Bool {
     and (@count - other.count).abs() is 1..=4
 }
 
-test "a series of tables is screened as a plain model would" (tables: List<List<Sample>>) {
-  var seen = Seen.new(5), public = List<(Place, Sample)>()
+// With 3 districts in all, a group of two is broad, and with 6, none of these groups is.
+type DistrictCount = Size where 3 <= it <= 6
+
+test "a series of tables is screened as a plain model would" (
+  tables: List<List<Sample>>,
+  district_count: DistrictCount,
+) {
+  var seen = Seen.new(5, district_count), public = List<(Place, Sample)>()
   for index, samples in tables {
     release = index + 1
     cells = samples.map(each => cell(positions(each.districts), positions(each.bands), each.count))

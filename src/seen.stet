@@ -5,73 +5,125 @@ import ./disclosure { Cell, Threshold, leaks }
 pub data Place { release: Size, row: Size }
 pub data Published { place: Place, cell: Cell }
 
-// Positions in a list of counts, by a district and a bucket, which is the count over the threshold.
-type Index = Map<(Size, Int), List<Size>>
-
 // If one group covers another, it has every one of the other's districts, so any of those will do
-// to find the pair. `by_each_district` finds the groups that may cover a new one, and
-// `by_one_district` those that it may cover. The first index alone would do, but a search would
-// then visit a wide group once for each shared district.
+// to find the pair. A broad group, with more than half of the districts, is compared with every
+// count of about its size instead, since its districts would cost much and rule out little.
+type Shelf =
+  | every_group
+  | broad_groups
+  | each_district(Size)  // the other groups, by each district, for those that may cover a new one
+  | one_district(Size)   // the same groups, by just one, for those that a new one may cover
+
+// Positions in a list of counts, by a shelf and a bucket, which is the count over the threshold.
+type Index = Map<(Shelf, Int), List<Size>>
+
 pub type Seen {
   pub readonly threshold: Threshold,
+  pub readonly district_count: Size,  // only affects speed
   pub readonly counts: List<Published> = [],
-  by_each_district: Index = Map(),
-  by_one_district: Index = Map(),
+  index: Index = Map(),
 }
   claim every position, other in @counts {
-    every district in other.cell.group.districts {
-      is_listed(@by_each_district, district, other.cell.count / @threshold, position)
-    }
-  }
-  claim every position, other in @counts {
-    any district in other.cell.group.districts {
-      is_listed(@by_one_district, district, other.cell.count / @threshold, position)
-    }
+    is_filed(@index, other.cell, other.cell.count / @threshold, position)
   }
 
-spec fn is_listed(index: Index, district: Size, bucket: Int, position: Int) -> Bool {
-  index.get((district, bucket)) is some(positions) and any each in positions { each == position }
+spec fn is_filed(index: Index, cell: Cell, bucket: Int, position: Int) -> Bool {
+  is_listed(index, :every_group, bucket, position)
+    and (is_listed(index, :broad_groups, bucket, position)
+      or is_filed_by_district(index, cell, bucket, position))
 }
 
-pub fn Seen.new(threshold: Threshold) -> Seen {
+spec fn is_filed_by_district(index: Index, cell: Cell, bucket: Int, position: Int) -> Bool {
+  (every district: Size {
+    if cell.group.districts.has(district) {
+      is_listed(index, :each_district(district), bucket, position)
+    }
+  })
+    and any district: Size {
+      cell.group.districts.has(district)
+        and is_listed(index, :one_district(district), bucket, position)
+    }
+}
+
+spec fn is_listed(index: Index, shelf: Shelf, bucket: Int, position: Int) -> Bool {
+  index.get((shelf, bucket)) is some(positions) and any each in positions { each == position }
+}
+
+pub fn Seen.new(threshold: Threshold, district_count: Size) -> Seen {
   claim result.threshold == threshold and result.counts.is_empty()
 
-  Seen { threshold }
+  Seen { threshold, district_count }
 }
 
 pub fn Seen.add(edit self, take published: Published) {
   claim @counts == old @counts + [old published] and @threshold == old @threshold
 
   bucket = published.cell.count / @threshold
-  districts = published.cell.group.districts
-  rarest = @rarest(districts, bucket)
-  list_under(edit @by_each_district, districts, bucket, @counts.size)
-  list_under(edit @by_one_district, [rarest], bucket, @counts.size)
+  shelves = @shelves_for(published.cell, bucket)
+  list_under(edit @index, shelves, bucket, @counts.size)
   @counts.push(published)
 }
+
+fn list_under(edit index: Index, shelves: [Shelf], bucket: Int, position: Size) {
+  claim every shelf in shelves { is_listed(index, shelf, bucket, position) }
+  claim every shelf: Shelf {
+    every other_bucket: Int {
+      every other: Int {
+        if is_listed(old index, shelf, other_bucket, other) {
+          is_listed(index, shelf, other_bucket, other)
+        }
+      }
+    }
+  }
+
+  for shelf in shelves { index.get_or_insert((shelf, bucket), []).push(position) }
+}
+
+fn Seen.shelves_for(self, cell: Cell, bucket: Int) -> List<Shelf> {
+  claim result.has(:every_group)
+  claim result.has(:broad_groups)
+    or ((every district: Size {
+      if cell.group.districts.has(district) { result.has(:each_district(district)) }
+    })
+      and any district: Size {
+        cell.group.districts.has(district) and result.has(:one_district(district))
+      })
+
+  if @is_broad(cell) { return [:every_group, :broad_groups] }
+
+  districts = cell.group.districts.list()
+  var shelves: List<Shelf> = [:every_group, :one_district(@rarest(districts, bucket))]
+  for district in districts { shelves.push(:each_district(district)) }
+  shelves
+}
+
+fn Seen.shelves_to_search(self, cell: Cell, bucket: Int) -> List<Shelf> {
+  claim result.has(:every_group)
+    or (result.has(:broad_groups)
+      and (every district: Size {
+        if cell.group.districts.has(district) { result.has(:one_district(district)) }
+      })
+      and any district: Size {
+        cell.group.districts.has(district) and result.has(:each_district(district))
+      })
+
+  if @is_broad(cell) { return [:every_group] }
+
+  districts = cell.group.districts.list()
+  var shelves: List<Shelf> = [:broad_groups, :each_district(@rarest(districts, bucket))]
+  for district in districts { shelves.push(:one_district(district)) }
+  shelves
+}
+
+fn Seen.is_broad(self, cell: Cell) -> Bool { cell.group.districts.count() > @district_count / 2 }
 
 // The district with the fewest counts in this bucket. One that many groups share, such as a
 // capital, would have each of them compared with all the others.
 fn Seen.rarest(self, districts: [Size], bucket: Int) -> Size {
   claim districts.has(result)
 
-  districts.min_by(district => @by_each_district.get((district, bucket))?.size else 0)
+  districts.min_by(district => @index.get((:each_district(district), bucket))?.size else 0)
     else panic("a group has a district")
-}
-
-fn list_under(edit index: Index, districts: [Size], bucket: Int, position: Size) {
-  claim every district in districts { is_listed(index, district, bucket, position) }
-  claim every district: Size {
-    every other_bucket: Int {
-      every other: Int {
-        if is_listed(old index, district, other_bucket, other) {
-          is_listed(index, district, other_bucket, other)
-        }
-      }
-    }
-  }
-
-  for district in districts { index.get_or_insert((district, bucket), []).push(position) }
 }
 
 // Returns the place of the earliest count that would reveal a tiny group together with this cell.
@@ -99,37 +151,33 @@ fn Seen.search_bucket(self, bucket: Int, cell: Cell) -> Size {
     }
   }
 
-  districts = cell.group.districts
-  rarest = @rarest(districts, bucket)
-  var earliest = @search(@by_each_district, rarest, bucket, cell)
-  for done, district in districts {
+  shelves = @shelves_to_search(cell, bucket)
+  var earliest = @counts.size
+  for done, shelf in shelves {
     invariant every position, other in @counts {
       if leaks(cell, other.cell, @threshold)
-          and (is_listed(@by_each_district, rarest, bucket, position)
-            or any tried in districts[..done] {
-              is_listed(@by_one_district, tried, bucket, position)
-            }) {
+          and any tried in shelves[..done] { is_listed(@index, tried, bucket, position) } {
         earliest <= position
       }
     }
 
-    earliest = min(earliest, @search(@by_one_district, district, bucket, cell))
+    earliest = min(earliest, @search_shelf(shelf, bucket, cell))
   }
 
   earliest
 }
 
-// Returns the position of the earliest clash that's listed under this district, or `counts.size`.
-fn Seen.search(self, index: Index, district: Size, bucket: Int, cell: Cell) -> Size {
+// Returns the position of the earliest clash that's listed there, or `counts.size`.
+fn Seen.search_shelf(self, shelf: Shelf, bucket: Int, cell: Cell) -> Size {
   claim if result < @counts.size { leaks(cell, @counts[result].cell, @threshold) }
   claim every position, other in @counts {
-    if is_listed(index, district, bucket, position) and leaks(cell, other.cell, @threshold) {
+    if is_listed(@index, shelf, bucket, position) and leaks(cell, other.cell, @threshold) {
       result <= position
     }
   }
 
   var earliest = @counts.size
-  for position in index.get((district, bucket)) else return earliest {
+  for position in @index.get((shelf, bucket)) else return earliest {
     if position < earliest and cell.clashes_with(@counts[position].cell, @threshold) {
       earliest = position
     }

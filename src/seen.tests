@@ -16,7 +16,7 @@ fn screen_within(limits: tasks.Limits, district_count: Size, rows: [Text]) {
   text = "districts,ages,count\n" + rows.join("\n")
   verdicts = tasks.isolated(limits: limits, () => {
     table = Table.read(text, folder_policy)
-    var seen = Seen.new(5)
+    var seen = Seen.new(5, district_count)
     for row, cell in table.cells {
       seen.add(Published { place: Place { release: 1, row }, cell })
     }

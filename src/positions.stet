@@ -1,0 +1,119 @@
+// A set of districts or of age bands, by their positions in the policy. It's kept as runs of
+// neighbors, so that "all", or all but a few, is as small and as quick to compare as one district.
+
+data Run { first: Size, last: Size }
+
+pub type Positions { runs: List<Run> }
+  claim are_apart(@runs)
+
+// The runs are in order, with a gap between each and the next, so a set has only one form.
+spec fn are_apart(runs: [Run]) -> Bool {
+  every index, run in runs {
+    run.first <= run.last and every lower in runs[..index] { lower.last + 1 < run.first }
+  }
+}
+
+spec fn Run.has(self, position: Int) -> Bool { @first <= position <= @last }
+
+spec fn is_in(runs: [Run], position: Int) -> Bool {
+  any run in runs { run.has(position) }
+}
+
+pub spec fn Positions.has(self, position: Int) -> Bool { is_in(@runs, position) }
+
+pub fn Positions.of(positions: [Size]) -> Positions {
+  claim every position: Size { result.has(position) == positions.has(position) }
+  claim result.is_empty() == positions.is_empty()
+
+  var runs = List<Run>()
+  sorted = positions.sorted()
+  for done, position in sorted {
+    invariant are_apart(runs) and runs.is_empty() == (done == 0)
+    invariant if done > 0 { runs[runs.size - 1].last == sorted[done - 1] }
+    invariant every other: Size { is_in(runs, other) == sorted[..done].has(other) }
+
+    if edit runs.last() is some(run) and position - run.last <= 1 {
+      run.last = position
+    } else {
+      runs.push(Run { first: position, last: position })
+    }
+  }
+
+  runs.shrink_to_fit()  // Two sets are kept for every count that was ever released.
+  Positions { runs }
+}
+
+pub fn Positions.is_empty(self) -> Bool {
+  claim result == not any position: Size { @has(position) }
+
+  prove if @runs.first() is some(run) { @has(run.first) }
+  @runs.is_empty()
+}
+
+pub fn Positions.count(self) -> Int { @runs.sum(run => run.last - run.first + 1) }
+
+pub fn Positions.list(self) -> List<Size> {
+  claim every position: Size { result.has(position) == @has(position) }
+  claim result.is_empty() == @is_empty()
+
+  var positions = List<Size>()
+  for done, run in @runs {
+    invariant every other: Size { positions.has(other) == is_in(@runs[..done], other) }
+    invariant positions.is_empty() == (done == 0)
+
+    positions.append(run.list())
+  }
+
+  positions
+}
+
+fn Run.list(self) -> List<Size> {
+  proved require @first <= @last
+  claim result.size > 0 and every position: Size { result.has(position) == @has(position) }
+
+  var positions = List<Size>()
+  for position in @first..@last {
+    invariant every other: Size { positions.has(other) == (@first <= other < position) }
+
+    positions.push(position)
+  }
+
+  positions.push(@last)
+  positions
+}
+
+pub fn Positions.has_all(self, part: Positions) -> Bool {
+  claim result == every position: Size {
+    if part.has(position) { @has(position) }
+  }
+
+  var at = 0
+  for done, wanted in part.runs {
+    invariant 0 <= at <= @runs.size
+    invariant every position: Size {
+      if is_in(part.runs[..done], position) { @has(position) }
+    }
+
+    invariant every passed in @runs[..at] {
+      every later in part.runs[done..] { passed.last < later.first }
+    }
+
+    while at < @runs.size and @runs[at].last < wanted.first {
+      invariant every passed in @runs[..at] { passed.last < wanted.first }
+
+      at += 1
+    }
+
+    if at == @runs.size or wanted.first < @runs[at].first {
+      prove part.has(wanted.first) and not @has(wanted.first)
+      return false
+    }
+
+    if @runs[at].last < wanted.last {
+      prove part.has(@runs[at].last + 1) and not @has(@runs[at].last + 1)
+      return false
+    }
+  }
+
+  true
+}
