@@ -69,6 +69,13 @@ test "a folder's policy can be repeated but not changed" with scenarios {
   })
 }
 
+test "spaces around a district or an age band aren't part of the policy" with scenarios {
+  with_folder(() => {
+    spaced = "init shared --threshold 5 --age-bands '0-17, 18-64, 65+' ' North' South 'East '"
+    expect output_of(spaced) == "The release folder is ready, with a threshold of 5.\n"
+  })
+}
+
 test "an invalid policy isn't saved" with scenarios {
   with_empty_disk(() => {
     expect run_command("init shared --threshold 1 --age-bands 0+ North").exit_code == 2
@@ -285,6 +292,22 @@ test "the list has a line for each release" with scenarios {
       The threshold is 5.
       {caveat}
       """
+  })
+}
+
+test "the list's date changes at midnight in UTC" with scenarios {
+  with_folder(() => {
+    (moment, date) =
+      each(("2027-06-30T23:59:59Z", "2027-06-30"), ("2027-07-01T00:00:00Z", "2027-07-01"))
+
+    write_file(
+      "shared/release-000001.json",
+      `{"analyst":"ann","title":"Cases","released_at":"MOMENT","rows":[]}`.replace(
+        "MOMENT",
+        moment,
+      ),
+    )
+    expect output_of("list shared").lines()[1].starts_with("1       {date}  ann")
   })
 }
 
