@@ -46,7 +46,6 @@ pub fn Positions.of(positions: [Size]) -> Positions {
 pub fn Positions.is_empty(self) -> Bool {
   claim result == not any position: Size { @has(position) }
 
-  prove if @runs.first() is some(run) { @has(run.first) }
   @runs.is_empty()
 }
 
@@ -57,28 +56,10 @@ pub fn Positions.list(self) -> List<Size> {
   claim result.is_empty() == @is_empty()
 
   var positions = List<Size>()
-  for done, run in @runs {
-    invariant every other: Size { positions.has(other) == is_in(@runs[..done], other) }
-    invariant positions.is_empty() == (done == 0)
-
-    positions.append(run.list())
+  for run in @runs {
+    for position in run.first..=run.last { positions.push(position) }
   }
 
-  positions
-}
-
-fn Run.list(self) -> List<Size> {
-  proved require @first <= @last
-  claim result.size > 0 and every position: Size { result.has(position) == @has(position) }
-
-  var positions = List<Size>()
-  for position in @first..@last {
-    invariant every other: Size { positions.has(other) == (@first <= other < position) }
-
-    positions.push(position)
-  }
-
-  positions.push(@last)
   positions
 }
 
@@ -89,27 +70,17 @@ pub fn Positions.has_all(self, part: Positions) -> Bool {
 
   var at = 0
   for done, wanted in part.runs {
-    invariant 0 <= at <= @runs.size
-    invariant every position: Size {
-      if is_in(part.runs[..done], position) { @has(position) }
-    }
-
+    // The runs that have been passed are too low for any that's still wanted.
     invariant every passed in @runs[..at] {
       every later in part.runs[done..] { passed.last < later.first }
     }
 
-    while at < @runs.size and @runs[at].last < wanted.first {
-      invariant every passed in @runs[..at] { passed.last < wanted.first }
+    while at < @runs.size and @runs[at].last < wanted.first { at += 1 }
 
-      at += 1
-    }
-
-    if at == @runs.size or wanted.first < @runs[at].first {
-      prove part.has(wanted.first) and not @has(wanted.first)
-      return false
-    }
+    if at == @runs.size or wanted.first < @runs[at].first { return false }
 
     if @runs[at].last < wanted.last {
+      // The position just after this run is in a gap.
       prove part.has(@runs[at].last + 1) and not @has(@runs[at].last + 1)
       return false
     }
