@@ -51,7 +51,7 @@ private draft folder, synced, and then renamed to a name that has to be free. Th
 
 - The districts given to `init` mustn't overlap. The policy can't be changed afterward.
 - The folder's permissions decide who has access. `chgrp analysts shared; chmod 3770 shared` lets a
-  group in, and stops its members from deleting each other's files.
+  group in, and stops its members, apart from the folder's owner, from deleting each other's files.
 - Never edit or delete those files. A gap or a file that can't be read stops all releases, but a
   well-formed edit, or the loss of the latest releases, can't be noticed.
 - A killed run may leave a private `tmp-…~` folder, which can be deleted when no command is running.
@@ -69,8 +69,9 @@ private draft folder, synced, and then renamed to a name that has to be free. Th
   no count. A count is blanked only if it's below the threshold or clashes with a published one, and
   the reason that screening gives is true.
 - **Files.** The text that's written for a release or a policy reads back as the same value. A file
-  gets its name only after it's written and synced, by a rename that replaces nothing. A run takes
-  at most one number, and hands its report that number and the blanks that it saved.
+  gets its name only after it and the folder are synced, by a rename that replaces nothing. A run
+  takes at most one number, and hands its report that number and the blanks that it saved. A file
+  that isn't named just as a release or a withdrawal would be isn't taken for one.
 - **Lost races.** Each blank that the first screening didn't have is put down to a release that got
   there first, and no row that's published is.
 - **Repeats.** The search finds one just when a release has the same analyst, title and rows, and
@@ -92,14 +93,16 @@ to let only one rename have a name. These are only tested:
   district's spelling. Also the files' names, and that they're all in the one folder. The claims use
   the program's own code for these.
 - That only one analyst gets each number, and that kills, power cuts and failing disks leave a
-  release whole or absent and its draft private. These run in a simulation, and 40 real processes
-  also race, all as one user on a local disk.
+  release whole or absent, its draft private and the numbers without a gap. These run in a
+  simulation, and 40 real processes also race, all as one user on a local disk.
 - The text of reports, of the note about pairs and of `show`, and that it doesn't depend on a
   blanked count, beyond the reason for the blank.
 - That a blank's reason names the earliest release, that the right one of several is named after a
   lost race, and that `release` takes account of withdrawals in its report and its search for a
   repeat.
-- Speed. A table of 54,000 rows takes about half a second and 90 MB, with nine like it released.
+- Speed. A table of 54,000 rows takes about half a second and 110 MB, with nine like it released.
+  One that gives the rest of the country for each of 3,000 districts takes about a second. Large
+  groups that are nearly the same compare fastest if `init` lists each region's districts together.
 
 ### Checked at run time
 A saved file is refused if its fields are wrong, its policy is invalid or it has a negative count.
