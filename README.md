@@ -45,6 +45,19 @@ The exit code is 0 for success, with or without blanks, 1 for a refusal or a fai
 command line, and 3 if the work was done but its output was lost. A command that failed or was
 killed may have taken effect, and is safe to run again.
 
+## Limits
+- A folder is for one disease. Nothing is compared across folders.
+- Only pairs are checked, so sums, over periods too, may reveal a blank. A quarter less two of its
+  months gives the third.
+- Contradictory counts, such as a total that's below its part, are accepted, and differences have no
+  sign.
+- A blank may narrow down its own count, since only risky counts are blanked. Don't use a threshold
+  of 2, at which a blank with no related count is exactly 1.
+- Analysts are trusted not to delete releases. If the latest is deleted, nothing notices, and its
+  counts are no longer seen.
+- Turkish letters match by Unicode's default rules, which pair `i` with `I`. So `DİYARBAKIR` doesn't
+  match `Diyarbakır`, and is refused.
+
 ## The shared folder
 It holds policy.json, and a read-only file for each release and withdrawal. Each is written in a
 private draft folder, synced, and then renamed to a name that has to be free. There are no locks.
