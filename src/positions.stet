@@ -1,7 +1,8 @@
-// A set of districts or of age bands, by their positions in the policy. It's kept as runs of
-// neighbors, so that "all", or all but a few, is as small and as quick to compare as one district.
+// A set of districts or of age bands, by their positions in the policy, or a set of days. It's kept
+// as runs of neighbors, so that "all", or a century, is as small and as quick to compare as one
+// district or one day.
 
-data Run { first: Size, last: Size }
+pub data Run { first: Size, last: Size }
 
 pub type Positions { runs: List<Run> }
   claim are_apart(@runs)
@@ -41,6 +42,37 @@ pub fn Positions.of(positions: [Size]) -> Positions {
 
   runs.shrink_to_fit()  // Two sets are kept for every count that was ever released.
   Positions { runs }
+}
+
+// Returns none if two of the runs overlap.
+pub fn Positions.of_runs(take given: List<Run>) -> Positions? {
+  require every run in given { run.first <= run.last }
+
+  given.sort_by(run => run.first)
+  var runs = List<Run>()
+  for run in given {
+    if edit runs.last() is some(previous) and run.first <= previous.last + 1 {
+      if run.first <= previous.last { return none }
+      previous.last = run.last
+    } else {
+      runs.push(run)
+    }
+  }
+
+  runs.shrink_to_fit()
+  Positions { runs }
+}
+
+pub fn Positions.first(self) -> Size {
+  require not @is_empty()
+
+  @runs[0].first
+}
+
+pub fn Positions.last(self) -> Size {
+  require not @is_empty()
+
+  @runs[@runs.size - 1].last
 }
 
 pub fn Positions.is_empty(self) -> Bool {

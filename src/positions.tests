@@ -13,3 +13,17 @@ test "a set has each position once, in whatever order they were given" (given: [
   expect Positions.of(positions).list() == distinct
   expect Positions.of(positions).count() == distinct.size
 }
+
+type Start = Size where it < 20
+type Extra = Size where it < 4
+
+test "runs make the set of their positions, unless they have one twice" (given: [(Start, Extra)]) {
+  runs = given.map(((start, extra)) => Run { first: start, last: start + extra })
+  var positions = List<Size>()
+  for run in runs {
+    for position in run.first..=run.last { positions.push(position) }
+  }
+
+  expect Positions.of_runs(runs)
+    == if Set.of(positions).size == positions.size { Positions.of(positions) } else { none }
+}
