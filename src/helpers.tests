@@ -1,10 +1,15 @@
 import ./disclosure { Cell, Count, Group }
+import ./periods { Period }
 import ./policy { Policy, Terms }
 import ./positions { Positions }
 
 pub fn cell(districts: [Size], bands: [Size], count: Count) -> Cell {
   group = Group.of(Positions.of(districts), Positions.of(bands))
   Cell { group: group else panic("a test's group isn't empty"), count }
+}
+
+pub fn during(period: Str, undated: Cell) -> Cell {
+  Cell { ..undated, period: Period.read(period) }
 }
 
 pub fn sample_policy() -> Policy {
