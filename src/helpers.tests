@@ -1,7 +1,10 @@
+import time { Date }
 import ./disclosure { Cell, Count, Group }
 import ./periods { Period }
 import ./policy { Policy, Terms }
 import ./positions { Positions }
+
+pub const today = Date { year: 2025, month: 6, day: 30 }
 
 pub fn cell(districts: [Size], bands: [Size], count: Count) -> Cell {
   group = Group.of(Positions.of(districts), Positions.of(bands))

@@ -1,5 +1,6 @@
 // Everything that a folder has released, read in order and with no release left out.
 import ./disclosure { Cell }
+import ./periods
 import ./policy { Policy }
 import ./release_folder { Problem, Release, ReleaseFolder }
 import ./seen { Place, Published, Seen }
@@ -15,7 +16,7 @@ pub type History {
 }
   claim @releases.size == @size and @seen.threshold == @policy.threshold
 
-  // Every count in those releases is seen, as the group that its row names.
+  // Every count in those releases is seen, with the group and the period that its row names.
   claim every index, release in @releases {
     has_rows(@seen.counts, index + 1, release.rows, @policy)
   }
@@ -133,7 +134,11 @@ fn published_in(rows: [Row], number: Size, folder_policy: Policy) -> List<Publis
     count = row.count else continue
     counts.push(Published {
       place: Place { release: number, row: index },
-      cell: Cell { group: folder_policy.read_group(row.districts, row.ages), count },
+      cell: Cell {
+        group: folder_policy.read_group(row.districts, row.ages),
+        period: periods.read_optional(row.period),
+        count,
+      },
     })
   }
 

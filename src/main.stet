@@ -2,6 +2,7 @@
 import cli
 import error
 import io
+import time
 import ./disclosure { Threshold }
 import ./history { History }
 import ./policy { Terms }
@@ -92,7 +93,7 @@ fn read_table(file: Path, folder: ReleaseFolder) -> Table {
     tables.is_labeled(result.labels, result.cells, folder.policy)
   }
 
-  Table.read(io.read_text(file), folder.policy)
+  Table.read(io.read_text(file), folder.policy, time.date(Clock.now()))
 }
 
 fn check_table(folder: ReleaseFolder, file: Path) -> Text {

@@ -408,6 +408,145 @@ test "a release that gets there first counts as seen, even if it's withdrawn at 
   })
 }
 
+// ## Periods
+
+const dated_header = "districts,ages,period,count\n"
+
+fn prepare_dated(analyst: Str, rows: Str) -> Text {
+  command = prepare(analyst, "")
+  write_file("{analyst}.csv", dated_header + rows)
+  command
+}
+
+fn release_dated(analyst: Str, rows: Str) -> Text { output_of(prepare_dated(analyst, rows)) }
+
+const first_quarter = """
+  North,all,2025-01,40
+  North,all,2025-02,42
+  North,all,2025-01..2025-02,82
+  North,all,2025-Q1,85
+  all,all,2025-03,44
+  North,65+,2025-03,3
+  North,all,2025-01;2025-03,43
+  """
+
+test "months don't clash with each other, but can with a period that has them" with scenarios {
+  with_folder(() => {
+    expect release_dated("ann", first_quarter) == """
+      Released as number 1: 4 published, 3 blanked.
+        row 4 (North, ages all, 2025-Q1): too close to row 3 of this table
+        row 6 (North, ages 65+, 2025-03): below the threshold
+        row 7 (North, ages all, 2025-01;2025-03): too close to row 1 of this table
+      {privacy}{caveat}
+      """
+    expect output_of("show shared 1").starts_with("{dated_header}North,all,2025-01,40\n")
+    expect output_of("show shared 1").contains("\nNorth,all,2025-Q1,\n")
+  })
+}
+
+test "a folder from before periods takes dated tables, and still protects its counts"
+    with scenarios {
+  with_folder(() => {
+    write_file(
+      "shared/release-000001.json",
+      `{"analyst":"Ann","title":"Old","released_at":"2025-06-02T09:30:00.300648Z","rows":[`
+        + `{"districts":"North","ages":"all","count":40},{"districts":"East","ages":"65+"}]}`,
+    )
+    write_file(
+      "shared/withdrawal-000001.json",
+      `{"analyst":"Ann","reason":"Wrong title","withdrawn_at":"2025-06-03T09:30:00.303209Z"}`,
+    )
+    command = prepare_dated(
+      "bob",
+      """
+        all,all,2024,43
+        South,all,2020,100
+        South,all,2020-W02..2020-W53,98
+        South,all,2020-w02..2020-12-31,97
+        East,all,2024-02,20
+        East,all,2024-01-15..2024-02-28,22
+        East,all,2024-01-15..2024-02-14;2024-02-15..2024-03-01,24
+        """,
+    )
+    reasons = """
+      4 published, 3 blanked.
+        row 1 (all, ages all, 2024): too close to row 1 of release 1 (withdrawn, but already seen)
+        row 4 (South, ages all, 2020-w02..2020-12-31): too close to row 2 of this table
+        row 7 (East, ages all, 2024-01-15..2024-02-14;2024-02-15..2024-03-01): too close to row 5 of this table
+      {privacy}{caveat}
+      """
+    expect output_of("check shared bob.csv") == "Nothing was released. As things stand: {reasons}"
+    expect output_of(command) == "Released as number 2: {reasons}"
+  })
+}
+
+test "an undated release is saved as it was before periods" with scenarios {
+  with_folder(() => {
+    _ = release_rows("ann", "North,all,40\nEast,65+,3\n")
+    saved = read_file("shared/release-000001.json") else panic("it was released")
+    expect saved.contains(
+      `[{"districts":"North","ages":"all","count":40},{"districts":"East","ages":"65+"}]`
+    )
+  })
+}
+
+test "a table with a week that doesn't exist takes no number" with scenarios {
+  with_folder(() => {
+    outcome = run_command(prepare_dated("ann", "North,all,2020-W53,40\nNorth,all,2025-W53,60\n"))
+    expect outcome.exit_code == 1 and outcome.stdout == ""
+    expect outcome.stderr.starts_with(`safe-tables: line 3: "2025-W53" isn't a real year`)
+    expect run_command("show shared 1") == refusal("there's no release 1")
+  })
+}
+
+test "a day can be given from the midnight that starts it in UTC" with scenarios {
+  with_folder(() => {
+    today = time.date(Clock.now())
+    midnight = today.start_of_day() + 24h
+    command = prepare_dated("ann", "North,all,{time.date(midnight)},40\n")
+    _ = tasks.sleep(midnight - 1m - Clock.now())
+    expect run_command(command)
+      == refusal("line 2: the period goes past today, which is {today} in UTC")
+    _ = tasks.sleep(1m)
+    expect output_of(command).starts_with("Released as number 1:")
+  })
+}
+
+fn change_first_release(before: Str, after: Str) {
+  saved = read_file("shared/release-000001.json") else panic("it was released")
+  remove_file("shared/release-000001.json")
+  write_file("shared/release-000001.json", saved.replace(before, after))
+}
+
+test "a saved period counts even if it goes past today" with scenarios {
+  with_folder(() => {
+    _ = release_dated("ann", "North,all,2020..2021,40\n")
+    change_first_release("..2021", "..2999")
+    expect release_dated("bob", "North,all,2022,39\n").contains("too close to row 1 of release 1")
+  })
+}
+
+test "nothing is released while a saved period can't be read" with scenarios {
+  with_folder(() => {
+    _ = release_dated("ann", "North,all,2020-Q1,40\n")
+    change_first_release("2020-Q1", each("", "2020-Q5"))
+    outcome = run_command(prepare_dated("bob", "South,all,2022,60\n"))
+    expect outcome.exit_code == 1 and outcome.stderr.contains("is damaged, and has to be restored")
+  })
+}
+
+test "a table is a repeat only if its periods are typed in the same way" with scenarios {
+  with_folder(() => {
+    rows = "North,all,2020-Q1,40\nEast,all,2020-Q2,1\n"
+    _ = release_dated("ann", rows)
+    expect release_dated("ann", rows.replace("Q1", "Q1 "))
+      .starts_with("Already released as number 1:")
+    (before, after) = each(("Q1", "q1"), ("Q1", "01..2020-03"), ("Q1", "Q3"), ("Q2", "Q3"))
+    expect release_dated("ann", rows.replace(before, after)).starts_with("Released as number 2:")
+    expect release_rows("ann", "North,all,40\nEast,all,1\n").starts_with("Released as number 3:")
+  })
+}
+
 // ## Releasing at the same time
 
 // Pauses a release just after it has checked its table, while the rivals release theirs, and

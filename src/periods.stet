@@ -38,6 +38,9 @@ pub fn Period.read(text: Str) -> Period {
   Period { days: Positions.of_runs(runs) else fail Problem.repeated_day }
 }
 
+// Reads the period of a row that may have none.
+pub fn read_optional(text: Text?) -> Period? { Period.read(try text) }
+
 pub fn Period.first_day(self) -> Date { date_at(@days.first()) }
 
 pub fn Period.last_day(self) -> Date { date_at(@days.last()) }

@@ -110,7 +110,7 @@ pub spec fn may_be_saved(rows: [Row], number: Int, folder_policy: Policy) -> Boo
 }
 
 // No count in these rows is tiny, or leaks with another of them. This is about the rows as they're
-// saved, so each count's group is the one that a reader would take from its labels.
+// saved, so each count's group and period are those that a reader would take from its labels.
 spec fn is_safe_alone(rows: [Row], folder_policy: Policy) -> Bool {
   every index, row in rows {
     if row.count is not none {
@@ -142,6 +142,7 @@ spec fn is_copy_of(rows: [Row], table: Table) -> Bool {
   rows.size == table.cells.size and every index, row in rows {
     row.districts == table.labels[index].districts
       and row.ages == table.labels[index].ages
+      and row.period == table.labels[index].period
       and (row.count is none or row.count == table.cells[index].count)
   }
 }

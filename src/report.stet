@@ -76,7 +76,8 @@ fn blanks(labels: [Label], verdicts: [Verdict], withdrawn: Set<Size>) -> Text {
   for row, verdict in verdicts {
     why = reason(verdict, withdrawn) else continue
     label = labels[row]
-    group = printf.replace_control_chars("{label.districts}, ages {label.ages}")
+    period = label.period.map(typed => ", {typed}") else ""
+    group = printf.replace_control_chars("{label.districts}, ages {label.ages}{period}")
     lines.add("  row {row + 1} ({group}): {why}\n")
   }
 

@@ -1,6 +1,7 @@
 // The work of screening has to stay in proportion to a table's text, whatever its shape. In a test,
 // CPU time is a count of calls and loop passes, so these limits don't depend on the machine.
 import tasks
+import ./helpers { today }
 import ./policy { Policy, Terms }
 import ./screening { screen }
 import ./tables { Table }
@@ -15,7 +16,7 @@ fn screen_within(limits: tasks.Limits, district_count: Size, rows: [Text]) {
 
   text = "districts,ages,count\n" + rows.join("\n")
   verdicts = tasks.isolated(limits: limits, () => {
-    table = Table.read(text, folder_policy)
+    table = Table.read(text, folder_policy, today)
     var seen = Seen.new(5, district_count)
     for row, cell in table.cells {
       seen.add(Published { place: Place { release: 1, row }, cell })

@@ -1,17 +1,36 @@
-import ./helpers { cell, sample_policy }
+import ./helpers { cell, during, sample_policy, today }
 
-fn table_of(rows: Str) -> Table { Table.read("districts,ages,count\n{rows}", sample_policy()) }
+fn read_csv(text: Str) -> Table { Table.read(text, sample_policy(), today) }
+
+fn table_of(rows: Str) -> Table { read_csv("districts,ages,count\n{rows}") }
 
 test "a spreadsheet's export is read, whatever the order of its columns" {
-  table =
-    Table.read("\u{feff}Count, Ages ,Districts\r\n 40 ,0-64,\"North;East\"\r\n", sample_policy())
+  table = read_csv("\u{feff}Count, Ages ,Districts\r\n 40 ,0-64,\"North;East\"\r\n")
   expect table.labels == [Label { districts: "North;East", ages: "0-64" }]
   expect table.cells == [cell([0, 2], [0, 1], 40)]
 }
 
 test "a missing or an extra column is refused" {
   text = each("", "districts,count\nNorth,9", "districts,ages,sex,count\nNorth,all,F,9")
-  expect Table.read(text, sample_policy()) fails :wrong_columns
+  expect read_csv(text) fails :wrong_columns
+}
+
+test "a period column doesn't stand in for another, or let another in" {
+  expect read_csv(
+    each("districts,period,count", "districts,ages,period,sex,count")
+  ) fails :wrong_columns
+}
+
+test "a period is kept as it was typed, less its outer spaces" {
+  table = read_csv(" Period,districts,ages,count\n 2025-q1 ; 2025-05 ,North,0-17,40\n")
+  expect table.labels == [Label { districts: "North", ages: "0-17", period: "2025-q1 ; 2025-05" }]
+  expect table.cells == [during("2025-01..2025-03;2025-05", cell([0], [0], 40))]
+}
+
+test "one bad period refuses the table, and gives its line" {
+  period = each("", " ", "all", "2025-02-30", "2025-03..2025-02", "2024;2024-05", "2025-07-01")
+  text = "districts,ages,period,count\nNorth,all,2025-06,7\n\nSouth,all,{period},1"
+  expect read_csv(text) fails :bad_period(4, _)
 }
 
 test "a count has to be a whole number that isn't negative" {
@@ -35,5 +54,5 @@ test "a damaged table is read or refused, and never panics" (position: u16, new_
   var bytes = copy "districts,ages,count\n\"North;East\",0-17;65+,40\r\nall,all,7\n".bytes
   index = Int(position) % bytes.size
   if new_byte is some(byte) { bytes[index] = byte } else { bytes.truncate(index) }
-  _ = Table.read(bytes.utf8_lossy(), sample_policy()) catch _ {}
+  _ = read_csv(bytes.utf8_lossy()) catch _ {}
 }
