@@ -42,7 +42,8 @@ claim never uses release_folder.create_once except [
 // tiny group, alone or by subtracting one count from another.
 type Command =
   | init(folder: cli.File, districts: List<Text>, Init)  // set up a shared release folder
-  | check(folder: cli.File, table: cli.File)  // say what a release would blank, and save nothing
+  // say what a release would blank, and save nothing
+  | check(folder: cli.File, table: cli.File, Check)
   // blank a CSV table's risky cells, and release it
   | release(folder: cli.File, table: cli.File, Heading)
   | show(folder: cli.File, number: ReleaseNumber)  // print a released table as CSV
@@ -55,9 +56,14 @@ data Init {
   age_bands: Text,       // the finest age bands, as in 0-17,18-64,65+
 }
 
+data Check {
+  period: Text?,  // when every row is from, as in 2025-Q1 or 2025-W02..2025-W04
+}
+
 data Heading {
   analyst: Text,  // who is releasing it
   title: Text,    // what the table shows
+  period: Text?,  // when every row is from, as in 2025-Q1 or 2025-W02..2025-W04
 }
 
 data Withdraw {
@@ -68,7 +74,12 @@ data Withdraw {
 type ReleaseNumber = Size where it >= 1, "must be at least 1"
 
 Command is cli.Cli
-Heading is cli.Cli { analyst as "--analyst NAME", title as "--title TITLE" }
+Check is cli.Cli { period as "--period PERIOD" }
+
+Heading is cli.Cli {
+  analyst as "--analyst NAME", title as "--title TITLE", period as "--period PERIOD"
+}
+
 Withdraw is cli.Cli { analyst as "--analyst NAME", reason as "--reason TEXT" }
 
 Init is cli.Cli {
@@ -88,15 +99,15 @@ fn init(path: Path, districts: [Text], options: Init) -> Text {
   "The release folder is ready, with a threshold of {terms.threshold}.\n"
 }
 
-fn read_table(file: Path, folder: ReleaseFolder) -> Table {
+fn read_table(file: Path, period: Text?, folder: ReleaseFolder) -> Table {
   claim if succeeds {
     tables.is_labeled(result.labels, result.cells, folder.policy)
   }
 
-  Table.read(io.read_text(file), folder.policy, time.date(Clock.now()))
+  Table.read(io.read_text(file), folder.policy, time.date(Clock.now()), period)
 }
 
-fn check_table(folder: ReleaseFolder, file: Path) -> Text {
+fn check_table(folder: ReleaseFolder, file: Path, options: Check) -> Text {
   // It screens the table as a release would, against every release that's listed.
   claim before report.of_check(labels, verdicts, withdrawn) {
     last read_table returned given
@@ -110,14 +121,14 @@ fn check_table(folder: ReleaseFolder, file: Path) -> Text {
 
   claim never uses files except [files.read]
 
-  table = read_table(file, folder)
+  table = read_table(file, options.period, folder)
   listing = folder.listing()
   history = History.read(folder, listing.latest)
   report.of_check(table.labels, screen(history.seen, table.cells), listing.withdrawn)
 }
 
 fn release(folder: ReleaseFolder, file: Path, heading: Heading) -> Text {
-  table = read_table(file, folder)
+  table = read_table(file, heading.period, folder)
   outcome = publishing.release(folder, table, heading.analyst, heading.title)
   report.of_release(table.labels, outcome)
 }
@@ -180,13 +191,14 @@ fn withdraw(folder: ReleaseFolder, number: ReleaseNumber, options: Withdraw) -> 
 
 fn run(command: Command) -> Text {
   // Every report ends by saying that only pairs were checked.
-  claim if succeeds and command is :check(_, _) | :release(_, _, _) | :list(_) {
+  claim if succeeds and command is :check(_, _, _) | :release(_, _, _) | :list(_) {
     result.ends_with(report.caveat)
   }
 
   match command {
     :init(folder, districts, options) => init(folder.path(), districts, options)
-    :check(folder, table) => check_table(ReleaseFolder.open(folder.path()), table.path())
+    :check(folder, table, options) =>
+      check_table(ReleaseFolder.open(folder.path()), table.path(), options)
     :release(folder, table, heading) =>
       release(ReleaseFolder.open(folder.path()), table.path(), heading)
     :show(folder, number) => show(ReleaseFolder.open(folder.path()), number)

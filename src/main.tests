@@ -444,6 +444,65 @@ test "months don't clash with each other, but can with a period that has them" w
   })
 }
 
+test "--period dates every row, and an undated table is compared with them all" with scenarios {
+  with_folder(() => {
+    _ = release_dated("ann", first_quarter)
+    weeks = prepare("bob", "North,all,38\nSouth,all,41\n")
+    expect output_of("{weeks} --period 2025-W02..2025-W04") == """
+      Released as number 2: 1 published, 1 blanked.
+        row 1 (North, ages all, 2025-W02..2025-W04): too close to row 1 of release 1
+      {privacy}{caveat}
+      """
+    reasons = """
+      1 published, 1 blanked.
+        row 1 (North, ages all, 2025-W06..2025-W08): too close to row 2 of release 1
+      {privacy}{caveat}
+      """
+    expect output_of("check shared bob.csv --period 2025-W06..2025-W08")
+      == "Nothing was released. As things stand: {reasons}"
+    expect output_of("{weeks} --period 2025-W06..2025-W08") == "Released as number 3: {reasons}"
+    expect output_of("show shared 2")
+      == "{dated_header}North,all,2025-W02..2025-W04,\nSouth,all,2025-W02..2025-W04,41\n"
+
+    _ = prepare("cat", "North;East,all,80\nEast,all,60\nSouth,18+,39\n")
+    expect output_of("check shared cat.csv") == """
+      Nothing was released. As things stand: 1 published, 2 blanked.
+        row 1 (North;East, ages all): too close to row 3 of release 1
+        row 3 (South, ages 18+): too close to row 2 of release 2
+      {privacy}{caveat}
+      """
+  })
+}
+
+test "--period gives the same table as a column would" with scenarios {
+  with_folder(() => {
+    _ = release_dated("ann", "North,all,2025-q1,40\nEast,all,2025-q1,1\n")
+    command = prepare("ann", "North,all,40\nEast,all,1\n")
+    expect output_of("{command} --period ' 2025-q1 '").starts_with("Already released as number 1:")
+  })
+}
+
+test "a bad --period refuses the table, and is named" with scenarios {
+  with_folder(() => {
+    release_command = prepare("ann", "North,all,38\nSouth,all,41\n")
+    command = each(release_command, "check shared ann.csv")
+    period = each("2025..2999", "''", "' '", "all", "2025-W53", "2025..2024", "'2025;2025-01'")
+    outcome = run_command("{command} --period {period}")
+    expect outcome.exit_code == 1 and outcome.stdout == ""
+    expect outcome.stderr.starts_with("safe-tables: --period: ")
+    expect run_command("show shared 1") == refusal("there's no release 1")
+  })
+}
+
+test "a table can't have both a period column and --period, even if they agree" with scenarios {
+  with_folder(() => {
+    release_command = prepare_dated("ann", "North,all,2025,40\n")
+    command = each(release_command, "check shared ann.csv")
+    expect run_command("{command} --period 2025")
+      == refusal("--period can't be given for a table that has a period column")
+  })
+}
+
 test "a folder from before periods takes dated tables, and still protects its counts"
     with scenarios {
   with_folder(() => {

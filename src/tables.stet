@@ -47,6 +47,8 @@ pub type Problem =
   | bad_count(line: Size)
   | bad_group(line: Size, policy.Problem)
   | bad_period(line: Size, periods.Problem)
+  | bad_period_option(periods.Problem)
+  | column_and_option
 
 pub Problem is Shown {
   fn text(self) -> LogLine {
@@ -58,6 +60,8 @@ pub Problem is Shown {
       :bad_count(line) => "line {line}: the count has to be a whole number, 0 or more"
       :bad_group(line, problem) => "line {line}: {problem}"
       :bad_period(line, problem) => "line {line}: {problem}"
+      :bad_period_option(problem) => "--period: {problem}"
+      :column_and_option => "--period can't be given for a table that has a period column"
     }
   }
 }
@@ -65,13 +69,21 @@ pub Problem is Shown {
 const columns: List<Text> = ["districts", "ages", "count"]
 const dated_columns: List<Text> = ["districts", "ages", "period", "count"]
 
-pub fn Table.read(text: Str, folder_policy: Policy, today: Date) -> Table {
+// `period_option` acts as a period column that has it in every row.
+pub fn Table.read(
+  text: Str,
+  folder_policy: Policy,
+  today: Date,
+  period_option: Text? = none,
+) -> Table {
   claim if succeeds { is_labeled(result.labels, result.cells, folder_policy) }
 
-  read_rows(text, folder_policy, today) catch csv.ParseError(e) { fail Problem.bad_csv(e) }
+  read_rows(text, folder_policy, today, period_option) catch csv.ParseError(e) {
+    fail Problem.bad_csv(e)
+  }
 }
 
-fn read_rows(text: Str, folder_policy: Policy, today: Date) -> Table {
+fn read_rows(text: Str, folder_policy: Policy, today: Date, period_option: Text?) -> Table {
   var reader = csv.named_reader(text, ',')
   reader.rename_columns(name => name.trim().lower_ascii())
 
@@ -79,12 +91,21 @@ fn read_rows(text: Str, folder_policy: Policy, today: Date) -> Table {
   has_periods = reader.names.sorted() == dated_columns.sorted()
   if not has_periods and reader.names.sorted() != columns.sorted() { fail Problem.wrong_columns }
 
+  if period_option is some(typed) {
+    if has_periods { fail Problem.column_and_option }
+    _ = Period.read_finished(typed, today) catch problem { fail Problem.bad_period_option(problem) }
+  }
+
   var labels = List<Label>(), cells = List<Cell>()
   while reader.next() {
     label = Label {
       districts: field(reader, "districts"),
       ages: field(reader, "ages"),
-      period: if has_periods { field(reader, "period") } else { none },
+      period: if has_periods {
+        field(reader, "period")
+      } else {
+        period_option.map(typed => copy typed.trim())
+      },
     }
 
     group = folder_policy.read_group(label.districts, label.ages) catch problem {
