@@ -164,9 +164,12 @@ fn show(folder: ReleaseFolder, number: ReleaseNumber) -> Text {
 fn list(folder: ReleaseFolder) -> Text {
   var lines = List<List<Text>>()
   for number in 1..=folder.listing().latest {
-    lines.push(
-      report.list_line(number, folder.read_release(number), folder.read_withdrawal(number))
-    )
+    (saved, withdrawal) = (folder.read_release(number), folder.read_withdrawal(number))
+    line = report.list_line(number, saved, withdrawal) catch problem {
+      fail release_folder.Problem.damaged(folder.name_of_release(number), "{problem}")
+    }
+
+    lines.push(line)
   }
 
   folder.sync()  // What's listed has to outlast a power cut.

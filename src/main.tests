@@ -581,6 +581,7 @@ test "a saved period counts even if it goes past today" with scenarios {
   with_folder(() => {
     _ = release_dated("ann", "North,all,2020..2021,40\n")
     change_first_release("..2021", "..2999")
+    expect output_of("list shared").contains("2020-01-01..2999-12-31")
     expect release_dated("bob", "North,all,2022,39\n").contains("too close to row 1 of release 1")
   })
 }
@@ -591,6 +592,35 @@ test "nothing is released while a saved period can't be read" with scenarios {
     change_first_release("2020-Q1", each("", "2020-Q5"))
     outcome = run_command(prepare_dated("bob", "South,all,2022,60\n"))
     expect outcome.exit_code == 1 and outcome.stderr.contains("is damaged, and has to be restored")
+  })
+}
+
+test "the list gives each dated release's earliest and latest day" with scenarios {
+  with_folder(() => {
+    _ = release_rows("ann", "North,all,40\n")
+    _ = release_dated(
+      "bob",
+      "South,all,2025-02,50\nEast,all,2025-Q3;2025-W01,1\nEast,all,2025-03,0\n",
+    )
+    _ = output_of("withdraw shared 2 --analyst bob --reason Early")
+    today = time.date(Clock.now())
+    expect output_of("list shared") == """
+      number  date        analyst  published  blanked  period                  title  status
+      1       {today}  ann      1          0                                Cases  current
+      2       {today}  bob      2          1        2024-12-30..2025-09-30  Cases  withdrawn by bob: Early
+      The threshold is 5.
+      {caveat}
+      """
+  })
+}
+
+test "the list stops at a saved period that can't be read" with scenarios {
+  with_folder(() => {
+    _ = release_dated("ann", "North,all,2020-Q1,1\n")
+    change_first_release("2020-Q1", "2020-Q5")
+    outcome = run_command("list shared")
+    expect outcome.exit_code == 1 and outcome.stdout == ""
+    expect outcome.stderr.starts_with(`safe-tables: "shared/release-000001.json" is damaged`)
   })
 }
 

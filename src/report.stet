@@ -4,10 +4,11 @@ import printf
 import time
 import unicode
 import ./disclosure { Threshold }
+import ./periods
 import ./publishing { Draft, Outcome }
 import ./release_folder { Release, Withdrawal }
 import ./screening { Verdict }
-import ./tables { Label }
+import ./tables { Label, Row }
 
 pub const caveat =
   "Only pairs of counts were checked. Three or more together may still reveal a tiny group.\n"
@@ -28,6 +29,12 @@ pub fn of_release(labels: [Label], outcome: Outcome) -> Text {
     + caveat
 }
 
+const list_headings: List<Text> = [
+  "number", "date", "analyst", "published", "blanked", "period", "title", "status",
+]
+
+const period_column = 5
+
 pub fn list_line(number: Size, release: Release, withdrawal: Withdrawal?) -> List<Text> {
   blanked = release.rows.count(row => row.count is none)
   [
@@ -36,6 +43,7 @@ pub fn list_line(number: Size, release: Release, withdrawal: Withdrawal?) -> Lis
     release.analyst,
     "{release.rows.size - blanked}",
     "{blanked}",
+    day_range(release.rows),
     release.title,
     if withdrawal is some(notice) {
       "withdrawn by {notice.analyst}: {notice.reason}"
@@ -45,9 +53,21 @@ pub fn list_line(number: Size, release: Release, withdrawal: Withdrawal?) -> Lis
   ]
 }
 
+// The earliest and the latest day of any row, or nothing if they're undated.
+fn day_range(rows: [Row]) -> Text {
+  given = rows.filter_map(row => periods.read_optional(row.period))
+  earliest = given.map(period => period.first_day()).min() else return ""
+  latest = given.map(period => period.last_day()).max() else return ""
+  "{earliest}..{latest}"
+}
+
 pub fn of_releases(threshold: Threshold, lines: List<List<Text>>) -> Text {
-  headings: List<Text> = ["number", "date", "analyst", "published", "blanked", "title", "status"]
-  unicode.format_table([headings] + lines, []) + "The threshold is {threshold}.\n" + caveat
+  var table = [list_headings] + lines
+  if lines.all(line => line[period_column].is_empty()) {
+    for edit line in table { _ = line.remove(period_column) }
+  }
+
+  unicode.format_table(table, []) + "The threshold is {threshold}.\n" + caveat
 }
 
 fn rechecks(draft: Draft) -> Text {
