@@ -8,7 +8,7 @@ import server/scenarios {
   CommandResult, check_all_or_nothing, check_concurrent, power_loss, read_file, remove_file,
   run_command, start_command, write_file,
 }
-import ./model { Model, Samples, to_rows }
+import ./model { Model, Samples, as_table, to_csv }
 
 const init_command = "init shared --threshold 5 --age-bands 0-17,18-64,65+ North South East"
 
@@ -31,10 +31,12 @@ const caveat =
 const privacy = "Keep this report to yourself, since its reasons narrow down the blanked counts.\n"
 
 // Saves an analyst's table, and returns the command that releases it.
-fn prepare(analyst: Str, rows: Str) -> Text {
-  write_file("{analyst}.csv", header + rows)
+fn prepare_table(analyst: Str, table: Str) -> Text {
+  write_file("{analyst}.csv", table)
   "release shared {analyst}.csv --analyst {analyst} --title Cases"
 }
+
+fn prepare(analyst: Str, rows: Str) -> Text { prepare_table(analyst, header + rows) }
 
 fn output_of(command: Str) -> Text {
   outcome = run_command(command)
@@ -412,11 +414,7 @@ test "a release that gets there first counts as seen, even if it's withdrawn at 
 
 const dated_header = "districts,ages,period,count\n"
 
-fn prepare_dated(analyst: Str, rows: Str) -> Text {
-  command = prepare(analyst, "")
-  write_file("{analyst}.csv", dated_header + rows)
-  command
-}
+fn prepare_dated(analyst: Str, rows: Str) -> Text { prepare_table(analyst, dated_header + rows) }
 
 fn release_dated(analyst: Str, rows: Str) -> Text { output_of(prepare_dated(analyst, rows)) }
 
@@ -641,18 +639,18 @@ test "a table is a repeat only if its periods are typed in the same way" with sc
 // Pauses a release just after it has checked its table, while the rivals release theirs, and
 // returns its report. That moment is found by trying each of its file operations, on a new folder
 // each time.
-fn report_when_overtaken(rows: Str, rivals: [Str]) -> Text {
+fn report_of_lost_race(table: Str, rivals: [Text]) -> Text {
   for operation in 1..100 {
     folder = "race{operation}"
     _ = output_of(init_command.replace("shared", folder))
-    command = prepare("ann", rows).replace("shared", folder)
+    command = prepare_table("ann", table).replace("shared", folder)
     (report, _) = sim.pause_at_file_operation(
       operation,
       1m,
       () => output_of(command),
       _ => {
         for rival in rivals {
-          _ = output_of(prepare("bob", rival).replace("shared", folder))
+          _ = output_of(prepare_table("bob", rival).replace("shared", folder))
         }
       },
     )
@@ -661,6 +659,10 @@ fn report_when_overtaken(rows: Str, rivals: [Str]) -> Text {
   }
 
   panic("the release was never overtaken")
+}
+
+fn report_when_overtaken(rows: Str, rivals: [Str]) -> Text {
+  report_of_lost_race(header + rows, rivals.map(rival => header + rival))
 }
 
 test "the loser of a race is told which release forced each additional blank" with scenarios {
@@ -950,8 +952,9 @@ test "every command agrees with a plain model" (threshold: SmallThreshold, work:
   with_empty_disk(() => {
     _ = output_of(init_command.replace("threshold 5", "threshold {threshold}"))
     var model = Model.new(threshold)
-    for (samples, steps) in work {
-      write_file("table.csv", header + to_rows(samples))
+    for (drawn, steps) in work {
+      samples = as_table(drawn)
+      write_file("table.csv", to_csv(samples))
       for step in steps {
         match step {
           :release(author, title) => {
@@ -970,8 +973,8 @@ test "every command agrees with a plain model" (threshold: SmallThreshold, work:
 
     for number in 1..=model.latest() + 1 {
       shown = run_command("show shared {number}")
-      if model.show(number) is some(rows) {
-        expect shown.exit_code == 0 and shown.stdout.replace(`"`, "") == header + rows
+      if model.show(number) is some(table) {
+        expect shown.exit_code == 0 and shown.stdout.replace(`"`, "") == table
       } else {
         expect shown.exit_code == 1 and shown.stdout == ""
       }
@@ -981,15 +984,15 @@ test "every command agrees with a plain model" (threshold: SmallThreshold, work:
 
 type Rivals = List<Samples> where 1 <= it.size <= 3
 
-test "the loser of any race is told what a plain model would say" (samples: Samples, rivals: Rivals)
+test "the loser of any race is told what a plain model would say" (drawn: Samples, others: Rivals)
     with scenarios {
   with_empty_disk(() => {
+    (samples, rivals) = (as_table(drawn), others.map(other => as_table(other)))
     var model = Model.new(5)
     for rival in rivals { _ = model.release("bob", rival) }
     rechecks = model.rechecks(samples)
     lines = model.release("ann", samples)
-    tables = rivals.map(rival => to_rows(rival))
-    expect report_when_overtaken(to_rows(samples), tables.map(table => table[..]))
+    expect report_of_lost_race(to_csv(samples), rivals.map(rival => to_csv(rival)))
       == whole_report(lines[..1] + rechecks + lines[1..])
   })
 }

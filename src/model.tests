@@ -1,5 +1,6 @@
 // A slow, plain model of a release folder, written from SPEC.md and NOTES.md. It shares no code
-// with the program, and knows nothing of groups: it lists the people that each count is about.
+// with the program, and knows nothing of groups: it lists the people and days that a count is
+// about.
 
 const districts: List<Text> = ["North", "South", "East"]
 const bands: List<Text> = ["0-17", "18-64", "65+"]
@@ -7,8 +8,35 @@ const bands: List<Text> = ["0-17", "18-64", "65+"]
 type Mask = Int where 1 <= it <= 7  // a bit for each district or band
 type NearCount = Int where 0 <= it <= 30
 
-pub data Sample { districts: Mask, bands: Mask, count: NearCount }
+// The days are counted by hand, from January 1, 2025, and the model reads no dates.
+table When     | typed: Str                 | first: Int | last: Int | skips_february: Bool {
+  quarter      | "2025-Q1"                  | 1          | 90        | false
+  three_months | "2025-03;2025-01..2025-02" | 1          | 90        | false
+  january      | "2025-01"                  | 1          | 31        | false
+  february     | "2025-02"                  | 32         | 59        | false
+  odd_months   | "2025-01;2025-03"          | 1          | 90        | true
+  week_five    | "2025-w05"                 | 27         | 33        | false
+  to_week_five | "2025..2025-W05"           | 1          | 33        | false
+  one_day      | "2025-01-31"               | 31         | 31        | false
+}
+
+fn When.days(self) -> Set<Int> {
+  var days = Set<Int>()
+  for day in @first..=@last {
+    if not (@skips_february and day is 32..=59) { _ = days.add(day) }
+  }
+
+  days
+}
+
+pub data Sample { districts: Mask, bands: Mask, when: When?, count: NearCount }
 pub type Samples = List<Sample> where 1 <= it.size <= 5
+
+// Either every row of a table has a period or none does, so the first row decides.
+pub fn as_table(samples: Samples) -> List<Sample> {
+  first = samples[0].when
+  samples.map(sample => Sample { ..sample, when: first.map(other => sample.when else other) })
+}
 
 data Entry { heading: Text, samples: List<Sample>, counts: List<Int?>, is_withdrawn: Bool = false }
 
@@ -29,17 +57,32 @@ fn Sample.people(self) -> Set<Text> {
   )
 }
 
-fn Sample.labels(self) -> (Text, Text) {
-  (chosen(districts, @districts).join(";"), chosen(bands, @bands).join(";"))
+fn Sample.labels(self) -> List<Text> {
+  var labels: List<Text> = [
+    chosen(districts, @districts).join(";"),
+    chosen(bands, @bands).join(";"),
+  ]
+  if @when is some(when) { labels.push(when.typed) }
+  labels
 }
 
-pub fn to_rows(samples: [Sample]) -> Text {
-  samples.map(sample => "{sample.labels().0},{sample.labels().1},{sample.count}\n").join("")
+fn header(samples: [Sample]) -> Text {
+  if samples[0].when is none { "districts,ages,count\n" } else { "districts,ages,period,count\n" }
+}
+
+pub fn to_csv(samples: [Sample]) -> Text {
+  header(samples) + samples.map(sample => "{sample.labels().join(",")},{sample.count}\n").join("")
+}
+
+fn Sample.covers(self, part: Sample) -> Bool {
+  @people().has_all(part.people()) and match (@when, part.when) {
+    (some(long), some(short)) => long.days().has_all(short.days())
+    else => true
+  }
 }
 
 fn Model.reveals(self, a: Sample, b: Sample) -> Bool {
-  (a.people().has_all(b.people()) or b.people().has_all(a.people()))
-    and 0 < (a.count - b.count).abs() < @threshold
+  0 < (a.count - b.count).abs() < @threshold and (a.covers(b) or b.covers(a))
 }
 
 // Why each row would be blanked, if it would.
@@ -72,8 +115,9 @@ fn Model.reasons(self, samples: [Sample]) -> List<Text?> {
 fn Model.report(self, opening: Str, samples: [Sample]) -> List<Text> {
   var lines = List<Text>()
   for row, reason in @reasons(samples) {
-    (places, ages) = samples[row].labels()
-    if reason is some(why) { lines.push("  row {row + 1} ({places}, ages {ages}): {why}") }
+    labels = samples[row].labels()
+    label = "{labels[0]}, ages " + labels[1..].join(", ")
+    if reason is some(why) { lines.push("  row {row + 1} ({label}): {why}") }
   }
 
   lines.insert(0, "{opening}: {samples.size - lines.size} published, {lines.size} blanked.")
@@ -136,16 +180,15 @@ pub fn Model.withdraw(edit self, number: Int) -> Bool {
   true
 }
 
-// The release's rows as CSV with no quotes, or none if it can't be shown.
+// The release as CSV with no quotes, or none if it can't be shown.
 pub fn Model.show(self, number: Int) -> Text? {
   entry = try @entries.get(number - 1)
   if entry.is_withdrawn { return none }
 
-  var rows = ""
+  var rows = header(entry.samples)
   for row, sample in entry.samples {
-    (places, ages) = sample.labels()
     count = entry.counts[row].map(count => "{count}") else ""
-    rows.add("{places},{ages},{count}\n")
+    rows.add("{sample.labels().join(",")},{count}\n")
   }
 
   rows

@@ -6,9 +6,20 @@ import csv, itertools, os, random, re, subprocess, time
 THRESHOLD = 5
 DISTRICTS = ["A", "B", "C", "D", "E", "F"]
 BANDS = ["0-17", "18-64", "65+"]
+# Each period's months, by hand. A table with no period is really about all three.
+PERIODS = {
+    "2025-01": {1},
+    "2025-02-01..2025-02-28": {2},
+    "2025..2025-02": {1, 2},
+    "2025-03;2025-01": {1, 3},
+    "2025-02..2025-Q1": {2, 3},
+    "2025-q1": {1, 2, 3},
+}
 program = os.environ["PROGRAM"]
 rng = random.Random(1)
-cases = {(d, b): rng.choice([0, 1, 2, 3, 9, 20]) for d in DISTRICTS for b in BANDS}
+cases = {
+    each: rng.choice([0, 0, 1, 2, 3, 9]) for each in itertools.product(DISTRICTS, BANDS, [1, 2, 3])
+}
 
 
 def run(*args):
@@ -19,22 +30,32 @@ def people(row):
     return set(itertools.product(row["districts"].split(";"), row["ages"].split(";")))
 
 
-def write_table(name):
+def months(row):
+    return PERIODS[row.get("period", "2025-q1")]
+
+
+def true_count(row):
+    return sum(cases[d, b, month] for d, b in people(row) for month in months(row))
+
+
+def write_table(name, is_dated):
     with open(name, "w", newline="") as file:
-        writer = csv.DictWriter(file, ["districts", "ages", "count"])
+        writer = csv.DictWriter(file, ["districts", "ages", "count"] + ["period"] * is_dated)
         writer.writeheader()
         for _ in range(12):
             row = {
                 "districts": ";".join(rng.sample(DISTRICTS, rng.randint(1, 6))),
                 "ages": ";".join(rng.sample(BANDS, rng.randint(1, 3))),
             }
-            writer.writerow({**row, "count": sum(cases[each] for each in people(row))})
+            if is_dated:
+                row["period"] = rng.choice(list(PERIODS))
+            writer.writerow({**row, "count": true_count(row)})
 
 
 run("init", "shared", "--threshold", str(THRESHOLD), "--age-bands", ",".join(BANDS), *DISTRICTS)
 commands = []
 for n in range(40):
-    write_table(f"{n}.csv")
+    write_table(f"{n}.csv", is_dated=n % 3 > 0)
     commands.append(["release", "shared", f"{n}.csv", "--analyst", f"a{n}", "--title", "Cases"])
 
 analysts = [subprocess.Popen([program, *c], stdout=subprocess.PIPE, text=True) for c in commands]
@@ -57,14 +78,19 @@ assert all("Only pairs of counts were checked" in report for report in reports)
 published, blanked = [], []
 for number in sorted(numbers):
     for row in csv.DictReader(run("show", "shared", str(number)).splitlines()):
-        count = sum(cases[each] for each in people(row))
+        count = true_count(row)
         assert row["count"] in ("", str(count)), row
-        (published if row["count"] else blanked).append((people(row), count))
+        (published if row["count"] else blanked).append((row, count))
 
 
-def is_risky(group, count):
+def covers(whole, part):
+    are_dated = "period" in whole and "period" in part
+    return people(part) <= people(whole) and (not are_dated or months(part) <= months(whole))
+
+
+def is_risky(row, count):
     return 0 < count < THRESHOLD or any(
-        (group <= other or other <= group) and 0 < abs(count - other_count) < THRESHOLD
+        0 < abs(count - other_count) < THRESHOLD and (covers(row, other) or covers(other, row))
         for other, other_count in published
     )
 
