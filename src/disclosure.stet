@@ -131,7 +131,7 @@ fn Cell.may_cover(self, part: Cell) -> Bool {
   @group.includes(part.group)
 }
 
-fn Group.includes(self, part: Group) -> Bool {
+pub fn Group.includes(self, part: Group) -> Bool {
   claim result == covers(self, part)
 
   @bands.has_all(part.bands) and @districts.has_all(part.districts)

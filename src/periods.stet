@@ -41,9 +41,9 @@ pub fn Period.read(text: Str) -> Period {
 // Reads the period of a row that may have none.
 pub fn read_optional(text: Text?) -> Period? { Period.read(try text) }
 
-pub fn Period.first_day(self) -> Date { date_at(@days.first()) }
+pub fn Period.first_day(self) -> Date { date_at(@days.ends().first) }
 
-pub fn Period.last_day(self) -> Date { date_at(@days.last()) }
+pub fn Period.last_day(self) -> Date { date_at(@days.ends().last) }
 
 fn date_at(position: Size) -> Date {
   day_zero.plus_days(position) else panic("a period's days came from dates")

@@ -16,6 +16,8 @@ spec fn are_apart(runs: [Run]) -> Bool {
 
 spec fn Run.has(self, position: Int) -> Bool { @first <= position <= @last }
 
+pub fn Run.has_all(self, part: Run) -> Bool { @first <= part.first and part.last <= @last }
+
 spec fn is_in(runs: [Run], position: Int) -> Bool {
   any run in runs { run.has(position) }
 }
@@ -63,16 +65,11 @@ pub fn Positions.of_runs(take given: List<Run>) -> Positions? {
   Positions { runs }
 }
 
-pub fn Positions.first(self) -> Size {
+// The shortest run that has all of the positions.
+pub fn Positions.ends(self) -> Run {
   require not @is_empty()
 
-  @runs[0].first
-}
-
-pub fn Positions.last(self) -> Size {
-  require not @is_empty()
-
-  @runs[@runs.size - 1].last
+  Run { first: @runs[0].first, last: @runs[@runs.size - 1].last }
 }
 
 pub fn Positions.is_empty(self) -> Bool {

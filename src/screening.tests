@@ -1,5 +1,5 @@
 import ./disclosure { Count }
-import ./helpers { cell }
+import ./helpers { cell, during }
 
 fn seen_in_releases(cells: [Cell]) -> Seen {
   var seen = Seen.new(5, 3)
@@ -35,12 +35,24 @@ test "only pairs are checked, so a total and two parts can still reveal a third"
   expect screen(Seen.new(5, 3), cells) == [:publish, :publish, :too_small, :publish]
 }
 
+test "the earliest release is named, whichever groups and periods come between" {
+  (north, both) = (cell([0], [0], 41), cell([0, 1], [0], 41))
+  clashes = [during("2025", both), during("2025-01", north), north]
+  first = each(0..3)
+  harmless = [during("2024", north), during("2024", both)]
+  seen =
+    seen_in_releases([harmless[0], harmless[1], clashes[first], clashes[0], clashes[1], clashes[2]])
+  expect screen(seen, [during("2025-Q1", cell([0], [0], 40))])
+    == [:near_release(Place { release: 3, row: 0 })]
+}
+
 expect screen(Seen.new(5, 3), []).is_empty()
 
-// The model knows nothing of groups. It lists the (district, band) pairs that a count is about.
+// The model knows nothing of groups. It lists the (district, band) pairs that a count is about, and
+// its months if it's dated.
 type Mask = Int where 1 <= it <= 7
 type NearCount = Int where 0 <= it <= 24
-data Sample { districts: Mask, bands: Mask, count: NearCount }
+data Sample { districts: Mask, bands: Mask, months: Mask?, count: NearCount }
 
 fn positions(mask: Mask) -> List<Size> {
   all: List<Size> = [0, 1, 2]
@@ -53,9 +65,23 @@ fn Sample.people(self) -> Set<(Size, Size)> {
   )
 }
 
+fn Sample.covers(self, part: Sample) -> Bool {
+  @people().has_all(part.people())
+    and (if @months is some(long) and part.months is some(short) {
+      (long & short) == short
+    } else {
+      true
+    })
+}
+
 fn Sample.reveals(self, other: Sample) -> Bool {
-  (@people().has_all(other.people()) or other.people().has_all(@people()))
-    and (@count - other.count).abs() is 1..=4
+  (@covers(other) or other.covers(self)) and (@count - other.count).abs() is 1..=4
+}
+
+fn Sample.to_cell(self) -> Cell {
+  undated = cell(positions(@districts), positions(@bands), @count)
+  months = @months else return undated
+  during(positions(months).map(month => "2025-0{month + 1}").join(";"), undated)
 }
 
 // With 3 districts in all, a group of two is broad, and with 6, none of these groups is.
@@ -68,7 +94,7 @@ test "a series of tables is screened as a plain model would" (
   var seen = Seen.new(5, district_count), public = List<(Place, Sample)>()
   for index, samples in tables {
     release = index + 1
-    cells = samples.map(each => cell(positions(each.districts), positions(each.bands), each.count))
+    cells = samples.map(each => each.to_cell())
     verdicts = screen(seen, cells)
     for row, sample in samples {
       expected: Verdict = if sample.count is 1..=4 {

@@ -1,5 +1,6 @@
 // The counts that the public has seen, and the search for one that a new count would clash with.
-import ./disclosure { Cell, Threshold, leaks }
+import ./disclosure { Cell, Count, Group, Threshold, leaks }
+import ./positions { Run }
 
 // Where a count was published. Releases are numbered from 1, and `row` is an index from 0.
 pub data Place { release: Size, row: Size }
@@ -17,11 +18,19 @@ type Shelf =
 // Positions in a list of counts, by a shelf and a bucket, which is the count over the threshold.
 type Index = Map<(Shelf, Int), List<Size>>
 
+// A group's dated counts make a series, since it comes up again for each period. Only the first of
+// them is shelved, in this bucket, so a new count is compared with each group just once.
+const series_bucket = -2
+
+// A count's size and the ends of its period rule out most of a series, with no cell to look up.
+data Member { position: Size, count: Count, days: Run }
+
 pub type Seen {
   pub readonly threshold: Threshold,
   pub readonly district_count: Size,  // only affects speed
   pub readonly counts: List<Published> = [],
   index: Index = Map(),
+  series: Map<Group, List<Member>> = Map(),
 }
   claim every position, other in @counts {
     is_filed(@index, other.cell, other.cell.count / @threshold, position)
@@ -58,7 +67,19 @@ pub fn Seen.new(threshold: Threshold, district_count: Size) -> Seen {
 pub fn Seen.add(edit self, take published: Published) {
   claim @counts == old @counts + [old published] and @threshold == old @threshold
 
-  bucket = published.cell.count / @threshold
+  var bucket = published.cell.count / @threshold
+  if published.cell.period is some(period) {
+    edit members = @series.get_or_insert(published.cell.group, [])
+    members.push(Member {
+      position: @counts.size,
+      count: published.cell.count,
+      days: period.days.ends(),
+    })
+
+    if members.size > 1 { return @counts.push(published) }
+    bucket = series_bucket
+  }
+
   shelves = @shelves_for(published.cell, bucket)
   list_under(edit @index, shelves, bucket, @counts.size)
   @counts.push(published)
@@ -139,7 +160,55 @@ pub fn Seen.find_clash(self, cell: Cell) -> Place? {
   below = @search_bucket(bucket - 1, cell)
   beside = @search_bucket(bucket, cell)
   above = @search_bucket(bucket + 1, cell)
-  @counts.get(min(below, min(beside, above)))?.place
+  dated = @search_dated(cell)
+  @counts.get(min(min(below, beside), min(above, dated)))?.place
+}
+
+// Returns the position of the earliest clash with a dated count, or `counts.size`.
+fn Seen.search_dated(self, cell: Cell) -> Size {
+  var earliest = @counts.size
+  if @series.is_empty() { return earliest }
+  for first in @nested_series(cell) {
+    earliest = @search_series(@counts[first].cell.group, cell, earliest)
+  }
+
+  earliest
+}
+
+// Returns the first position of each series whose group covers the cell's, or is covered by it.
+fn Seen.nested_series(self, cell: Cell) -> Set<Size> {
+  var firsts = Set<Size>()
+  for shelf in @shelves_to_search(cell, series_bucket) {
+    for first in @index.get((shelf, series_bucket)) else continue {
+      group = @counts[first].cell.group
+      if cell.group.includes(group) or group.includes(cell.group) { _ = firsts.add(first) }
+    }
+  }
+
+  firsts
+}
+
+// Returns the position of the earliest clash in this group's series, or `limit` if that's earlier.
+fn Seen.search_series(self, group: Group, cell: Cell, limit: Size) -> Size {
+  (is_whole, is_part) = (cell.group.includes(group), group.includes(cell.group))
+  days = cell.period.map(period => period.days.ends())
+  for member in @series.get(group) else return limit {
+    if member.position >= limit { break }
+    if days is some(ends)
+        and not (is_whole and ends.has_all(member.days))
+        and not (is_part and member.days.has_all(ends)) {
+      continue
+    }
+
+    // With `&` there's one branch, and it's easier to predict than either half.
+    gap = (member.count - cell.count).abs()
+    if (gap != 0) & (gap < @threshold)
+        and cell.clashes_with(@counts[member.position].cell, @threshold) {
+      return member.position
+    }
+  }
+
+  limit
 }
 
 // Returns the position of the earliest clash in this bucket, or `counts.size`.

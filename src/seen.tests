@@ -1,7 +1,7 @@
 // The work of screening has to stay in proportion to a table's text, whatever its shape. In a test,
 // CPU time is a count of calls and loop passes, so these limits don't depend on the machine.
 import tasks
-import ./helpers { today }
+import ./helpers { cell, during, today }
 import ./policy { Policy, Terms }
 import ./screening { screen }
 import ./tables { Table }
@@ -64,4 +64,22 @@ test "wide groups that are nearly the same cost little more than reading them" (
   rest = region.map(own => "{label(region.filter(district => district != own))},0,{50 + own % 5}")
   totals = List.filled_by(100, row => "all,{row % 18},{5 * row}")
   screen_within(tasks.Limits { cpu: :total(60ms), memory: 8 << 20 }, district_count, rest + totals)
+}
+
+test "a count is compared with a group once, however many periods that group has had" {
+  groups = List.filled_by(200, row => cell([row % 2], [row / 2], 5 * (row % 2)))
+  var seen = Seen.new(5, 4)
+  for week in 1..=52 {
+    for row, group in groups {
+      seen.add(Published {
+        place: Place { release: week, row },
+        cell: during("2024-W{week.zero_pad(2)}", group),
+      })
+    }
+  }
+
+  period = each("2025-W01", "1900..2025")
+  cells = groups.map(group => during(period, group))
+  verdicts = tasks.isolated(limits: tasks.Limits { cpu: :total(12ms) }, () => screen(seen, cells))
+  expect verdicts.all(verdict => verdict is :publish)
 }
