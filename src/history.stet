@@ -1,16 +1,20 @@
 // Everything that a folder has released, read in order and with no release left out.
 import ./disclosure { Cell }
-import ./periods
+import ./periods { Period }
 import ./policy { Policy }
 import ./release_folder { Problem, Release, ReleaseFolder }
 import ./seen { Place, Published, Seen }
 import ./tables { Row, cell_in }
 
+// A release's analyst, its title and its first row's period. Weekly tables often share a title, and
+// the period saves reading each of them again to see whether it's being repeated.
+pub type Heading = (Text, Text, Text?)
+
 // It covers the releases from 1 to `size`.
 pub type History {
   pub readonly size: Size = 0,
   pub readonly seen: Seen,
-  numbers_by_heading: Map<(Text, Text), List<Size>> = Map(),  // by analyst and title
+  numbers_by_heading: Map<Heading, List<Size>> = Map(),
   pub readonly policy: ProofOnly<Policy>,
   pub readonly releases: ProofOnly<List<Release>> = proof_only([]),
 }
@@ -27,7 +31,7 @@ pub type History {
       and is_row(other, @releases[other.place.release - 1].rows, @policy)
   }
 
-  // Each release is listed under its own analyst and title, and under no others.
+  // Each release is listed under its own heading, and under no others.
   claim every heading, numbers in @numbers_by_heading {
     every number in numbers {
       1 <= number <= @releases.size and heading_of(@releases[number - 1]) == heading
@@ -39,7 +43,9 @@ pub type History {
       and any number in numbers { number == index + 1 }
   }
 
-pub spec fn heading_of(release: Release) -> (Text, Text) { (release.analyst, release.title) }
+pub fn heading_of(release: Release) -> Heading {
+  (release.analyst, release.title, release.rows.first()?.period)
+}
 
 spec fn has_rows(counts: [Published], number: Int, rows: [Row], folder_policy: Policy) -> Bool {
   every index, row in rows {
@@ -117,7 +123,7 @@ pub fn History.read_next(edit self, folder: ReleaseFolder) {
   }
 
   @releases = proof_only(@releases + [release])
-  @numbers_by_heading.get_or_insert((release.analyst, release.title), []).push(number)
+  @numbers_by_heading.get_or_insert(heading_of(release), []).push(number)
   @size = number
 }
 
@@ -129,23 +135,25 @@ fn published_in(rows: [Row], number: Size, folder_policy: Policy) -> List<Publis
     }
   }
 
-  var counts = List<Published>()
+  var counts = List<Published>(), typed: Text? = none, period: Period? = none
   for index, row in rows {
     count = row.count else continue
+
+    // A table's rows often share a period, which may have many parts.
+    if row.period != typed {
+      (typed, period) = (row.period, periods.read_optional(row.period))
+    }
+
     counts.push(Published {
       place: Place { release: number, row: index },
-      cell: Cell {
-        group: folder_policy.read_group(row.districts, row.ages),
-        period: periods.read_optional(row.period),
-        count,
-      },
+      cell: Cell { group: folder_policy.read_group(row.districts, row.ages), period, count },
     })
   }
 
   counts
 }
 
-// Returns the numbers of the releases that have this one's analyst and title.
+// Returns the numbers of the releases that have this one's heading.
 pub fn History.namesakes(self, release: Release) -> List<Size> {
   claim every number in result {
     1 <= number <= @size and heading_of(@releases[number - 1]) == heading_of(release)
@@ -157,5 +165,5 @@ pub fn History.namesakes(self, release: Release) -> List<Size> {
     }
   }
 
-  @numbers_by_heading.get((release.analyst, release.title)) else []
+  @numbers_by_heading.get(heading_of(release)) else []
 }

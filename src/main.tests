@@ -622,6 +622,16 @@ test "the list stops at a saved period that can't be read" with scenarios {
   })
 }
 
+test "a repeat is found among other periods' tables that have its title" with scenarios {
+  with_folder(() => {
+    command = prepare("ann", "North,all,40\n")
+    for week in 1..=3 { _ = output_of("{command} --period 2025-W0{week}") }
+    week = each(1..=3)
+    expect output_of("{command} --period 2025-W0{week}")
+      .starts_with("Already released as number {week}:")
+  })
+}
+
 test "a table is a repeat only if its periods are typed in the same way" with scenarios {
   with_folder(() => {
     rows = "North,all,2020-Q1,40\nEast,all,2020-Q2,1\n"

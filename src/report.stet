@@ -4,7 +4,7 @@ import printf
 import time
 import unicode
 import ./disclosure { Threshold }
-import ./periods
+import ./periods { Period }
 import ./publishing { Draft, Outcome }
 import ./release_folder { Release, Withdrawal }
 import ./screening { Verdict }
@@ -55,7 +55,9 @@ pub fn list_line(number: Size, release: Release, withdrawal: Withdrawal?) -> Lis
 
 // The earliest and the latest day of any row, or nothing if they're undated.
 fn day_range(rows: [Row]) -> Text {
-  given = rows.filter_map(row => periods.read_optional(row.period))
+  var typed = rows.filter_map(row => row.period)
+  typed.dedup()
+  given = typed.map(text => Period.read(text))
   earliest = given.map(period => period.first_day()).min() else return ""
   latest = given.map(period => period.last_day()).max() else return ""
   "{earliest}..{latest}"
