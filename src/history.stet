@@ -137,6 +137,8 @@ fn published_in(rows: [Row], number: Size, folder_policy: Policy) -> List<Publis
 
   var counts = List<Published>(), typed: Text? = none, period: Period? = none
   for index, row in rows {
+    invariant periods.read_optional(typed) returns known and known == period
+
     count = row.count else continue
 
     // A table's rows often share a period, which may have many parts.

@@ -27,19 +27,51 @@ const day_zero = Date { year: 1900, month: 1, day: 1 }
 // Reads a period that's being given to a count. One that isn't over would hide which days the count
 // really covers.
 pub fn Period.read_finished(text: Str, today: Date) -> Period {
+  claim if succeeds {
+    Period.read(text) returns period and result == period and result.last_day() <= today
+  }
+
   period = Period.read(text)
   if period.last_day() > today { fail Problem.unfinished(today) }
   period
 }
 
 pub fn Period.read(text: Str) -> Period {
+  // It has the days of each of its ranges, and no others.
+  claim if succeeds {
+    every day: Size {
+      result.days.has(day) == any range in text.split(';') { is_in_range(range, day) }
+    }
+  }
+
   var runs = List<Run>()
-  for range in text.split(';') { runs.push(read_range(range)) }
+  spec ranges = text.split(';').remaining()
+  for done, range in text.split(';') {
+    invariant done <= ranges.size and _rest.remaining() == ranges[done..] and runs.size == done
+    invariant every index, run in runs { read_range(ranges[index]) returns named and named == run }
+
+    runs.push(read_range(range))
+  }
+
   Period { days: Positions.of_runs(runs) else fail Problem.repeated_day }
 }
 
+spec fn is_in_range(range: Str, day: Size) -> Bool {
+  read_range(range) returns run and run.has(day)
+}
+
 // Reads the period of a row that may have none.
-pub fn read_optional(text: Text?) -> Period? { Period.read(try text) }
+pub fn read_optional(text: Text?) -> Period? {
+  claim if succeeds {
+    if text is some(typed) {
+      Period.read(typed) returns period and result == period
+    } else {
+      result is none
+    }
+  }
+
+  Period.read(try text)
+}
 
 pub fn Period.first_day(self) -> Date { date_at(@days.ends().first) }
 

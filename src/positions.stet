@@ -14,7 +14,7 @@ spec fn are_apart(runs: [Run]) -> Bool {
   }
 }
 
-spec fn Run.has(self, position: Int) -> Bool { @first <= position <= @last }
+pub spec fn Run.has(self, position: Int) -> Bool { @first <= position <= @last }
 
 pub fn Run.has_all(self, part: Run) -> Bool { @first <= part.first and part.last <= @last }
 
@@ -47,12 +47,19 @@ pub fn Positions.of(positions: [Size]) -> Positions {
 }
 
 // Returns none if two of the runs overlap.
-pub fn Positions.of_runs(take given: List<Run>) -> Positions? {
+pub fn Positions.of_runs(given: [Run]) -> Positions? {
   require every run in given { run.first <= run.last }
+  claim if result is some(positions) {
+    positions.is_empty() == given.is_empty()
+      and every position: Size { positions.has(position) == is_in(given, position) }
+  }
 
-  given.sort_by(run => run.first)
+  sorted = given.sorted_by(run => run.first)
   var runs = List<Run>()
-  for run in given {
+  for done, run in sorted {
+    invariant are_apart(runs) and runs.is_empty() == (done == 0)
+    invariant every other: Size { is_in(runs, other) == is_in(sorted[..done], other) }
+
     if edit runs.last() is some(previous) and run.first <= previous.last + 1 {
       if run.first <= previous.last { return none }
       previous.last = run.last
@@ -68,6 +75,10 @@ pub fn Positions.of_runs(take given: List<Run>) -> Positions? {
 // The shortest run that has all of the positions.
 pub fn Positions.ends(self) -> Run {
   require not @is_empty()
+  claim @has(result.first) and @has(result.last)
+  claim every position: Size {
+    if @has(position) { result.has(position) }
+  }
 
   Run { first: @runs[0].first, last: @runs[@runs.size - 1].last }
 }

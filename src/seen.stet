@@ -1,5 +1,5 @@
 // The counts that the public has seen, and the search for one that a new count would clash with.
-import ./disclosure { Cell, Count, Group, Threshold, leaks }
+import ./disclosure { Cell, Count, Group, Threshold, covers, leaks }
 import ./positions { Run }
 
 // Where a count was published. Releases are numbered from 1, and `row` is an index from 0.
@@ -33,8 +33,36 @@ pub type Seen {
   series: Map<Group, List<Member>> = Map(),
 }
   claim every position, other in @counts {
-    is_filed(@index, other.cell, other.cell.count / @threshold, position)
+    if other.cell.period is none {
+      is_filed(@index, other.cell, other.cell.count / @threshold, position)
+    }
   }
+
+  claim every position, other in @counts {
+    if other.cell.period is not none {
+      @series.get(other.cell.group) is some(members)
+        and any member in members { member.position == position }
+    }
+  }
+
+  claim every group, members in @series {
+    is_series(members, group, @counts)
+      and is_filed(@index, @counts[members[0].position].cell, series_bucket, members[0].position)
+  }
+
+// These are dated counts of this group, in the order that they were seen.
+spec fn is_series(members: [Member], group: Group, counts: [Published]) -> Bool {
+  members.size > 0 and every at, member in members {
+    member.position < counts.size
+      and counts[member.position].cell.group == group
+      and member.describes(counts[member.position].cell)
+      and every earlier in members[..at] { earlier.position < member.position }
+  }
+}
+
+spec fn Member.describes(self, cell: Cell) -> Bool {
+  @count == cell.count and cell.period is some(period) and @days == period.days.ends()
+}
 
 spec fn is_filed(index: Index, cell: Cell, bucket: Int, position: Int) -> Bool {
   is_listed(index, :every_group, bucket, position)
@@ -67,21 +95,23 @@ pub fn Seen.new(threshold: Threshold, district_count: Size) -> Seen {
 pub fn Seen.add(edit self, take published: Published) {
   claim @counts == old @counts + [old published] and @threshold == old @threshold
 
-  var bucket = published.cell.count / @threshold
+  is_dated = published.cell.period is not none
+  if not (is_dated and @series.has(published.cell.group)) {
+    bucket = if is_dated { series_bucket } else { published.cell.count / @threshold }
+    shelves = @shelves_for(published.cell, bucket)
+    list_under(edit @index, shelves, bucket, @counts.size)
+  }
+
   if published.cell.period is some(period) {
-    edit members = @series.get_or_insert(published.cell.group, [])
-    members.push(Member {
+    member = Member {
       position: @counts.size,
       count: published.cell.count,
       days: period.days.ends(),
-    })
+    }
 
-    if members.size > 1 { return @counts.push(published) }
-    bucket = series_bucket
+    @series.get_or_insert(published.cell.group, []).push(member)
   }
 
-  shelves = @shelves_for(published.cell, bucket)
-  list_under(edit @index, shelves, bucket, @counts.size)
   @counts.push(published)
 }
 
@@ -166,6 +196,11 @@ pub fn Seen.find_clash(self, cell: Cell) -> Place? {
 
 // Returns the position of the earliest clash with a dated count, or `counts.size`.
 fn Seen.search_dated(self, cell: Cell) -> Size {
+  claim if result < @counts.size { leaks(cell, @counts[result].cell, @threshold) }
+  claim every position, other in @counts {
+    if other.cell.period is not none and leaks(cell, other.cell, @threshold) { result <= position }
+  }
+
   var earliest = @counts.size
   if @series.is_empty() { return earliest }
   for first in @nested_series(cell) {
@@ -177,9 +212,31 @@ fn Seen.search_dated(self, cell: Cell) -> Size {
 
 // Returns the first position of each series whose group covers the cell's, or is covered by it.
 fn Seen.nested_series(self, cell: Cell) -> Set<Size> {
+  claim every first in result { first < @counts.size }
+  claim every position, other in @counts {
+    if is_filed(@index, other.cell, series_bucket, position) and are_nested(cell, other.cell) {
+      result.has(position)
+    }
+  }
+
   var firsts = Set<Size>()
-  for shelf in @shelves_to_search(cell, series_bucket) {
-    for first in @index.get((shelf, series_bucket)) else continue {
+  shelves = @shelves_to_search(cell, series_bucket)
+  for done, shelf in shelves {
+    invariant every position, other in @counts {
+      if are_nested(cell, other.cell)
+          and any tried in shelves[..done] { is_listed(@index, tried, series_bucket, position) } {
+        firsts.has(position)
+      }
+    }
+
+    listed = @index.get((shelf, series_bucket)) else continue
+    spec before = firsts
+    for at, first in listed {
+      invariant every earlier in before { firsts.has(earlier) }
+      invariant every passed in listed[..at] {
+        passed < @counts.size and if are_nested(cell, @counts[passed].cell) { firsts.has(passed) }
+      }
+
       group = @counts[first].cell.group
       if cell.group.includes(group) or group.includes(cell.group) { _ = firsts.add(first) }
     }
@@ -188,8 +245,22 @@ fn Seen.nested_series(self, cell: Cell) -> Set<Size> {
   firsts
 }
 
+spec fn are_nested(a: Cell, b: Cell) -> Bool {
+  covers(a.group, b.group) or covers(b.group, a.group)
+}
+
 // Returns the position of the earliest clash in this group's series, or `limit` if that's earlier.
 fn Seen.search_series(self, group: Group, cell: Cell, limit: Size) -> Size {
+  claim result == limit
+    or (result < limit and result < @counts.size and leaks(cell, @counts[result].cell, @threshold))
+  claim every position, other in @counts {
+    if other.cell.period is not none
+        and other.cell.group == group
+        and leaks(cell, other.cell, @threshold) {
+      result <= position
+    }
+  }
+
   (is_whole, is_part) = (cell.group.includes(group), group.includes(cell.group))
   days = cell.period.map(period => period.days.ends())
   for member in @series.get(group) else return limit {
@@ -211,11 +282,14 @@ fn Seen.search_series(self, group: Group, cell: Cell, limit: Size) -> Size {
   limit
 }
 
-// Returns the position of the earliest clash in this bucket, or `counts.size`.
+// Returns the position of the earliest clash with an undated count in this bucket, or
+// `counts.size`.
 fn Seen.search_bucket(self, bucket: Int, cell: Cell) -> Size {
   claim if result < @counts.size { leaks(cell, @counts[result].cell, @threshold) }
   claim every position, other in @counts {
-    if other.cell.count / @threshold == bucket and leaks(cell, other.cell, @threshold) {
+    if other.cell.period is none
+        and other.cell.count / @threshold == bucket
+        and leaks(cell, other.cell, @threshold) {
       result <= position
     }
   }
