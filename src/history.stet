@@ -8,13 +8,13 @@ import ./tables { Row, cell_in }
 
 // A release's analyst, its title and its first row's period. Weekly tables often share a title, and
 // the period saves reading each of them again to see whether it's being repeated.
-pub type Heading = (Text, Text, Text?)
+type RepeatKey = (Text, Text, Text?)
 
 // It covers the releases from 1 to `size`.
 pub type History {
   pub readonly size: Size = 0,
   pub readonly seen: Seen,
-  numbers_by_heading: Map<Heading, List<Size>> = Map(),
+  numbers_by_key: Map<RepeatKey, List<Size>> = Map(),
   pub readonly policy: ProofOnly<Policy>,
   pub readonly releases: ProofOnly<List<Release>> = proof_only([]),
 }
@@ -31,19 +31,21 @@ pub type History {
       and is_row(other, @releases[other.place.release - 1].rows, @policy)
   }
 
-  // Each release is listed under its own heading, and under no others.
-  claim every heading, numbers in @numbers_by_heading {
+  // Each release is listed under its own key, and under no others.
+  claim every key, numbers in @numbers_by_key {
     every number in numbers {
-      1 <= number <= @releases.size and heading_of(@releases[number - 1]) == heading
+      1 <= number <= @releases.size and key_of(@releases[number - 1]) == key
     }
   }
 
   claim every index, release in @releases {
-    @numbers_by_heading.get(heading_of(release)) is some(numbers)
+    @numbers_by_key.get(key_of(release)) is some(numbers)
       and any number in numbers { number == index + 1 }
   }
 
-pub fn heading_of(release: Release) -> Heading {
+pub spec fn heading_of(release: Release) -> (Text, Text) { (release.analyst, release.title) }
+
+fn key_of(release: Release) -> RepeatKey {
   (release.analyst, release.title, release.rows.first()?.period)
 }
 
@@ -123,7 +125,7 @@ pub fn History.read_next(edit self, folder: ReleaseFolder) {
   }
 
   @releases = proof_only(@releases + [release])
-  @numbers_by_heading.get_or_insert(heading_of(release), []).push(number)
+  @numbers_by_key.get_or_insert(key_of(release), []).push(number)
   @size = number
 }
 
@@ -155,17 +157,18 @@ fn published_in(rows: [Row], number: Size, folder_policy: Policy) -> List<Publis
   counts
 }
 
-// Returns the numbers of the releases that have this one's heading.
+// Returns the numbers of the releases that have this one's analyst and title, and may have its
+// rows.
 pub fn History.namesakes(self, release: Release) -> List<Size> {
   claim every number in result {
     1 <= number <= @size and heading_of(@releases[number - 1]) == heading_of(release)
   }
 
   claim every index, earlier in @releases {
-    if heading_of(earlier) == heading_of(release) {
+    if heading_of(earlier) == heading_of(release) and earlier.rows == release.rows {
       any number in result { number == index + 1 }
     }
   }
 
-  @numbers_by_heading.get(heading_of(release)) else []
+  @numbers_by_key.get(key_of(release)) else []
 }

@@ -198,7 +198,7 @@ fn find_repeat(
   claim if succeeds and result is none {
     every index, namesake in history.releases {
       if heading_of(namesake) == heading_of(offer) and not withdrawn.has(index + 1) {
-        has_other_rows(index + 1, offer.rows)
+        namesake.rows != offer.rows or has_other_rows(index + 1, offer.rows)
       }
     }
   }
