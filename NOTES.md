@@ -33,6 +33,7 @@ None. The owner has settled the earlier ones, and README.md gives each as a limi
 - A year has four digits, and a month, week or day has two, so `2025-3` is refused. Spaces may stand
   around `;` and `..`, but not inside a date.
 - Only a range's own days have to be over, so `2025..2025-03` is accepted from March 31, 2025.
+- If `--period` is given twice, the last one stands, as with the other options.
 - A period is saved and printed as typed, less its outer spaces.
 - A table whose counts are all blanked is still released, and takes a number.
 - Districts match whatever their case, surrounding spaces or way of typing accents, apart from the
@@ -52,6 +53,6 @@ None. The owner has settled the earlier ones, and README.md gives each as a limi
 - Analysts' names, titles and reasons are saved as given, and aren't checked for counts.
 - Other files in the folder are ignored. Only a name of the program's own form counts, so a release
   has to be restored as `release-000003.json`, and not as `release-3.json`.
-- Dates in `list` are in UTC. It has a `period` column if any release is dated, even a withdrawn one,
-  with each release's earliest and latest day, blanked rows included. It stops at a saved period
-  that can't be read.
+- Dates in `list` are in UTC. It has a `period` column if any release is dated, even a withdrawn
+  one, with each release's earliest and latest day, blanked rows included. It stops at a saved
+  period that can't be read.

@@ -1,9 +1,9 @@
 # safe-tables
 
-Releases tables of case counts, by district and age band, so that no count, and no difference
-between two counts where one covers the other, is positive and below a threshold. Each table is
-checked against everything in a shared folder, withdrawn tables included, and its risky cells are
-blanked. Any number of analysts can release at once.
+Releases tables of case counts, by district, age band and period, so that no count, and no
+difference between two counts where one covers the other, is positive and below a threshold. Each
+table is checked against everything in a shared folder, withdrawn tables included, and its risky
+cells are blanked. Any number of analysts can release at once.
 
 **Only pairs of counts are checked.** Three or more together, such as a total and two of its parts,
 may still reveal a tiny group.
@@ -45,6 +45,32 @@ The exit code is 0 for success, with or without blanks, 1 for a refusal or a fai
 command line, and 3 if the work was done but its output was lost. A command that failed or was
 killed may have taken effect, and is safe to run again.
 
+## Periods
+A table may have a fourth column, `period`. Or give `check` or `release` the option `--period P`,
+which acts as that column with P in every row:
+
+    printf '%s\n' districts,ages,count 'North,65+,20' > month.csv
+    safe-tables release shared month.csv --analyst Ann --title January --period 2025-01
+
+| Write | For |
+|-|-|
+| `2025`, `2025-Q1`, `2025-03`, `2025-03-01` | A year from 1900 on, a quarter, a month or a day |
+| `2025-W09` | An ISO week, from Monday to Sunday |
+| `2025-01..2025-W09` | From the first day of one to the last day of the other |
+| `2025-01;2025-03..2025-Q2` | Several of those together |
+
+Letter case, and spaces around the parts, don't matter. A period can't be empty, have a day twice or
+go past today in UTC, so write the year to date as `2025..2025-03`.
+
+One count covers another only if it has all of its districts, age bands and days. So January and
+February never clash, nor do periods that merely overlap, but January and the first quarter can. A
+count with no period could be from any time, so it's compared with every count, dated or not, by
+districts and ages alone.
+
+Reports and `show` print a period as it was typed. If any release is dated, `list` gives each one's
+earliest and latest day. A folder from before periods takes dated tables as it is. Update every
+analyst's copy first, since an older one calls a dated release damaged, and releases nothing more.
+
 ## Limits
 - A folder is for one disease. Nothing is compared across folders.
 - Only pairs are checked, so sums, over periods too, may reveal a blank. A quarter less two of its
@@ -75,12 +101,16 @@ private draft folder, synced, and then renamed to a name that has to be free. Th
 - **The pair rule.** No count in a saved release is positive and below the threshold. Nor is its
   difference from a count that covers it or that it covers, in the same release or in the file of
   any lower number, withdrawn or not. That holds after a lost race too. It's proved of the rows as
-  they're saved, with the groups that their labels name and the threshold in policy.json.
+  they're saved, with the groups and periods that their labels name and the threshold in
+  policy.json.
+- **Periods.** A period has just the days of the parts that `;` joins. Two dated counts clash only
+  if one has all of the other's districts, age bands and days. An undated count clashes with just
+  the counts that it would if nothing had a period.
 - **Groups.** The threshold given to `init` is the one that's saved, and a folder is opened with its
   saved policy. A group has just the districts and age bands that its labels name.
-- **Blanks.** A release saves the table's own labels and counts, apart from its blanks, which have
-  no count. A count is blanked only if it's below the threshold or clashes with a published one, and
-  the reason that screening gives is true.
+- **Blanks.** A release saves the table's own labels, periods and counts, apart from its blanks,
+  which have no count. A count is blanked only if it's below the threshold or clashes with a
+  published one, and the reason that screening gives is true.
 - **Files.** The text that's written for a release or a policy reads back as the same value. A file
   gets its name only after it and the folder are synced, by a rename that replaces nothing. A run
   takes at most one number, and hands its report that number and the blanks that it saved. A file
@@ -100,11 +130,14 @@ They say what happens if a command gets that far, so a program that refused ever
 most of them. They take a file to be what was read from it, and rely on the system to keep it, and
 to let only one rename have a name. These are only tested:
 - That valid tables are accepted, and invalid ones refused. Generated runs of `check`, `release`,
-  `withdraw` and `show`, at thresholds from 2 to 12, are compared with a plain model in
-  src/model.tests, and so are generated races.
+  `withdraw` and `show`, dated and undated, at thresholds from 2 to 12, are compared with a plain
+  model in src/model.tests, and so are generated races.
 - Reading the command line and CSV, reading one range of ages or the word `all`, and matching a
   district's spelling. Also the files' names, and that they're all in the one folder. The claims use
   the program's own code for these.
+- Which days a year, quarter, month, week, day or `A..B` stands for, since the claims use the
+  program's own code for that too. Also that a bad or unfinished period is refused, that `--period`
+  reaches every row, and the days in `list`.
 - That only one analyst gets each number, and that kills, power cuts and failing disks leave a
   release whole or absent, its draft private and the numbers without a gap. These run in a
   simulation, and 40 real processes also race, all as one user on a local disk.
@@ -116,7 +149,10 @@ to let only one rename have a name. These are only tested:
 - Speed. A table of 54,000 rows takes about half a second and 110 MB, with nine like it released.
   One that gives the rest of the country for each of 3,000 districts takes about a second. Large
   groups that are nearly the same compare fastest if `init` lists each region's districts together.
+  After five years of weekly tables, of 3,000 rows each, the next takes under a second and about
+  170 MB, whether its period is a week or a century.
 
 ### Checked at run time
 A saved file is refused if its fields are wrong, its policy is invalid or it has a negative count.
-`check` and `release` also stop at an earlier count whose labels the policy can't place.
+`check` and `release` also stop at an earlier count whose labels the policy can't place, or whose
+period can't be read. `list` stops at any saved period that can't be read.
