@@ -1,7 +1,9 @@
 # Notes
 
 ## Open questions
-None. The owner has settled the earlier ones, and README.md gives each as a limit.
+1. If a table that says `all` is released again, unchanged, after a district is added, is it a new
+   table? For now it's a repeat, as before, so that running a killed command again doesn't give its
+   counts a wider meaning for good. To release the same counts for the wider `all`, change the title.
 
 ## Rules that must always hold
 1. No published count is positive and below the threshold.
@@ -11,7 +13,7 @@ None. The owner has settled the earlier ones, and README.md gives each as a limi
 3. A withdrawn table still counts as seen.
 4. A release number belongs to one table for good. A release is there whole or not at all, and if an
    earlier one can't be read, nothing more is released. A power cut leaves no gap, and undoes nothing
-   that `release`, `withdraw`, `show` or `list` has reported.
+   that `release`, `withdraw`, `add-district`, `show` or `list` has reported.
 5. Nobody else gets to see a count that was blanked, in the folder, in a report or in a draft that
    lost its number.
 6. A count is blanked only if publishing it would break rule 1 or 2, and the report says which
@@ -19,6 +21,11 @@ None. The owner has settled the earlier ones, and README.md gives each as a limi
 7. Every report says that only pairs were checked.
 8. A count with no period is compared with every count, dated or not, by districts and ages alone.
 9. Two dated counts, where neither covers the other, never force a blank on each other.
+10. A district that's reported as added is never lost, and is there only once, even if others add or
+    release at the same moment.
+11. Adding a district takes no release number, and changes nothing that `show` or `list` prints.
+12. A released count keeps its meaning. Its `all` is the districts that the folder had when its table
+    was read, and never takes in one that's added later. Rules 2 and 6 depend on this.
 
 ## Other rules
 - Zero is published, and so are equal counts. A group covers itself, so a revised count that's
@@ -38,6 +45,12 @@ None. The owner has settled the earlier ones, and README.md gives each as a limi
 - A table whose counts are all blanked is still released, and takes a number.
 - Districts match whatever their case, surrounding spaces or way of typing accents, apart from the
   Turkish letters in README.md. A name can't be "all", or have a semicolon or a control character.
+- `add-district` refuses a name that `init` would, before it looks for a match. `init` is compared
+  with the original one alone, so an `init` that lists an added district is refused.
+- A release that's under way when a district is added keeps the `all` that its table was read with,
+  even if it then loses its number to a table that names the new district.
+- `check`, `release` and `add-district` stop if an added district's file is missing or can't be
+  read. `show`, `list` and `withdraw` don't need those files.
 - Age bands are given in order, with no gaps or overlaps. The threshold is at least 2.
 - Reports count rows from 1, without the header. Errors give the file's line number.
 - If a count clashes with several releases, the report names the earliest.
