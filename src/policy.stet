@@ -3,7 +3,7 @@
 import json { Json }
 import unicode
 import ./disclosure { Group, Threshold }
-import ./positions { Positions }
+import ./positions { Positions, Run }
 
 // The policy as its owner wrote it.
 pub data Terms { threshold: Threshold, districts: List<Text>, age_bands: List<Text> }
@@ -11,7 +11,8 @@ pub Terms is Json { is_saved = true }
 
 pub type Policy {
   pub readonly threshold: Threshold,
-  district_positions: Map<Text, Size>,  // by `unicode.name_key`
+  pub readonly added_districts: Size = 0,  // how many it has beyond those in its terms
+  district_positions: Map<Text, Size>,     // by `unicode.name_key`
   all_districts: Positions,
   bands: List<Ages>,
 }
@@ -19,6 +20,10 @@ pub type Policy {
   claim are_in_step(@bands)
   claim not @all_districts.is_empty() and every position: Size {
     @all_districts.has(position) == @district_positions.values().has(position)
+  }
+
+  claim every position: Size {
+    @district_positions.values().has(position) == (position < @district_positions.size)
   }
 
 // `last` is none if there's no upper end.
@@ -78,14 +83,7 @@ pub fn Policy.new(terms: Terms) -> Policy {
 
   var district_positions = Map<Text, Size>()
   for position, name in terms.districts {
-    key = unicode.name_key(name)
-    if key == ""
-        or key == everyone
-        or name.has(';')
-        or name.chars.any(c => c.is_unsafe_to_print()) {
-      fail Problem.bad_district_name(name)
-    }
-
+    key = district_key(name)
     if district_positions.has(key) { fail Problem.repeated_district(name) }
     district_positions[key] = position
   }
@@ -103,6 +101,47 @@ pub fn Policy.new(terms: Terms) -> Policy {
 
   all_districts = Positions.of(district_positions.values())
   Policy { threshold: terms.threshold, district_positions, all_districts, bands }
+}
+
+// What a district is looked up by. It fails for a name that a table couldn't give.
+fn district_key(name: Str) -> Text {
+  key = unicode.name_key(name)
+  if key == "" or key == everyone or name.has(';') or name.chars.any(c => c.is_unsafe_to_print()) {
+    fail Problem.bad_district_name(name)
+  }
+
+  key
+}
+
+// Returns false, and changes nothing, if the name matches a district that's there already.
+pub fn Policy.add_district(edit self, name: Str) -> Bool {
+  claim if succeeds { result == ((old self).position_of(name) is none) }
+  claim if succeeds and result {
+    @builds_on(old self, 1) and @position_of(name) == (old self).district_count()
+  } else {
+    identical(self, old self)
+  }
+
+  key = district_key(name)
+  if @district_positions.has(key) { return false }
+
+  position = @district_positions.size
+  @district_positions[key] = position
+  @all_districts = Positions.of_runs([Run { first: 0, last: position }])
+    else panic("one run has no other to overlap")
+  @added_districts += 1
+  true
+}
+
+// It has this many more districts than the earlier policy, and nothing else has changed or moved.
+pub spec fn Policy.builds_on(self, earlier: Policy, more: Int) -> Bool {
+  @threshold == earlier.threshold
+    and @bands == earlier.bands
+    and @added_districts == earlier.added_districts + more
+    and @district_positions.size == earlier.district_positions.size + more
+    and every key, position in earlier.district_positions {
+      @district_positions.get(key) == position
+    }
 }
 
 pub fn Policy.district_count(self) -> Size { @district_positions.size }

@@ -42,6 +42,45 @@ test "a policy's districts have to be distinct, and possible to name in a table"
   expect policy_of([], ["0+"]) fails :empty
 }
 
+test "an added district can be named, is part of all, and moves no other" {
+  var policy = sample_policy()
+  expect policy.add_district("West") and policy.add_district("Central")
+  expect policy.read_group("central;East", "65+") == cell([2, 4], [2], 0).group
+  expect policy.read_group(each("all", "West;North;Central;South;East"), "0-17")
+    == cell([0, 1, 2, 3, 4], [0], 0).group
+}
+
+test "a district isn't added under another spelling" {
+  var policy = sample_policy()
+  expect policy.add_district("Orl\u{e9}ans")
+  expect not policy.add_district(each("north", "East\u{a0}", "ORLE\u{301}ANS"))
+  expect policy.district_count() == 4 and policy.added_districts == 1
+}
+
+fn expect_added_as_if_set_up(name: Str) {
+  var policy = policy_of(["North"], ["0+"])
+  set_up = policy_of(["North", copy name], ["0+"]) catch problem {
+    if problem is :repeated_district(_) {
+      expect not policy.add_district(name)
+    } else {
+      expect policy.add_district(name) fails :bad_district_name(_)
+    }
+
+    return
+  }
+
+  expect policy.add_district(name)
+  expect policy.read_group(name, "all") == set_up.read_group(name, "all")
+}
+
+test "a name can be added just when a new policy could have it" (name: Text) {
+  expect_added_as_if_set_up(name)
+}
+
+test "odd names are added or refused as they would be in a new policy" {
+  expect_added_as_if_set_up(each("", " ", "All", "all\u{a0}", "a;b", "a\nb", "NORTH", "=X", "a,b"))
+}
+
 test "a policy's age bands have no overlaps or gaps" {
   expect policy_of(["A"], ["0-9", each("5-14", "9-14", "11-14", "0-9")]) fails :band_out_of_step(_)
   expect policy_of(["A"], ["65+", "85+"]) fails :band_out_of_step("85+")
