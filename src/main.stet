@@ -7,7 +7,7 @@ import ./disclosure { Threshold }
 import ./history { History }
 import ./policy { Terms }
 import ./publishing
-import ./release_folder { Release, ReleaseFolder, Withdrawal }
+import ./release_folder { AddedDistrict, Release, ReleaseFolder, Withdrawal }
 import ./report
 import ./screening { screen }
 import ./tables { Table }
@@ -34,6 +34,7 @@ claim never uses files except [
 // Each of these claims which name it creates, so nothing else can pass for a release.
 claim never uses release_folder.create_once except [
   release_folder.set_up,
+  ReleaseFolder.create_district,
   ReleaseFolder.create_release,
   ReleaseFolder.create_withdrawal,
 ]
@@ -42,6 +43,7 @@ claim never uses release_folder.create_once except [
 // tiny group, alone or by subtracting one count from another.
 type Command =
   | init(folder: cli.File, districts: List<Text>, Init)  // set up a shared release folder
+  | add_district(folder: cli.File, name: Text)  // add a district that overlaps none of the others
   // say what a release would blank, and save nothing
   | check(folder: cli.File, table: cli.File, Check)
   // blank a CSV table's risky cells, and release it
@@ -97,6 +99,24 @@ fn init(path: Path, districts: [Text], options: Init) -> Text {
 
   release_folder.set_up(path, terms)
   "The release folder is ready, with a threshold of {terms.threshold}.\n"
+}
+
+fn add_district(folder: ReleaseFolder, name: Str) -> Text {
+  var added = folder.listing().added_districts
+  loop {
+    var latest = folder.read_policy(added)
+    if not latest.add_district(name) {
+      folder.sync()  // Whoever added it may not have got this far.
+      return "{name} was already one of this folder's districts.\n"
+    }
+
+    added += 1
+    if folder.create_district(added, AddedDistrict { name }) {
+      return "{name} is now one of this folder's districts.\n"
+    }
+
+    // Someone else has that number, and may have added the same name.
+  }
 }
 
 fn read_table(file: Path, period: Text?, folder: ReleaseFolder) -> Table {
@@ -200,6 +220,7 @@ fn run(command: Command) -> Text {
 
   match command {
     :init(folder, districts, options) => init(folder.path(), districts, options)
+    :add_district(folder, name) => add_district(ReleaseFolder.open(folder.path()), name.trim())
     :check(folder, table, options) =>
       check_table(ReleaseFolder.open(folder.path()), table.path(), options)
     :release(folder, table, heading) =>

@@ -939,6 +939,111 @@ test "wherever a release is killed, others can't read a count that wasn't publis
   })
 }
 
+// ## Adding a district
+
+const add_west = "add-district shared West"
+
+fn now_added(name: Str) -> Text { "{name} is now one of this folder's districts.\n" }
+
+fn already_added(name: Str) -> Text { "{name} was already one of this folder's districts.\n" }
+
+test "a district is added once, and printed as it was typed" with scenarios {
+  with_folder(() => {
+    expect output_of("add-district shared north") == already_added("north")
+    expect io.list_names("shared") == ["policy.json"]
+    expect output_of("add-district shared ' West '") == now_added("West")
+    expect output_of("add-district shared WEST") == already_added("WEST")
+    expect io.list_names("shared") == ["district-000001.json", "policy.json"]
+    expect read_file("shared/district-000001.json") == `{"name":"West"}` + "\n"
+  })
+}
+
+test "a name is refused just as init refuses it, and nothing changes" with scenarios {
+  with_folder(() => {
+    name = each("all", "' ALL '", "''", "' '", "'West;Central'", "'North;South'", "'a\tb'")
+    outcome = run_command("add-district shared {name}")
+    expect outcome.exit_code == 1 and outcome.stderr.ends_with("can't be a district's name\n")
+    expect outcome == run_command("init other --threshold 5 --age-bands 0+ {name}")
+    expect io.list_names("shared") == ["policy.json"]
+  })
+}
+
+test "a folder that isn't a release folder is refused as it is by check" with scenarios {
+  with_empty_disk(() => {
+    write_file("plain/notes.txt", "")
+    write_file("damaged/policy.json", "")
+    folder = each("absent", "plain", "plain/notes.txt", "damaged")
+    outcome = run_command("add-district {folder} West")
+    expect outcome.exit_code == 1 and outcome == run_command("check {folder} table.csv")
+    expect not io.exists("absent") and io.list_names("plain") == ["notes.txt"]
+    expect io.list_names("damaged") == ["policy.json"]
+  })
+}
+
+test "only the original init still succeeds, and it removes no district" with scenarios {
+  with_folder(() => {
+    _ = output_of(add_west)
+    expect output_of(init_command) == "The release folder is ready, with a threshold of 5.\n"
+    expect run_command("{init_command} West")
+      == refusal(`"shared" already has a different policy, which can't be changed`)
+    expect output_of(add_west) == already_added("West")
+  })
+}
+
+test "added districts whose policy is gone can't be given a new one" with scenarios {
+  with_folder(() => {
+    _ = output_of(add_west)
+    remove_file("shared/policy.json")
+    expect run_command("{init_command} West")
+      == refusal(`"shared/policy.json" is missing, and has to be restored`)
+  })
+}
+
+test "adding a district takes no number, and changes nothing that's shown or listed"
+    with scenarios {
+  with_folder(() => {
+    _ = release_rows("ann", "all,all,40\nEast,65+,3\n")
+    reads: List<Text> = ["list shared", "show shared 1", "show shared 2"]
+    before = reads.map(command => run_command(command))
+    _ = output_of(add_west)
+    expect reads.map(command => run_command(command)) == before
+    expect release_rows("bob", "South,all,20\n").starts_with("Released as number 2:")
+  })
+}
+
+test "of two districts that are added at once, neither is lost or doubled" with scenarios {
+  with_folder(() => check_concurrent(add_west, "add-district shared " + each("Central", "WEST")))
+}
+
+test "four people at once add each of three districts once" with scenarios {
+  with_folder(() => {
+    names: List<Text> = ["West", "Central", "west", "Coast"]
+    said =
+      simulate(only: [], () => tasks.map(names, name => output_of("add-district shared {name}")))
+
+    expect said.count(line => line.contains("is now")) == 3
+    expect said[1] == now_added("Central") and said[3] == now_added("Coast")
+    for name in names {
+      expect output_of("add-district shared {name}") == already_added(name)
+    }
+
+    expect io.list_names("shared").size == 4
+  })
+}
+
+test "whatever fails, a district is added once or not at all" with scenarios {
+  with_folder(() => check_all_or_nothing(add_west))
+}
+
+test "a district that's said to be there already outlasts a power cut" with scenarios {
+  with_folder(() => {
+    kill_once_created(add_west, "district-000001.json")
+    expect output_of(add_west) == already_added("West")
+    cut_power(each(0..16))
+    expect output_of(add_west) == already_added("West")
+  })
+}
+
 // ## Against a plain model
 
 type SmallThreshold = Int where 2 <= it <= 12

@@ -14,9 +14,14 @@ pub Release is Json { is_saved = true }
 pub data Withdrawal { analyst: Text, reason: Text, withdrawn_at: Moment }
 pub Withdrawal is Json { is_saved = true }
 
+// A district that's added after `init` has a numbered file of its own, so policy.json stays as it
+// was. The number fixes its position for every analyst.
+pub data AddedDistrict { name: Text }
+pub AddedDistrict is Json { is_saved = true }
+
 // What a listing of the folder showed. A listing can miss a file that's being created, so ask for
-// each release up to `latest` by its name.
-pub data Listing { latest: Size = 0, withdrawn: Set<Size> = Set() }
+// each release up to `latest`, and each district up to `added_districts`, by its name.
+pub data Listing { latest: Size = 0, withdrawn: Set<Size> = Set(), added_districts: Size = 0 }
 
 pub type ReleaseFolder { path: Path, folder: io.Folder, pub readonly policy: Policy }
 
@@ -43,6 +48,8 @@ fn release_name(number: Size) -> Text { numbered_name("release-", number) }
 
 fn withdrawal_name(number: Size) -> Text { numbered_name("withdrawal-", number) }
 
+fn district_name(number: Size) -> Text { numbered_name("district-", number) }
+
 fn numbered_name(prefix: Str, number: Size) -> Text { "{prefix}{number.zero_pad(6)}.json" }
 
 // Returns none for a name that this program wouldn't give, such as release-2027.json.
@@ -65,7 +72,8 @@ pub fn set_up(path: Path, terms: Terms) {
   folder = io.Folder.open_or_create(path)
 
   // A new policy could give the old releases another meaning, or a lower threshold.
-  if list(folder).latest > 0 and not folder.exists(policy_name) {
+  listing = list(folder)
+  if (listing.latest > 0 or listing.added_districts > 0) and not folder.exists(policy_name) {
     fail Problem.missing(folder.name_of(policy_name))
   }
 
@@ -94,8 +102,59 @@ pub fn ReleaseFolder.open(path: Path) -> ReleaseFolder {
   ReleaseFolder { path, folder, policy: folder_policy }
 }
 
+// Returns the policy as it stood once this many districts, which have to exist, had been added.
+pub fn ReleaseFolder.read_policy(self, added_districts: Size) -> Policy {
+  claim if succeeds {
+    result.builds_on(@policy, added_districts)
+      and result.added_districts == added_districts
+      and has_saved_districts(result, @policy.district_count(), added_districts)
+  }
+
+  var grown = copy @policy
+  for done in 0..added_districts {
+    name = district_name(done + 1)
+    district =
+      read_saved<AddedDistrict>(@folder, name) else fail Problem.missing(@folder.name_of(name))
+    is_new = grown.add_district(district.name) catch problem {
+      fail Problem.damaged(@folder.name_of(name), "{problem}")
+    }
+
+    if not is_new {
+      fail Problem.damaged(
+        @folder.name_of(name),
+        "{policy.Problem.repeated_district(district.name)}",
+      )
+    }
+  }
+
+  grown
+}
+
+// The districts that were read from this many files have the positions from `first` on, in order.
+spec fn has_saved_districts(grown: Policy, first: Int, count: Size) -> Bool {
+  every done in 0..count {
+    any district: AddedDistrict {
+      was_read(district_name(done + 1), district)
+        and grown.position_of(district.name) == first + done
+    }
+  }
+}
+
+// Returns false, and saves nothing, if someone else has added a district under that number.
+pub fn ReleaseFolder.create_district(self, number: Size, district: AddedDistrict) -> Bool {
+  claim before create_once(_, _, name, contents) {
+    name == district_name(number) and json.spells(contents, district)
+  }
+
+  claim if succeeds {
+    last create_once returned is_created and result == is_created
+  }
+
+  create_once(@path, @folder, district_name(number), json.encode(district))
+}
+
 pub fn ReleaseFolder.listing(self) -> Listing {
-  // No release or withdrawal that the folder lists is passed over.
+  // No release, withdrawal or added district that the folder lists is passed over.
   claim if succeeds {
     last io.Folder.list_names returned names and every name in names { result.accounts_for(name) }
   }
@@ -118,6 +177,10 @@ fn list(folder: io.Folder) -> Listing {
       // So a withdrawn release is missed if someone deletes it, even if it was the last.
       listing.latest = max(listing.latest, number)
     }
+
+    if number_in(name, "district-") is some(number) {
+      listing.added_districts = max(listing.added_districts, number)
+    }
   }
 
   listing
@@ -125,6 +188,7 @@ fn list(folder: io.Folder) -> Listing {
 
 spec fn Listing.accounts_for(self, name: Str) -> Bool {
   (if number_in(name, "release-") is some(number) { number <= @latest })
+    and (if number_in(name, "district-") is some(number) { number <= @added_districts })
     and if number_in(name, "withdrawal-") is some(number) {
       number <= @latest and @withdrawn.has(number)
     }
@@ -132,6 +196,7 @@ spec fn Listing.accounts_for(self, name: Str) -> Bool {
 
 spec fn Listing.comes_from(self, names: [Text]) -> Bool {
   (@latest == 0 or names.has(release_name(@latest)) or names.has(withdrawal_name(@latest)))
+    and (@added_districts == 0 or names.has(district_name(@added_districts)))
     and every number in @withdrawn { names.has(withdrawal_name(number)) }
 }
 
@@ -238,9 +303,16 @@ fn create_once(path: Path, folder: io.Folder, name: Str, contents: Str) -> Bool 
   })
 }
 
-// What `create_once` writes for a release or a policy is read back as the same value.
-pub proof fn reads_back(contents: Str, file: Str, release: Release, terms: Terms) {
+// What `create_once` writes for a release, a policy or a district is read back as the same value.
+pub proof fn reads_back(
+  contents: Str,
+  file: Str,
+  release: Release,
+  terms: Terms,
+  district: AddedDistrict,
+) {
   require file == contents + "\n"
   claim if json.spells(contents, release) { json.decode_saved<Release>(file) == release }
   claim if json.spells(contents, terms) { json.decode_saved<Terms>(file) == terms }
+  claim if json.spells(contents, district) { json.decode_saved<AddedDistrict>(file) == district }
 }

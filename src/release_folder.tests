@@ -1,6 +1,8 @@
 fn expect_names_read_back(number: Size) {
   expect number_in(release_name(number), "release-") == number
   expect number_in(withdrawal_name(number), "withdrawal-") == number
+  expect number_in(district_name(number), "district-") == number
+  expect number_in(district_name(number), "release-") is none
   expect number_in(release_name(number), "withdrawal-") is none
   expect number_in(withdrawal_name(number), "release-") is none
 }
