@@ -2,7 +2,7 @@
 import ./disclosure { Cell }
 import ./periods { Period }
 import ./policy { Policy }
-import ./release_folder { Problem, Release, ReleaseFolder }
+import ./release_folder { Problem, Release, ReleaseFolder, is_policy_for }
 import ./seen { Place, Published, Seen }
 import ./tables { Row, cell_in }
 
@@ -15,20 +15,22 @@ pub type History {
   pub readonly size: Size = 0,
   pub readonly seen: Seen,
   numbers_by_key: Map<RepeatKey, List<Size>> = Map(),
-  pub readonly policy: ProofOnly<Policy>,
+  pub readonly last_policy: Policy,  // kept since the next release most likely has the same one
   pub readonly releases: ProofOnly<List<Release>> = proof_only([]),
+  pub readonly policies: ProofOnly<List<Policy>> = proof_only([]),  // each release's own
 }
-  claim @releases.size == @size and @seen.threshold == @policy.threshold
+  claim @releases.size == @size and @policies.size == @size
 
-  // Every count in those releases is seen, with the group and the period that its row names.
+  // Every count in those releases is seen, with the group and the period that its row named when it
+  // was released.
   claim every index, release in @releases {
-    has_rows(@seen.counts, index + 1, release.rows, @policy)
+    has_rows(@seen.counts, index + 1, release.rows, @policies[index])
   }
 
   // Nothing else is, so no blank is forced by a count that was never published.
   claim every other in @seen.counts {
     1 <= other.place.release <= @releases.size
-      and is_row(other, @releases[other.place.release - 1].rows, @policy)
+      and is_row(other, @releases[other.place.release - 1].rows, @policies[other.place.release - 1])
   }
 
   // Each release is listed under its own key, and under no others.
@@ -75,21 +77,27 @@ pub spec fn were_read(releases: [Release]) -> Bool {
   }
 }
 
-pub fn History.read(folder: ReleaseFolder, latest: Size) -> History {
+// Each release was read by the folder's policy for just the districts that it was made with.
+pub spec fn History.has_own_policies(self) -> Bool {
+  is_policy_for(@last_policy.added_districts, @last_policy)
+    and every index, release in @releases { is_policy_for(release.added_count(), @policies[index]) }
+}
+
+pub fn History.read(folder: ReleaseFolder, current: Policy, latest: Size) -> History {
   claim if succeeds {
-    result.size == latest and identical(result.policy, folder.policy)
+    result.size == latest and result.seen.threshold == current.threshold
   }
 
-  claim if succeeds { were_read(result.releases) }
+  claim if succeeds { were_read(result.releases) and result.has_own_policies() }
 
   var history = History {
-    seen: Seen.new(folder.policy.threshold, folder.policy.district_count()),
-    policy: proof_only(folder.policy),
+    seen: Seen.new(current.threshold, current.district_count()),
+    last_policy: folder.read_policy(0),
   }
 
   while history.size < latest {
-    // The releases so far came from the folder, and were read by its policy.
-    invariant identical(history.policy, folder.policy) and were_read(history.releases)
+    // The releases so far came from the folder, and each was read by its own policy.
+    invariant were_read(history.releases) and history.has_own_policies()
 
     history.read_next(folder)
   }
@@ -99,8 +107,14 @@ pub fn History.read(folder: ReleaseFolder, latest: Size) -> History {
 
 // Adds the next release, which has to exist.
 pub fn History.read_next(edit self, folder: ReleaseFolder) {
-  proved require identical(@policy, folder.policy)
-  claim identical(@policy, old @policy)
+  claim @seen.threshold == old @seen.threshold
+  claim if succeeds {
+    identical(@policies, old @policies + [@last_policy])
+      and @last_policy.added_districts == @releases[@size - 1].added_count()
+      and (identical(@last_policy, old @last_policy)
+        or is_policy_for(@last_policy.added_districts, @last_policy))
+  }
+
   claim if succeeds {
     last ReleaseFolder.read_release(_, read_number) returned saved
       and read_number == @size
@@ -113,7 +127,14 @@ pub fn History.read_next(edit self, folder: ReleaseFolder) {
 
   number = @size + 1
   release = folder.read_release(number)
-  counts = published_in(release.rows, number, folder.policy) catch problem {
+
+  // Its "all" leaves out any district that was added later. And one that overtakes a table may name
+  // a district that the table's own policy doesn't have.
+  if release.added_count() != @last_policy.added_districts {
+    @last_policy = folder.read_policy(release.added_count())
+  }
+
+  counts = published_in(release.rows, number, @last_policy) catch problem {
     fail Problem.damaged(folder.name_of_release(number), "{problem}")
   }
 
@@ -125,6 +146,7 @@ pub fn History.read_next(edit self, folder: ReleaseFolder) {
   }
 
   @releases = proof_only(@releases + [release])
+  @policies = proof_only(@policies + [@last_policy])
   @numbers_by_key.get_or_insert(key_of(release), []).push(number)
   @size = number
 }

@@ -5,9 +5,9 @@ import io
 import time
 import ./disclosure { Threshold }
 import ./history { History }
-import ./policy { Terms }
+import ./policy { Policy, Terms }
 import ./publishing
-import ./release_folder { AddedDistrict, Release, ReleaseFolder, Withdrawal }
+import ./release_folder { AddedDistrict, Release, ReleaseFolder, Withdrawal, is_policy_for }
 import ./report
 import ./screening { screen }
 import ./tables { Table }
@@ -18,8 +18,12 @@ claim never uses ReleaseFolder.create_release except [publishing.claim_next_numb
 // A release is only saved under the folder's own policy, and once every lower number has been read
 // and found to be safe beside it. No withdrawal comes into this.
 claim before ReleaseFolder.create_release(folder, number, saved) {
-  (any ReleaseFolder.open(_) returned opened { identical(opened.policy, folder.policy) })
-    and publishing.may_be_saved(saved.rows, number, folder.policy)
+  (any ReleaseFolder.open(_) returned opened {
+    identical(opened.first_policy, folder.first_policy)
+  })
+    and any ReleaseFolder.read_policy(_, _) returned own {
+      own.threshold == folder.first_policy.threshold and publishing.may_be_saved(saved, number, own)
+    }
 }
 
 // Files are written only by exclusive creation.
@@ -119,12 +123,20 @@ fn add_district(folder: ReleaseFolder, name: Str) -> Text {
   }
 }
 
-fn read_table(file: Path, period: Text?, folder: ReleaseFolder) -> Table {
+// Returns the table, and the policy that it was read by.
+fn read_table(file: Path, period: Text?, folder: ReleaseFolder) -> (Table, Policy) {
+  claim if succeeds { tables.is_labeled(result.0.labels, result.0.cells, result.1) }
+
+  // That policy has every district that the folder lists.
   claim if succeeds {
-    tables.is_labeled(result.labels, result.cells, folder.policy)
+    last ReleaseFolder.listing returned listed
+      and is_policy_for(listed.added_districts, result.1)
+      and result.1.builds_on(folder.first_policy, listed.added_districts)
   }
 
-  Table.read(io.read_text(file), folder.policy, time.date(Clock.now()), period)
+  text = io.read_text(file)
+  current = folder.read_policy(folder.listing().added_districts)
+  (Table.read(text, current, time.date(Clock.now()), period), current)
 }
 
 fn check_table(folder: ReleaseFolder, file: Path, options: Check) -> Text {
@@ -134,22 +146,22 @@ fn check_table(folder: ReleaseFolder, file: Path, options: Check) -> Text {
       and last ReleaseFolder.listing returned listed
       and last History.read returned past
       and past.size == listed.latest
-      and labels == given.labels
-      and verdicts == screen(past.seen, given.cells)
+      and labels == given.0.labels
+      and verdicts == screen(past.seen, given.0.cells)
       and withdrawn == listed.withdrawn
   }
 
   claim never uses files except [files.read]
 
-  table = read_table(file, options.period, folder)
+  (table, current) = read_table(file, options.period, folder)
   listing = folder.listing()
-  history = History.read(folder, listing.latest)
+  history = History.read(folder, current, listing.latest)
   report.of_check(table.labels, screen(history.seen, table.cells), listing.withdrawn)
 }
 
 fn release(folder: ReleaseFolder, file: Path, heading: Heading) -> Text {
-  table = read_table(file, heading.period, folder)
-  outcome = publishing.release(folder, table, heading.analyst, heading.title)
+  (table, current) = read_table(file, heading.period, folder)
+  outcome = publishing.release(folder, current, table, heading.analyst, heading.title)
   report.of_release(table.labels, outcome)
 }
 
@@ -193,7 +205,7 @@ fn list(folder: ReleaseFolder) -> Text {
   }
 
   folder.sync()  // What's listed has to outlast a power cut.
-  report.of_releases(folder.policy.threshold, lines)
+  report.of_releases(folder.first_policy.threshold, lines)
 }
 
 fn withdraw(folder: ReleaseFolder, number: ReleaseNumber, options: Withdraw) -> Text {

@@ -541,6 +541,7 @@ test "an undated release is saved as it was before periods" with scenarios {
   with_folder(() => {
     _ = release_rows("ann", "North,all,40\nEast,65+,3\n")
     saved = read_file("shared/release-000001.json") else panic("it was released")
+    expect not saved.contains("added_districts")
     expect saved.contains(
       `[{"districts":"North","ages":"all","count":40},{"districts":"East","ages":"65+"}]`
     )
@@ -1008,6 +1009,114 @@ test "adding a district takes no number, and changes nothing that's shown or lis
     _ = output_of(add_west)
     expect reads.map(command => run_command(command)) == before
     expect release_rows("bob", "South,all,20\n").starts_with("Released as number 2:")
+  })
+}
+
+test "a folder from before takes a district, which tables can then name" with scenarios {
+  with_empty_disk(() => {
+    write_file(
+      "shared/policy.json",
+      `{"threshold":5,"districts":["North","South","East"],"age_bands":["0-17","18-64","65+"]}`,
+    )
+    write_file(
+      "shared/release-000001.json",
+      `{"analyst":"Ann","title":"Old","released_at":"2025-06-02T09:30:00.300648Z","rows":[`
+        + `{"districts":"North","ages":"all","count":40},{"districts":"East","ages":"65+"}]}`,
+    )
+    expect output_of("add-district shared ' West '") == now_added("West")
+    rows = """
+      West,all,2025-01,30
+      North;west,all,2025-01,42
+      West,65+,2025-02,20
+      all,65+,2025-02,23
+      West,0-17,2025-01,3
+      North;South;East;West,18-64,2025-03,70
+      """
+    expect release_dated("bob", rows) == """
+      Released as number 2: 3 published, 3 blanked.
+        row 2 (North;west, ages all, 2025-01): too close to row 1 of release 1
+        row 4 (all, ages 65+, 2025-02): too close to row 3 of this table
+        row 5 (West, ages 0-17, 2025-01): below the threshold
+      {privacy}{caveat}
+      """
+    expect output_of("add-district shared WEST") == already_added("WEST")
+    expect output_of(init_command) == "The release folder is ready, with a threshold of 5.\n"
+    _ = prepare("cat", "West,18+,28\nSouth;West,0-17,12\nall,18+,72\n")
+    expect output_of("check shared cat.csv") == """
+      Nothing was released. As things stand: 1 published, 2 blanked.
+        row 1 (West, ages 18+): too close to row 1 of release 2
+        row 3 (all, ages 18+): too close to row 6 of release 2
+      {privacy}{caveat}
+      """
+    expect output_of("show shared 2") == """
+      districts,ages,period,count
+      West,all,2025-01,30
+      "North;west","all","2025-01",""
+      West,65+,2025-02,20
+      all,65+,2025-02,
+      West,0-17,2025-01,
+      "North;South;East;West","18-64","2025-03","70"
+
+      """
+  })
+}
+
+test "a released all has just the districts that the folder had at the time" with scenarios {
+  with_folder(() => {
+    _ = release_rows("ann", "all,65+,100\n")
+    _ = output_of(add_west)
+    _ = release_rows("ann", "all,65+,200\n")
+    _ = output_of("add-district shared Central")
+    (row, is_blanked) = each(
+      ("North;South;East,all,102", true),  // A wider "all" wouldn't be covered by this,
+      ("West,65+,98", false),              // and would cover this.
+      ("all,65+,102", true),
+      ("North;South;East;West,all,202", true),
+      ("North;South;East,all,202", false),
+      ("West,65+,198", true),
+      ("Central,65+,198", false),
+    )
+
+    command = prepare("bob", "{row}\n")
+    expect output_of(each(command, "check shared bob.csv")).contains("1 blanked") == is_blanked
+  })
+}
+
+test "a table that was released before a district was added is still a repeat" with scenarios {
+  with_folder(() => {
+    rows = each("North,all,40\n", "all,all,40\n")
+    _ = release_rows("ann", rows)
+    _ = output_of(add_west)
+    expect release_rows("ann", rows).starts_with("Already released as number 1:")
+  })
+}
+
+test "nothing is checked, released or added while a district can't be read" with scenarios {
+  with_folder(() => {
+    _ = release_rows("ann", "North,all,40\n")
+    _ = output_of(add_west) + output_of("add-district shared Central")
+    remove_file("shared/district-000001.json")
+    contents: Text? = each(none, "", `{"name":"all"}`, `{"name":"north"}`)
+    if contents is some(text) { write_file("shared/district-000001.json", text) }
+
+    why = if contents is none { "missing" } else { "damaged" }
+    for command in [prepare("bob", "East,all,9\n"), "check shared bob.csv", add_west] {
+      outcome = run_command(command)
+      expect outcome.exit_code == 1
+        and outcome.stderr.starts_with(`safe-tables: "shared/district-000001.json" is ` + why)
+    }
+
+    expect output_of("show shared 1") == "{header}North,all,40\n"
+  })
+}
+
+test "the latest district is missed if a release was made with it" with scenarios {
+  with_folder(() => {
+    _ = output_of(add_west)
+    _ = release_rows("ann", "all,all,40\n")
+    remove_file("shared/district-000001.json")
+    expect run_command(prepare("bob", "East,all,9\n"))
+      == refusal(`"shared/district-000001.json" is missing, and has to be restored`)
   })
 }
 

@@ -70,7 +70,9 @@ pub Problem is Shown {
 const everyone = "all"
 
 pub fn Policy.new(terms: Terms) -> Policy {
-  claim if succeeds { result.threshold == terms.threshold }
+  claim if succeeds {
+    result.threshold == terms.threshold and result.added_districts == 0
+  }
 
   // Each district has a position of its own, and each band has the ages that were given.
   claim if succeeds {

@@ -29,10 +29,17 @@ pub type Draft {
 
 pub data Outcome { number: Size, is_repeat: Bool, draft: Draft, withdrawn: Set<Size> }
 
-pub fn release(folder: ReleaseFolder, table: Table, analyst: Str, title: Str) -> Outcome {
-  proved require is_labeled(table.labels, table.cells, folder.policy)
+// `own` is the policy that the table was read by. It stays so, whatever is added in the meantime.
+pub fn release(
+  folder: ReleaseFolder,
+  own: Policy,
+  table: Table,
+  analyst: Str,
+  title: Str,
+) -> Outcome {
+  proved require is_labeled(table.labels, table.cells, own)
   claim before ReleaseFolder.create_release(into, number, saved) {
-    identical(into.policy, folder.policy) and may_be_saved(saved.rows, number, folder.policy)
+    identical(into.first_policy, folder.first_policy) and may_be_saved(saved, number, own)
   }
 
   // The number and the verdicts that are reported are those of what was saved.
@@ -56,19 +63,21 @@ pub fn release(folder: ReleaseFolder, table: Table, analyst: Str, title: Str) ->
   }
 
   var listing = folder.listing()
-  var history = History.read(folder, listing.latest)
+  var history = History.read(folder, own, listing.latest)
   var draft = Draft.new(screen(history.seen, table.cells))
   loop {
     invariant is_safe(history.seen, table.cells, draft.verdicts)
     invariant draft.verdicts == screen(history.seen, table.cells)
     invariant ReleaseFolder.create_release never returned true
-    invariant identical(history.policy, folder.policy) and were_read(history.releases)
+    invariant were_read(history.releases) and history.has_own_policies()
+    invariant history.seen.threshold == own.threshold
 
     number = history.size + 1
     offer = Release {
       analyst,
       title,
       released_at: Clock.now(),
+      added_districts: if own.added_districts > 0 { own.added_districts } else { none },
       rows: table.blanked(draft.verdicts),
     }
 
@@ -77,21 +86,21 @@ pub fn release(folder: ReleaseFolder, table: Table, analyst: Str, title: Str) ->
       return Outcome { number: earlier, is_repeat: true, draft, withdrawn: listing.withdrawn }
     }
 
-    prove is_safe_alone(offer.rows, folder.policy)
-    prove every earlier in history.releases {
-      is_safe_beside(offer.rows, earlier.rows, folder.policy)
+    prove is_safe_alone(offer.rows, own)
+    prove every index, earlier in history.releases {
+      is_safe_beside(offer.rows, own, earlier.rows, history.policies[index])
     }
 
     prove were_read(history.releases)
-    prove may_be_saved(offer.rows, number, folder.policy)
-    if claim_next_number(folder, history, offer, proof_only(table)) {
+    prove may_be_saved(offer, number, own)
+    if claim_next_number(folder, history, offer, proof_only(table), proof_only(own)) {
       return Outcome { number, is_repeat: false, draft, withdrawn: listing.withdrawn }
     }
 
     // The newcomers are taken one at a time, to see which of them forces each blank.
     listing = folder.listing()
     while history.size < max(number, listing.latest) {
-      invariant were_read(history.releases)
+      invariant were_read(history.releases) and history.has_own_policies()
       invariant draft.verdicts == screen(history.seen, table.cells)
 
       history.read_next(folder)
@@ -100,13 +109,21 @@ pub fn release(folder: ReleaseFolder, table: Table, analyst: Str, title: Str) ->
   }
 }
 
-// These rows are safe by themselves, and beside what was read for every lower number.
-pub spec fn may_be_saved(rows: [Row], number: Int, folder_policy: Policy) -> Bool {
-  number >= 1 and is_safe_alone(rows, folder_policy) and every lower in 1..number {
-    any ReleaseFolder.read_release(_, read_number) returned earlier {
-      read_number == lower and is_safe_beside(rows, earlier.rows, folder_policy)
+// Its rows are safe by themselves, and beside what was read for every lower number. Each release's
+// labels are taken by the policy that its own file calls for.
+pub spec fn may_be_saved(offer: Release, number: Int, own: Policy) -> Bool {
+  number >= 1
+    and offer.added_count() == own.added_districts
+    and is_safe_alone(offer.rows, own)
+    and every lower in 1..number {
+      any ReleaseFolder.read_release(_, read_number) returned earlier {
+        read_number == lower
+          and any ReleaseFolder.read_policy(_, _) returned theirs {
+            theirs.added_districts == earlier.added_count()
+              and is_safe_beside(offer.rows, own, earlier.rows, theirs)
+          }
+      }
     }
-  }
 }
 
 // No count in these rows is tiny, or leaks with another of them. This is about the rows as they're
@@ -116,23 +133,23 @@ spec fn is_safe_alone(rows: [Row], folder_policy: Policy) -> Bool {
     if row.count is not none {
       cell_in(row, folder_policy) is some(cell)
         and not is_tiny(cell.count, folder_policy.threshold)
-        and is_clear_of(cell, rows[..index], folder_policy)
+        and is_clear_of(cell, rows[..index], folder_policy, folder_policy.threshold)
     }
   }
 }
 
-spec fn is_safe_beside(rows: [Row], earlier: [Row], folder_policy: Policy) -> Bool {
+spec fn is_safe_beside(rows: [Row], own: Policy, earlier: [Row], theirs: Policy) -> Bool {
   every row in rows {
     if row.count is not none {
-      cell_in(row, folder_policy) is some(cell) and is_clear_of(cell, earlier, folder_policy)
+      cell_in(row, own) is some(cell) and is_clear_of(cell, earlier, theirs, own.threshold)
     }
   }
 }
 
-spec fn is_clear_of(cell: Cell, rows: [Row], folder_policy: Policy) -> Bool {
+spec fn is_clear_of(cell: Cell, rows: [Row], folder_policy: Policy, threshold: Int) -> Bool {
   every row in rows {
     if row.count is not none {
-      cell_in(row, folder_policy) is some(other) and not leaks(cell, other, folder_policy.threshold)
+      cell_in(row, folder_policy) is some(other) and not leaks(cell, other, threshold)
     }
   }
 }
@@ -153,16 +170,19 @@ fn claim_next_number(
   history: History,
   offer: Release,
   table: ProofOnly<Table>,
+  own: ProofOnly<Policy>,
 ) -> Bool {
   proved require is_copy_of(offer.rows, table)
   proved require offer.rows == table.blanked(screen(history.seen, table.cells))
-  proved require is_safe_alone(offer.rows, folder.policy)
-  proved require every earlier in history.releases {
-    is_safe_beside(offer.rows, earlier.rows, folder.policy)
+  proved require is_safe_alone(offer.rows, own)
+  proved require every index, earlier in history.releases {
+    is_safe_beside(offer.rows, own, earlier.rows, history.policies[index])
   }
 
   claim before ReleaseFolder.create_release(into, number, saved) {
-    identical(into.policy, folder.policy) and number == history.size + 1 and saved == offer
+    identical(into.first_policy, folder.first_policy)
+      and number == history.size + 1
+      and saved == offer
   }
 
   claim if succeeds {

@@ -7,8 +7,20 @@ import json { Json }
 import ./policy { Policy, Terms }
 import ./tables { Row }
 
-pub data Release { analyst: Text, title: Text, released_at: Moment, rows: List<Row> }
+pub data Release {
+  analyst: Text,
+  title: Text,
+  released_at: Moment,
+  // how many had been added when its table was read, which fixes what its "all" means
+  added_districts: Size? = none,
+  rows: List<Row>,
+}
+
 pub Release is Json { is_saved = true }
+
+// The field is left out for 0, so such a release is saved as it was before districts could be
+// added.
+pub fn Release.added_count(self) -> Size { @added_districts else 0 }
 
 // A withdrawal is a file beside the release, which stays as it was and so still counts as seen.
 pub data Withdrawal { analyst: Text, reason: Text, withdrawn_at: Moment }
@@ -23,7 +35,9 @@ pub AddedDistrict is Json { is_saved = true }
 // each release up to `latest`, and each district up to `added_districts`, by its name.
 pub data Listing { latest: Size = 0, withdrawn: Set<Size> = Set(), added_districts: Size = 0 }
 
-pub type ReleaseFolder { path: Path, folder: io.Folder, pub readonly policy: Policy }
+// `first_policy` is the one from `init`, with no added districts.
+pub type ReleaseFolder { path: Path, folder: io.Folder, pub readonly first_policy: Policy }
+  claim @first_policy.added_districts == 0
 
 pub type Problem =
   | no_policy(folder: Text)
@@ -87,9 +101,9 @@ pub fn ReleaseFolder.open(path: Path) -> ReleaseFolder {
   claim if succeeds {
     any terms: Terms {
       was_read(policy_name, terms)
-        and result.policy.threshold == terms.threshold
+        and result.first_policy.threshold == terms.threshold
         and Policy.new(terms) returns saved_policy
-        and identical(result.policy, saved_policy)
+        and identical(result.first_policy, saved_policy)
     }
   }
 
@@ -99,18 +113,18 @@ pub fn ReleaseFolder.open(path: Path) -> ReleaseFolder {
     fail Problem.damaged(folder.name_of(policy_name), "{problem}")
   }
 
-  ReleaseFolder { path, folder, policy: folder_policy }
+  ReleaseFolder { path, folder, first_policy: folder_policy }
 }
 
 // Returns the policy as it stood once this many districts, which have to exist, had been added.
 pub fn ReleaseFolder.read_policy(self, added_districts: Size) -> Policy {
   claim if succeeds {
-    result.builds_on(@policy, added_districts)
+    result.builds_on(@first_policy, added_districts)
       and result.added_districts == added_districts
-      and has_saved_districts(result, @policy.district_count(), added_districts)
+      and has_saved_districts(result, @first_policy.district_count(), added_districts)
   }
 
-  var grown = copy @policy
+  var grown = copy @first_policy
   for done in 0..added_districts {
     name = district_name(done + 1)
     district =
@@ -128,6 +142,12 @@ pub fn ReleaseFolder.read_policy(self, added_districts: Size) -> Policy {
   }
 
   grown
+}
+
+// The folder gave this as its policy, for that many added districts.
+pub spec fn is_policy_for(added_districts: Int, given: Policy) -> Bool {
+  given.added_districts == added_districts
+    and any ReleaseFolder.read_policy(_, _) returned saved { identical(saved, given) }
 }
 
 // The districts that were read from this many files have the positions from `first` on, in order.
