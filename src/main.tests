@@ -8,7 +8,7 @@ import server/scenarios {
   CommandResult, check_all_or_nothing, check_concurrent, power_loss, read_file, remove_file,
   run_command, start_command, write_file,
 }
-import ./model { Model, Samples, as_table, to_csv }
+import ./model { Model, Samples, to_csv }
 
 const init_command = "init shared --threshold 5 --age-bands 0-17,18-64,65+ North South East"
 
@@ -647,10 +647,13 @@ test "a table is a repeat only if its periods are typed in the same way" with sc
 
 // ## Releasing at the same time
 
+// Someone who may add a district, and then releases a table.
+data Rival { district: Text? = none, table: Text }
+
 // Pauses a release just after it has checked its table, while the rivals release theirs, and
 // returns its report. That moment is found by trying each of its file operations, on a new folder
 // each time.
-fn report_of_lost_race(table: Str, rivals: [Text]) -> Text {
+fn report_of_lost_race(table: Str, rivals: [Rival]) -> Text {
   for operation in 1..100 {
     folder = "race{operation}"
     _ = output_of(init_command.replace("shared", folder))
@@ -661,7 +664,8 @@ fn report_of_lost_race(table: Str, rivals: [Text]) -> Text {
       () => output_of(command),
       _ => {
         for rival in rivals {
-          _ = output_of(prepare_table("bob", rival).replace("shared", folder))
+          if rival.district is some(name) { _ = output_of("add-district {folder} {name}") }
+          _ = output_of(prepare_table("bob", rival.table).replace("shared", folder))
         }
       },
     )
@@ -673,7 +677,7 @@ fn report_of_lost_race(table: Str, rivals: [Text]) -> Text {
 }
 
 fn report_when_overtaken(rows: Str, rivals: [Str]) -> Text {
-  report_of_lost_race(header + rows, rivals.map(rival => header + rival))
+  report_of_lost_race(header + rows, rivals.map(rival => Rival { table: header + rival }))
 }
 
 test "the loser of a race is told which release forced each additional blank" with scenarios {
@@ -1140,6 +1144,46 @@ test "four people at once add each of three districts once" with scenarios {
   })
 }
 
+test "a release that's overtaken by a new district's table keeps its own all" with scenarios {
+  with_empty_disk(() => {
+    rival = Rival { district: "West", table: "{header}West,all,98\nall,65+,52\n" }
+    expect report_of_lost_race("{header}all,all,100\nNorth,65+,50\n", [rival]) == """
+      Released as number 2: 1 published, 1 blanked.
+      Release 1 got there first, and forced a blank in row 2.
+        row 2 (North, ages 65+): too close to row 2 of release 1
+      {privacy}{caveat}
+      """
+  })
+}
+
+test "wherever a release is suspended for an addition, its all is kept as it was screened"
+    with scenarios {
+  with_folder(() => {
+    command = prepare("ann", "North;South;East,all,102\nall,65+,100\nall,0-17,50\n")
+    operation = each(1..=past_last_operation)
+    (report, said) =
+      sim.pause_at_file_operation(operation, 1m, () => output_of(command), _ => output_of(add_west))
+
+    if operation == past_last_operation { expect said is none }
+    if said is none { return }
+
+    // Her first row covers her second just if that leaves out the West.
+    has_west = report.contains("0 blanked")
+    if operation == 1 { expect has_west }
+    expect said == now_added("West")
+    expect release_rows("bob", "West,0-17,48\n").contains("row 3 of release 1") == has_west
+  })
+}
+
+test "a power cut doesn't keep a release and lose the district that it names" with scenarios {
+  with_folder(() => {
+    kill_once_created(add_west, "district-000001.json")
+    kill_once_created(prepare("ann", "West,all,40\n"), "release-000001.json")
+    cut_power(each(0..16))
+    expect release_rows("cat", "West,all,60\n").starts_with("Released as number")
+  })
+}
+
 test "whatever fails, a district is added once or not at all" with scenarios {
   with_folder(() => check_all_or_nothing(add_west))
 }
@@ -1161,7 +1205,7 @@ type Author = ann | bob
 type Title = cases | deaths
 
 // A step is about the latest table, so the same one is often checked, or released more than once.
-type Step = release(Author, Title) | check | withdraw(SmallNumber)
+type Step = release(Author, Title) | check | withdraw(SmallNumber) | add_district
 type Steps = List<Step> where 1 <= it.size <= 4
 type Work = List<(Samples, Steps)> where it.size <= 6
 
@@ -1177,7 +1221,7 @@ test "every command agrees with a plain model" (threshold: SmallThreshold, work:
     _ = output_of(init_command.replace("threshold 5", "threshold {threshold}"))
     var model = Model.new(threshold)
     for (drawn, steps) in work {
-      samples = as_table(drawn)
+      var samples = model.as_table(drawn)
       write_file("table.csv", to_csv(samples))
       for step in steps {
         match step {
@@ -1190,6 +1234,12 @@ test "every command agrees with a plain model" (threshold: SmallThreshold, work:
           :withdraw(number) => {
             outcome = run_command("withdraw shared {number} --analyst cat --reason Other")
             expect outcome.exit_code == if model.withdraw(number) { 0 } else { 1 }
+          }
+          :add_district => {
+            (name, is_new) = model.add_district()
+            expect output_of("add-district shared {name}")
+              == if is_new { now_added(name) } else { already_added(name) }
+            samples = model.as_read_now(samples)
           }
         }
       }
@@ -1206,17 +1256,24 @@ test "every command agrees with a plain model" (threshold: SmallThreshold, work:
   })
 }
 
-type Rivals = List<Samples> where 1 <= it.size <= 3
+data DrawnRival { adds_district: Bool, samples: Samples }
+type Rivals = List<DrawnRival> where 1 <= it.size <= 3
 
 test "the loser of any race is told what a plain model would say" (drawn: Samples, others: Rivals)
     with scenarios {
   with_empty_disk(() => {
-    (samples, rivals) = (as_table(drawn), others.map(other => as_table(other)))
-    var model = Model.new(5)
-    for rival in rivals { _ = model.release("bob", rival) }
+    var model = Model.new(5), rivals = List<Rival>()
+    samples = model.as_table(drawn)
+    for other in others {
+      district: Text? = if other.adds_district { model.add_district().0 } else { none }
+      table = model.as_table(other.samples)
+      _ = model.release("bob", table)
+      rivals.push(Rival { district, table: to_csv(table) })
+    }
+
     rechecks = model.rechecks(samples)
     lines = model.release("ann", samples)
-    expect report_of_lost_race(to_csv(samples), rivals.map(rival => to_csv(rival)))
+    expect report_of_lost_race(to_csv(samples), rivals)
       == whole_report(lines[..1] + rechecks + lines[1..])
   })
 }

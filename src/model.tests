@@ -2,10 +2,12 @@
 // with the program, and knows nothing of groups: it lists the people and days that a count is
 // about.
 
-const districts: List<Text> = ["North", "South", "East"]
+// A folder starts with the first three, and the others may be added in turn.
+const districts: List<Text> = ["North", "South", "East", "West", "Central"]
 const bands: List<Text> = ["0-17", "18-64", "65+"]
 
-type Mask = Int where 1 <= it <= 7  // a bit for each district or band
+type Mask = Int where 1 <= it <= 31  // a bit for each district or band
+type BandMask = Int where 1 <= it <= 7
 type NearCount = Int where 0 <= it <= 30
 
 // The days are counted by hand, from January 1, 2025, and the model reads no dates.
@@ -29,22 +31,45 @@ fn When.days(self) -> Set<Int> {
   days
 }
 
-pub data Sample { districts: Mask, bands: Mask, when: When?, count: NearCount }
+// If it says all, `districts` is what its analyst meant by that.
+pub data Sample { districts: Mask, says_all: Bool, bands: BandMask, when: When?, count: NearCount }
 pub type Samples = List<Sample> where 1 <= it.size <= 5
-
-// Either every row of a table has a period or none does, so the first row decides.
-pub fn as_table(samples: Samples) -> List<Sample> {
-  first = samples[0].when
-  samples.map(sample => Sample { ..sample, when: first.map(other => sample.when else other) })
-}
 
 data Entry { heading: Text, samples: List<Sample>, counts: List<Int?>, is_withdrawn: Bool = false }
 
-pub type Model { threshold: Int, entries: List<Entry> = [] }
+pub type Model { threshold: Int, district_count: Size = 3, entries: List<Entry> = [] }
 
 pub fn Model.new(threshold: Int) -> Model { Model { threshold } }
 
 pub fn Model.latest(self) -> Size { @entries.size }
+
+fn Model.every_district(self) -> Mask { (1 << @district_count) - 1 }
+
+// A table about the districts that there are now. Either every row has a period or none does, so
+// the first row decides.
+pub fn Model.as_table(self, samples: Samples) -> List<Sample> {
+  first = samples[0].when
+  @as_read_now(samples.map(sample => Sample {
+    ..sample,
+    districts: (sample.districts - 1) % @every_district() + 1,
+    when: first.map(other => sample.when else other),
+  }))
+}
+
+// "all" in a new table includes every district that has been added.
+pub fn Model.as_read_now(self, samples: [Sample]) -> List<Sample> {
+  samples.map(sample => Sample {
+    ..sample,
+    districts: if sample.says_all { @every_district() } else { sample.districts },
+  })
+}
+
+// Adds the next district, or the last one again. Returns its name, and whether it's new.
+pub fn Model.add_district(edit self) -> (Text, Bool) {
+  is_new = @district_count < districts.size
+  if is_new { @district_count += 1 }
+  (districts[@district_count - 1], is_new)
+}
 
 fn chosen(names: [Text], mask: Mask) -> List<Text> {
   names.filter(name => names.find(name) is some(bit) and ((mask >> bit) & 1) == 1)
@@ -59,7 +84,7 @@ fn Sample.people(self) -> Set<Text> {
 
 fn Sample.labels(self) -> List<Text> {
   var labels: List<Text> = [
-    chosen(districts, @districts).join(";"),
+    if @says_all { "all" } else { chosen(districts, @districts).join(";") },
     chosen(bands, @bands).join(";"),
   ]
   if @when is some(when) { labels.push(when.typed) }

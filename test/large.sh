@@ -1,6 +1,6 @@
 #!/bin/sh
 # Releases five tables of 3,000 districts by 18 age bands. After the first, which has each district
-# alone, each row is about a pair of districts.
+# alone, each row is about a pair of districts. Then it adds 50 districts, and checks another.
 set -eu
 
 bands="$(awk 'BEGIN { for (b = 0; b < 17; b++) printf "%d-%d,", 5 * b, 5 * b + 4 }')85+"
@@ -24,7 +24,9 @@ for step in 0 1 2 3 4; do
   grep -q "^Released as number $((step + 1)):" report
 done
 
-"$PROGRAM" check shared table.csv > report
+for name in $(seq -f 'New%g' 1 50); do "$PROGRAM" add-district shared "$name" > report; done
+echo 'New50,all,40' >> table.csv
+timeout 20 "$PROGRAM" check shared table.csv > report
 grep -q '^Nothing was released' report
 "$PROGRAM" show shared 5 > shown.csv
 test "$(wc -l < shown.csv)" = 54001

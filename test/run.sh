@@ -23,6 +23,8 @@ umask 077
 expect_exit 0 "$PROGRAM" init shared --threshold 5 --age-bands 0-17,18-64,65+ North South East
 test "$(stat -c %a shared/policy.json)" = 444
 test "$(ls -A shared)" = policy.json
+expect_exit 0 "$PROGRAM" add-district shared West
+test "$(stat -c %a shared/district-000001.json)" = 444
 
 expect_exit 0 "$PROGRAM" --help
 expect_text out usage
