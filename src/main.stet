@@ -26,6 +26,14 @@ claim before ReleaseFolder.create_release(folder, number, saved) {
     }
 }
 
+// A district is only saved under the number after those that were just read, none of which it
+// matches.
+claim before ReleaseFolder.create_district(_, number, district) {
+  last ReleaseFolder.read_policy(_, added) returned known
+    and number == added + 1
+    and known.position_of(district.name) is none
+}
+
 // Files are written only by exclusive creation.
 claim never uses files except [
   files.read,
@@ -106,8 +114,31 @@ fn init(path: Path, districts: [Text], options: Init) -> Text {
 }
 
 fn add_district(folder: ReleaseFolder, name: Str) -> Text {
+  // It says that the district is new only if it saved that name, and otherwise has found it.
+  claim if succeeds {
+    if ReleaseFolder.create_district returned true {
+      last ReleaseFolder.create_district(_, _, saved) returned true
+        and saved.name == name
+        and result == "{name} is now one of this folder's districts.\n"
+    } else {
+      last ReleaseFolder.read_policy returned known
+        and known.position_of(name) is not none
+        and io.Folder.sync returned _
+        and result == "{name} was already one of this folder's districts.\n"
+    }
+  }
+
+  // It saves one district at most, and nothing else.
+  claim before ReleaseFolder.create_district(_, _, _) {
+    ReleaseFolder.create_district never returned true
+  }
+
+  claim never uses files except [files.read, io.Folder.sync, ReleaseFolder.create_district]
+
   var added = folder.listing().added_districts
   loop {
+    invariant ReleaseFolder.create_district never returned true
+
     var latest = folder.read_policy(added)
     if not latest.add_district(name) {
       folder.sync()  // Whoever added it may not have got this far.

@@ -22,6 +22,7 @@ pub type Policy {
     @all_districts.has(position) == @district_positions.values().has(position)
   }
 
+  // So "all" is the first so many districts, in the order that they were given and added.
   claim every position: Size {
     @district_positions.values().has(position) == (position < @district_positions.size)
   }
@@ -85,6 +86,9 @@ pub fn Policy.new(terms: Terms) -> Policy {
 
   var district_positions = Map<Text, Size>()
   for position, name in terms.districts {
+    invariant district_positions.size == position
+    invariant every other: Size { district_positions.values().has(other) == (other < position) }
+
     key = district_key(name)
     if district_positions.has(key) { fail Problem.repeated_district(name) }
     district_positions[key] = position
