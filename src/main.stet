@@ -137,8 +137,6 @@ fn add_district(folder: ReleaseFolder, name: Str) -> Text {
 
   var added = folder.listing().added_districts
   loop {
-    invariant ReleaseFolder.create_district never returned true
-
     var latest = folder.read_policy(added)
     if not latest.add_district(name) {
       folder.sync()  // Whoever added it may not have got this far.

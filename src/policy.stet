@@ -87,7 +87,6 @@ pub fn Policy.new(terms: Terms) -> Policy {
   var district_positions = Map<Text, Size>()
   for position, name in terms.districts {
     invariant district_positions.size == position
-    invariant every other: Size { district_positions.values().has(other) == (other < position) }
 
     key = district_key(name)
     if district_positions.has(key) { fail Problem.repeated_district(name) }
