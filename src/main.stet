@@ -175,6 +175,8 @@ fn check_table(folder: ReleaseFolder, file: Path, options: Check) -> Text {
       and last ReleaseFolder.listing returned listed
       and last History.read returned past
       and past.size == listed.latest
+      and past.has_own_policies()
+      and past.seen.threshold == folder.first_policy.threshold
       and labels == given.0.labels
       and verdicts == screen(past.seen, given.0.cells)
       and withdrawn == listed.withdrawn
