@@ -2,8 +2,9 @@
 
 ## Open questions
 1. If a table that says `all` is released again, unchanged, after a district is added, is it a new
-   table? For now it's a repeat, as before, so that running a killed command again doesn't give its
-   counts a wider meaning for good. To release the same counts for the wider `all`, change the title.
+   table? For now the rule for repeats is as it was. The table is screened with the wider `all`, and
+   is a repeat if its blanks come out the same, so a second run doesn't take a second number. To
+   release the same counts for the wider `all`, change the title.
 
 ## Rules that must always hold
 1. No published count is positive and below the threshold.
@@ -12,8 +13,8 @@
    cover a count is to have all of its districts, age bands and days, however they're written.
 3. A withdrawn table still counts as seen.
 4. A release number belongs to one table for good. A release is there whole or not at all, and if an
-   earlier one can't be read, nothing more is released. A power cut leaves no gap, and undoes nothing
-   that `release`, `withdraw`, `add-district`, `show` or `list` has reported.
+   earlier one can't be read, nothing more is released. A power cut leaves no gap, and undoes
+   nothing that `release`, `withdraw`, `add-district`, `show` or `list` has reported.
 5. Nobody else gets to see a count that was blanked, in the folder, in a report or in a draft that
    lost its number.
 6. A count is blanked only if publishing it would break rule 1 or 2, and the report says which
@@ -24,8 +25,8 @@
 10. A district that's reported as added is never lost, and is there only once, even if others add or
     release at the same moment.
 11. Adding a district takes no release number, and changes nothing that `show` or `list` prints.
-12. A released count keeps its meaning. Its `all` is the districts that the folder had when its table
-    was read, and never takes in one that's added later. Rules 2 and 6 depend on this.
+12. A released count keeps its meaning. Its `all` is the districts that the folder had when its
+    table was read, and never takes in one that's added later. Rules 2 and 6 depend on this.
 
 ## Other rules
 - Zero is published, and so are equal counts. A group covers itself, so a revised count that's

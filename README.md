@@ -37,9 +37,9 @@ empty. Bob's release reports:
 Had Ann taken his number after his table was checked, it would have been checked again, and the
 report would also say `Release 1 got there first, and forced a blank in row 1.`
 
-A table has the columns `districts`, `ages` and `count`. Districts are names from `init`, and ages
-are runs of whole bands, such as `0-64` or `18+`. Join several with `;`, or write `all`. If two rows
-clash, the earlier is kept, so put those that matter most first.
+A table has the columns `districts`, `ages` and `count`. Districts are names from `init` or
+`add-district`, and ages are runs of whole bands, such as `0-64` or `18+`. Join several with `;`, or
+write `all`. If two rows clash, the earlier is kept, so put those that matter most first.
 
 The exit code is 0 for success, with or without blanks, 1 for a refusal or a failure, 2 for a wrong
 command line, and 3 if the work was done but its output was lost. A command that failed or was
@@ -71,7 +71,26 @@ Reports and `show` print a period as it was typed. If any release is dated, `lis
 earliest and latest day. A folder from before periods takes dated tables as it is. Update every
 analyst's copy first, since an older one calls a dated release damaged, and releases nothing more.
 
+## Adding a district
+Anyone who can release to a folder can add a district whose cases it has never counted:
+
+    safe-tables add-district shared West
+
+Tables can then name it, and `all` in a new table includes it. If the name matches a district that's
+there already, nothing changes, so the command is safe to run again. It takes no release number. The
+threshold and the age bands stay as they are, and the folder's original `init` still succeeds.
+
+`all` in an earlier release goes on meaning the districts that there were then, though `show` still
+prints it as `all`. So if a table was counted without the West and is released after it's added,
+write `North;South;East` in place of `all`. Before you run a killed `release` again after an
+addition, see from `list` whether it went through, since the wider `all` may change its blanks.
+
+An existing folder needs no conversion. Update every analyst's copy first. An older one leaves the
+new district out of `all`, and calls a release damaged if a newer copy made it after the addition.
+
 ## Limits
+- A new district mustn't overlap the others, which the program can't check.
+- A district can't be removed, renamed or split.
 - A folder is for one disease. Nothing is compared across folders.
 - Only pairs are checked, so sums, over periods too, may reveal a blank. A quarter less two of its
   months gives the third.
@@ -85,14 +104,17 @@ analyst's copy first, since an older one calls a dated release damaged, and rele
   match `Diyarbakır`, and is refused.
 
 ## The shared folder
-It holds policy.json, and a read-only file for each release and withdrawal. Each is written in a
-private draft folder, synced, and then renamed to a name that has to be free. There are no locks.
+It holds policy.json, and a read-only file for each release, withdrawal and added district. Each is
+written in a private draft folder, synced, and then renamed to a name that has to be free. There are
+no locks.
 
-- The districts given to `init` mustn't overlap. The policy can't be changed afterward.
+- The districts given to `init` mustn't overlap. The policy can't be changed afterward, except by
+  adding a district.
 - The folder's permissions decide who has access. `chgrp analysts shared; chmod 3770 shared` lets a
   group in, and stops its members, apart from the folder's owner, from deleting each other's files.
 - Never edit or delete those files. A gap or a file that can't be read stops all releases, but a
-  well-formed edit, or the loss of the latest releases, can't be noticed.
+  well-formed edit, or the loss of the latest releases or of a district that no release was made
+  with, can't be noticed.
 - A killed run may leave a private `tmp-…~` folder, which can be deleted when no command is running.
 - The disk has to support hard links or exclusive renames, which Linux's own file systems do.
 
@@ -102,19 +124,26 @@ private draft folder, synced, and then renamed to a name that has to be free. Th
   difference from a count that covers it or that it covers, in the same release or in the file of
   any lower number, withdrawn or not. That holds after a lost race too. It's proved of the rows as
   they're saved, with the groups and periods that their labels name and the threshold in
-  policy.json.
+  policy.json. Each release's labels are read with just the added districts that its own file calls
+  for, so a later addition doesn't change its `all`.
 - **Periods.** A period has just the days of the parts that `;` joins. Two dated counts clash only
   if one has all of the other's districts, age bands and days. An undated count clashes with just
   the counts that it would if nothing had a period.
 - **Groups.** The threshold given to `init` is the one that's saved, and a folder is opened with its
   saved policy. A group has just the districts and age bands that its labels name.
+- **Added districts.** One is saved only under the next number, and only if it matches none of the
+  districts before it. Adding it changes no other district, age band or threshold. `add-district`
+  says "is now" only if it saved that name, and "was already" only if it found it and synced the
+  folder. It saves one district at most, and no other file. A new table is read with every district
+  that the folder lists.
 - **Blanks.** A release saves the table's own labels, periods and counts, apart from its blanks,
   which have no count. A count is blanked only if it's below the threshold or clashes with a
   published one, and the reason that screening gives is true.
-- **Files.** The text that's written for a release or a policy reads back as the same value. A file
-  gets its name only after it and the folder are synced, by a rename that replaces nothing. A run
-  takes at most one number, and hands its report that number and the blanks that it saved. A file
-  that isn't named just as a release or a withdrawal would be isn't taken for one.
+- **Files.** The text that's written for a release, a policy or a district reads back as the same
+  value. A file gets its name only after it and the folder are synced, by a rename that replaces
+  nothing. A run takes at most one number, and hands its report that number and the blanks that it
+  saved. A file that isn't named just as a release, a withdrawal or a district would be isn't taken
+  for one.
 - **Lost races.** Each blank that the first screening didn't have is put down to a release that got
   there first, and no row that's published is.
 - **Repeats.** The search finds one just when a release has the same analyst, title and rows, and
@@ -130,8 +159,8 @@ They say what happens if a command gets that far, so a program that refused ever
 most of them. They take a file to be what was read from it, and rely on the system to keep it, and
 to let only one rename have a name. These are only tested:
 - That valid tables are accepted, and invalid ones refused. Generated runs of `check`, `release`,
-  `withdraw` and `show`, dated and undated, at thresholds from 2 to 12, are compared with a plain
-  model in src/model.tests, and so are generated races.
+  `withdraw`, `add-district` and `show`, dated and undated, at thresholds from 2 to 12, are compared
+  with a plain model in src/model.tests, and so are generated races.
 - Reading the command line and CSV, reading one range of ages or the word `all`, and matching a
   district's spelling. Also the files' names, and that they're all in the one folder. The claims use
   the program's own code for these.
@@ -141,6 +170,9 @@ to let only one rename have a name. These are only tested:
 - That only one analyst gets each number, and that kills, power cuts and failing disks leave a
   release whole or absent, its draft private and the numbers without a gap. These run in a
   simulation, and 40 real processes also race, all as one user on a local disk.
+- That a district is neither lost nor doubled by races, kills, power cuts or failing disks, which
+  run in the same simulation. Another 40 real processes add and release at once. Also which names
+  are refused, and that `show` and `list` print the same after an addition.
 - The text of reports, of the note about pairs and of `show`, and that it doesn't depend on a
   blanked count, beyond the reason for the blank.
 - That a blank's reason names the earliest release, that the right one of several is named after a
@@ -155,4 +187,5 @@ to let only one rename have a name. These are only tested:
 ### Checked at run time
 A saved file is refused if its fields are wrong, its policy is invalid or it has a negative count.
 `check` and `release` also stop at an earlier count whose labels the policy can't place, or whose
-period can't be read. `list` stops at any saved period that can't be read.
+period can't be read. `list` stops at any saved period that can't be read. `check`, `release` and
+`add-district` stop at an added district whose name is invalid or repeated.

@@ -199,7 +199,8 @@ fn claim_next_number(
 
 // Finds a current release that's the same as the offer, so that a command is safe to run again
 // after a crash. A table gets the same blanks the second time: each later release has kept clear of
-// the counts that it published, and whatever forced its blanks is still seen.
+// the counts that it published, and whatever forced its blanks is still seen. The exception is a
+// table that says "all", if a district has been added in between.
 fn find_repeat(
   folder: ReleaseFolder,
   history: History,
