@@ -120,44 +120,45 @@ no locks.
 
 ## What's proved, and what's tested
 ### Proved, for all inputs
-- **The pair rule.** No count in a saved release is positive and below the threshold. Nor is its
-  difference from a count that covers it or that it covers, in the same release or in the file of
-  any lower number, withdrawn or not. That holds after a lost race too. It's proved of the rows as
-  they're saved, with the groups and periods that their labels name and the threshold in
-  policy.json. Each release's labels are read with just the added districts that its own file calls
-  for, so a later addition doesn't change its `all`.
+- **The pair rule.** No count in a saved release is positive and below the threshold in policy.json.
+  Nor is its difference from a count that covers it or that it covers, in the same release or an
+  earlier one, withdrawn or not. That holds after a lost race too. The rule goes by what the saved
+  labels name, and `all` names the districts that the folder had when that table was read. So an
+  `all` from before a district was added doesn't cover an `all` from after, though they look alike.
 - **Periods.** A period has just the days of the parts that `;` joins. Two dated counts clash only
-  if one has all of the other's districts, age bands and days. An undated count clashes with just
-  the counts that it would if nothing had a period.
+  if one has all of the other's districts, age bands and days. If either count has no period, only
+  their districts and age bands are compared.
 - **Groups.** The threshold given to `init` is the one that's saved, and a folder is opened with its
-  saved policy. A group has just the districts and age bands that its labels name.
-- **Added districts.** One is saved only under the next number, and only if it matches none of the
-  districts before it. Adding it changes no other district, age band or threshold. `add-district`
-  says "is now" only if it saved that name, and "was already" only if it found it and synced the
-  folder. It saves one district at most, and no other file. A new table is read with every district
-  that the folder lists.
-- **Blanks.** A release saves the table's own labels, periods and counts, apart from its blanks,
-  which have no count. A count is blanked only if it's below the threshold or clashes with a
-  published one, and the reason that screening gives is true.
-- **Files.** The text that's written for a release, a policy or a district reads back as the same
-  value. A file gets its name only after it and the folder are synced, by a rename that replaces
-  nothing. A run takes at most one number, and hands its report that number and the blanks that it
-  saved. A file that isn't named just as a release, a withdrawal or a district would be isn't taken
-  for one.
-- **Lost races.** Each blank that the first screening didn't have is put down to a release that got
-  there first, and no row that's published is.
-- **Repeats.** The search finds one just when a release has the same analyst, title and rows, and
-  isn't among the withdrawals that it's told of. A repeat takes no number.
+  saved policy. A row is about just the districts and age bands that its labels name.
+- **Added districts.** `add-district` saves one district at most, and no other file. It saves it
+  only if it matches none of those that it finds in the folder, and changes no other district, age
+  band or threshold. It says "is now" only if it saved that name, and "was already" only if it found
+  it and synced the folder. A new table is read with every district that the folder lists.
+- **Blanks.** A release saves the table's own labels, periods and counts, and saves no count for a
+  blank. A count is blanked only if it's below the threshold or clashes with a published one, and
+  the reason that's found for it is true.
+- **Files.** A saved release, policy or district reads back as it was written. A file gets its name
+  only once it and the folder are synced, and never replaces another. A file with any other name
+  isn't taken for a release, a withdrawal or a district.
+- **Numbers.** Releasing a table takes at most one number. The number and the blanks that it gives
+  back for the report are the ones that were saved.
+- **Lost races.** When a table is screened again, each additional blank is put down to some release,
+  and no published row is. That every release that got there first is reported, and that the right
+  one is named for each blank, is only tested.
+- **Repeats.** The search for a repeat finds one exactly when a release that isn't known to be
+  withdrawn has the same analyst, title, labels and published counts. A table that's found to be
+  "already released" has taken no number. That `release` always heeds the search, so that a second
+  run takes no second number, is only tested.
 - **`check`** screens a table as `release` does, against every release that the folder lists, and
-  hands its report every listed withdrawal. It writes nothing.
+  its report is told of every listed withdrawal. It writes nothing.
 - **`show`** uses the saved rows of the release that was asked for, and only if that has no
   withdrawal file.
 - **Reports** from `check`, `release` and `list` end with the note about pairs.
 
 ### Where the proofs stop
-They say what happens if a command gets that far, so a program that refused everything would meet
-most of them. They take a file to be what was read from it, and rely on the system to keep it, and
-to let only one rename have a name. These are only tested:
+The proofs say that a command does nothing wrong, and not that it succeeds, so a program that
+refused everything would meet most of them. They assume that no file in the folder is lost or
+changed, and that the system lets only one rename have a name. These are only tested:
 - That valid tables are accepted, and invalid ones refused. Generated runs of `check`, `release`,
   `withdraw`, `add-district` and `show`, dated and undated, at thresholds from 2 to 12, are compared
   with a plain model in src/model.tests, and so are generated races.
@@ -175,14 +176,14 @@ to let only one rename have a name. These are only tested:
   are refused, and that `show` and `list` print the same after an addition.
 - The text of reports, of the note about pairs and of `show`, and that it doesn't depend on a
   blanked count, beyond the reason for the blank.
-- That a blank's reason names the earliest release, that the right one of several is named after a
-  lost race, and that `release` takes account of withdrawals in its report and its search for a
-  repeat.
+- That a blank's reason names the earliest release, and that `release` takes account of withdrawals
+  in its report and its search for a repeat.
 - Speed. A table of 54,000 rows takes about half a second and 110 MB, with nine like it released.
   One that gives the rest of the country for each of 3,000 districts takes about a second. Large
   groups that are nearly the same compare fastest if `init` lists each region's districts together.
   After five years of weekly tables, of 3,000 rows each, the next takes under a second and about
-  170 MB, whether its period is a week or a century.
+  170 MB, whether its period is a week or a century. But a long daily table for `all` districts can
+  take minutes once a large table by district is released (REVIEWS.md, bug 2).
 
 ### Checked at run time
 A saved file is refused if its fields are wrong, its policy is invalid or it has a negative count.
