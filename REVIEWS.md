@@ -94,3 +94,74 @@ Several Unix users, network disks and real power cuts weren't tried.
 Two sentences said more than their claims, and are corrected there. In a scratch copy, all 131
 claims still proved with both of these slips: `release` ignoring a repeat that the search found, and
 `release` naming a number that doesn't exist for a lost race's blanks.
+
+## 2027-01-07, second review, at 195b25e
+One more bug was found, and no wrong blank or lost data. The code hasn't changed since the review
+above, so its bugs and gaps stand, and weren't tried again. This one used the program from
+`stet release`.
+
+### Bug 3. A release takes two minutes, not 0.2 s, while a colleague releases a batch
+Bob releases an 18-row table for each district, one after another. Meanwhile Ann releases one table
+of 54,000 rows, for another year, so none of his counts can clash with hers. In bash:
+
+    safe-tables init f --threshold 5 --age-bands $(seq -s, 0 17) $(seq -f d%g 3000)
+    table() {
+      echo districts,ages,count
+      for d; do for a in $(seq 0 17); do echo d$d,$a,$((RANDOM % 30)); done; done
+    }
+    table $(seq 3000) > year.csv
+    for d in $(seq 3000); do table $d > d$d.csv; done
+    for d in $(seq 3000); do
+      safe-tables release f d$d.csv --analyst Bob --title d$d --period 2025-01 > /dev/null
+    done &
+    sleep 1
+    time safe-tables release f year.csv --analyst Ann --title Year --period 2024 > report
+
+**Right answer.** A few seconds at most. README.md says that any number of analysts can release at
+once, and gives half a second for a table of this size. Her table takes 0.2 s if it's started when
+all 3,000 of his are there.
+
+**What it did.** It took 121 s, and 108 s in a second trial, with no output in the meantime. It got
+no number until his whole batch was over, and then ran for another 56 s with nobody else in the
+folder. Her blanks came after 2,687 lines like `Release 314 got there first, and forced no more
+blanks.`
+
+A slower batch does the same to a larger table. Five years of days, for 16 districts and 18 bands
+(526,176 rows), take 1.1 s alone. With one of Bob's tables every half second for a minute, they took
+83 s, and lost to every one that came after they began. So the wait lasts as long as the batch does.
+Unlike in bug 2, these tables are all quick to check.
+
+### For the owner to decide
+These follow on from the seven above, and each was tried.
+
+8. **A lost withdrawal isn't noticed.** Withdraw release 1, and delete withdrawal-000001.json.
+   `list` calls the table current, and `show` prints it. README.md forbids deleting files, but
+   doesn't give this among the losses that can't be noticed. It also says that a file that can't be
+   read stops all releases, yet a withdrawal that's cut short only stops `list` and that `show`. The
+   counts are still seen in both cases.
+9. **`--period` given twice drops the first, with no warning** (NOTES.md). Release `North,all,42`
+   with `--period 2025-01 --period 2025-02`, meaning both months. It's saved as February's, so
+   January's `North,all,40` is then published, and anyone who knows what was meant gets 2. The
+   report on a table with no blanks doesn't give its period. Should the repeat be refused?
+10. **An older copy releases after `add-district`, with no warning** (README.md). Add West, and
+    release `all,all,100`, meant to include it, with the program from daf9ed8. The current one then
+    publishes `North;South;West,all,98`. Only after that does the older copy stop.
+
+### What was tried, and was right
+- 5,368 runs of all seven commands under strace, each with one system call failed or with a kill or
+  Ctrl-C at it. The folder was always as before or as after, drafts were private, a success gave the
+  right output, and a second run finished the job. Only a refusal of random bytes gave a panic.
+- 30 real processes raced with exclusive renames refused, as on some network disks. They lost 391
+  races, took 30 numbers and published no close pair.
+- The first and last days of all 8,786 years, quarters, months and ISO weeks from 1900 to 2026
+  agreed with Python's. Today is the same in time zones on both sides of UTC.
+- 12,000 tables with random cuts and stray characters. The 612 that were accepted were saved as
+  Python reads them, except that a no-break or other Unicode space stays around a district's label.
+- The programs from before periods and from before `add-district`, sharing a folder with this one.
+- Empty, repeated and misplaced options, values that start with a dash, folders named `.` or with
+  `..`, sticky and setgid folders, a limit on file size, pipes that stall for 70 s, and names in
+  Greek, German and Persian.
+- 20 tables of 54,000 rows at once took 4 s. One such table with a period of 52 parts took 0.3 s.
+  A check took 0.2 s after 400 additions, each followed by a release.
+
+Several Unix users, real network disks and real power cuts still weren't tried.
