@@ -1197,6 +1197,46 @@ test "a district that's said to be there already outlasts a power cut" with scen
   })
 }
 
+// ## Running a release again after an addition
+
+fn unclear_all(number: Int) -> CommandResult {
+  refusal(
+    "this table matches release {number}, whose \"all\" meant other districts. Write out the "
+      + "districts, or change the title if the counts include the added ones"
+  )
+}
+
+test "a table that says all is refused if it's run again after an addition" with scenarios {
+  with_folder(() => {
+    total = prepare("ann", "all,all,100\n")
+    adults = prepare("bob", "all,18+,98\nSouth,18+,30\n")
+    north = prepare("cat", "North,all,40\nNorth,18+,38\n")
+    for command in [total, adults, north, withdraw_first, add_west] { _ = output_of(command) }
+
+    names = io.list_names("shared")
+    expect run_command(adults) == unclear_all(2)
+    expect run_command(total) == unclear_all(1)
+    expect output_of(north) == """
+      Already released as number 3: 1 published, 1 blanked.
+        row 2 (North, ages 18+): too close to row 1 of release 3
+      {privacy}{caveat}
+      """
+    expect io.list_names("shared") == names
+    expect output_of("check shared bob.csv")
+      == "Nothing was released. As things stand: 2 published, 0 blanked.\n{caveat}"
+    expect output_of(total.replace("Cases", "'Total with the West'"))
+      == "Released as number 4: 1 published, 0 blanked.\n{caveat}"
+  })
+}
+
+test "a count for the wider all isn't taken for a repeat" with scenarios {
+  with_folder(() => {
+    command = prepare("ann", each("all,all,100\n", "North,65+,9\n ALL ,all,100\n"))
+    _ = output_of(command) + output_of(add_west)
+    expect run_command(command) == unclear_all(1)
+  })
+}
+
 // ## Against a plain model
 
 type SmallThreshold = Int where 2 <= it <= 12
