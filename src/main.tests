@@ -8,7 +8,7 @@ import server/scenarios {
   CommandResult, check_all_or_nothing, check_concurrent, power_loss, read_file, remove_file,
   run_command, start_command, write_file,
 }
-import ./model { Model, Samples, to_csv }
+import ./model { Model, Sample, Samples, to_csv }
 
 const init_command = "init shared --threshold 5 --age-bands 0-17,18-64,65+ North South East"
 
@@ -648,7 +648,7 @@ test "a table is a repeat only if its periods are typed in the same way" with sc
 // ## Releasing at the same time
 
 // Someone who may add a district, and then releases a table.
-data Rival { district: Text? = none, table: Text }
+data Rival { district: Text? = none, analyst: Text = "bob", table: Text }
 
 // Pauses a release just after it has checked its table, while the rivals release theirs, and
 // returns its report. That moment is found by trying each of its file operations, on a new folder
@@ -665,7 +665,7 @@ fn report_of_lost_race(table: Str, rivals: [Rival]) -> Text {
       _ => {
         for rival in rivals {
           if rival.district is some(name) { _ = output_of("add-district {folder} {name}") }
-          _ = output_of(prepare_table("bob", rival.table).replace("shared", folder))
+          _ = output_of(prepare_table(rival.analyst, rival.table).replace("shared", folder))
         }
       },
     )
@@ -1237,6 +1237,76 @@ test "a count for the wider all isn't taken for a repeat" with scenarios {
   })
 }
 
+test "wherever a release is suspended, it's not saved with two meanings of all" with scenarios {
+  with_folder(() => {
+    _ = release_rows("bob", "all,all,100\n")
+    command = prepare("ann", "all,18+,98\n")
+    (first, other) = sim.pause_at_file_operation(
+      each(1..=past_last_operation),
+      1m,
+      () => run_command(command),
+      _ => {
+        _ = output_of(add_west)
+        run_command(command)
+      },
+    )
+
+    second = other else return
+    (winner, loser) = if first.stdout.starts_with("Released") {
+      (first, second)
+    } else {
+      (second, first)
+    }
+
+    expect winner.stdout.starts_with("Released as number 2:")
+
+    // It's a repeat only if she hadn't read her table yet.
+    expect loser == unclear_all(2)
+      or loser.stdout.starts_with("Already released as number 2: 1 pub")
+    expect run_command("show shared 3") == refusal("there's no release 3")
+  })
+}
+
+type Between = add_district | withdraw_hers | other_release(Samples)
+type Betweens = List<Between> where 1 <= it.size <= 4
+
+// Any two of its counts are equal or too close, so whether a row is blanked turns on its group.
+fn close_table(model: Model, drawn: Samples) -> Text {
+  to_csv(model.as_table(drawn).map(sample => Sample { ..sample, count: 10 + sample.count % 5 }))
+}
+
+test "running a release again never publishes a count that it blanked" (
+  hers: Samples,
+  betweens: Betweens,
+) with scenarios {
+  with_folder(() => {
+    var model = Model.new(5), has_grown = false
+    _ = release_rows("bob", each("all,all,12\n", "North;South;East,18+,12\n", "East,65+,12\n"))
+    command = prepare_table("ann", close_table(model, hers))
+    _ = output_of(command)
+    shown = output_of("show shared 2")
+    for index, between in betweens {
+      _ = output_of(match between {
+        :add_district => "add-district shared {model.add_district().0}"
+        :withdraw_hers => "withdraw shared 2 --analyst ann --reason Early"
+        :other_release(samples) => prepare_table("cat{index}", close_table(model, samples))
+      })
+
+      again = run_command(command)
+      if again.stdout.strip_prefix("Released as number ") is some(rest) {
+        expect output_of("show shared {rest.cut(':').0}") == shown
+      }
+
+      has_grown = has_grown or between is :add_district
+      if has_grown and hers.any(sample => sample.says_all) {
+        expect again == unclear_all(2)
+      } else {
+        expect again.exit_code == 0
+      }
+    }
+  })
+}
+
 // ## Against a plain model
 
 type SmallThreshold = Int where 2 <= it <= 12
@@ -1267,8 +1337,13 @@ test "every command agrees with a plain model" (threshold: SmallThreshold, work:
         match step {
           :release(author, title) => {
             heading = "--analyst {author} --title {title}"
-            expect output_of("release shared table.csv {heading}")
-              == whole_report(model.release(heading, samples))
+            outcome = run_command("release shared table.csv {heading}")
+            expect outcome
+              == if model.with_other_all(heading, samples) is some(number) {
+                unclear_all(number)
+              } else {
+                CommandResult { stdout: whole_report(model.release(heading, samples)) }
+              }
           }
           :check => expect output_of("check shared table.csv") == whole_report(model.check(samples))
           :withdraw(number) => {
@@ -1307,8 +1382,9 @@ test "the loser of any race is told what a plain model would say" (drawn: Sample
     for other in others {
       district: Text? = if other.adds_district { model.add_district().0 } else { none }
       table = model.as_table(other.samples)
-      _ = model.release("bob", table)
-      rivals.push(Rival { district, table: to_csv(table) })
+      analyst = if model.with_other_all("bob", table) is none { "bob" } else { "bob{rivals.size}" }
+      _ = model.release(analyst, table)
+      rivals.push(Rival { district, analyst, table: to_csv(table) })
     }
 
     rechecks = model.rechecks(samples)

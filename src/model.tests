@@ -153,6 +153,21 @@ pub fn Model.check(self, samples: [Sample]) -> List<Text> {
   @report("Nothing was released. As things stand", samples)
 }
 
+// The earliest release that gets this table refused, since nobody can tell which "all" is meant.
+pub fn Model.with_other_all(self, heading: Str, samples: [Sample]) -> Int? {
+  row = try samples.find_where(sample => sample.says_all)
+  index = try @entries.find_where(entry => {
+    entry.heading == heading
+      and entry.samples.map(sample => sample.labels()) == samples.map(sample => sample.labels())
+      and entry.samples[row].districts != samples[row].districts
+      and List
+        .filled_by(samples.size, at => at)
+        .all(at => entry.counts[at] is none or entry.counts[at] == samples[at].count)
+  })
+
+  index + 1
+}
+
 pub fn Model.release(edit self, heading: Str, samples: [Sample]) -> List<Text> {
   reasons = @reasons(samples)
   counts: List<Int?> = List.filled_by(samples.size, row => if reasons[row] is none {

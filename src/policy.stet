@@ -254,7 +254,7 @@ fn Policy.read_bands(self, text: Str) -> List<Size> {
   positions.keys()
 }
 
-fn means_everyone(text: Str) -> Bool { text.trim().equals_no_case_ascii(everyone) }
+pub fn means_everyone(text: Str) -> Bool { text.trim().equals_no_case_ascii(everyone) }
 
 // Reads "7", "0-17" or "65+".
 fn parse_ages(text: Str) -> Ages? {

@@ -42,6 +42,15 @@ pub fn release(
     identical(into.first_policy, folder.first_policy) and may_be_saved(saved, number, own)
   }
 
+  // No table that says "all" is saved beside a release that it could have made with another "all".
+  claim before ReleaseFolder.create_release(_, number, _) {
+    every lower in 1..number {
+      any ReleaseFolder.read_release(_, read_number) returned earlier {
+        read_number == lower and not has_other_all(earlier, (analyst, title), table, own)
+      }
+    }
+  }
+
   // The number and the verdicts that are reported are those of what was saved.
   claim if succeeds and not result.is_repeat {
     last ReleaseFolder.create_release(_, number, saved) returned true
@@ -162,6 +171,15 @@ spec fn is_copy_of(rows: [Row], table: Table) -> Bool {
       and row.period == table.labels[index].period
       and (row.count is none or row.count == table.cells[index].count)
   }
+}
+
+// Releasing this table under this heading could have made the earlier release, but "all" would now
+// mean other districts.
+spec fn has_other_all(earlier: Release, heading: (Text, Text), table: Table, own: Policy) -> Bool {
+  (any label in table.labels { policy.means_everyone(label.districts) })
+    and earlier.added_count() != own.added_districts
+    and heading_of(earlier) == heading
+    and is_copy_of(earlier.rows, table)
 }
 
 // This is the only way to save a release. Returns false if someone else got there first.

@@ -76,3 +76,28 @@ pub fn screen(seen: Seen, cells: [Cell]) -> List<Verdict> {
 
   verdicts
 }
+
+// A table that's screened again, once its published counts are seen, keeps all of its blanks,
+// whatever else has been released since.
+pub proof fn blanks_stay_blank(before: Seen, after: Seen, cells: [Cell]) {
+  require after.threshold == before.threshold
+  require every other in before.counts {
+    any same in after.counts { same.cell == other.cell }
+  }
+
+  claim if screen(before, cells) returns first
+      and screen(after, cells) returns second
+      and is_seen(cells, first, after) {
+    every row in 0..cells.size {
+      if first[row] is not :publish { second[row] is not :publish }
+    }
+  }
+}
+
+spec fn is_seen(cells: [Cell], verdicts: [Verdict], seen: Seen) -> Bool {
+  verdicts.size == cells.size and every row, cell in cells {
+    if verdicts[row] is :publish {
+      any same in seen.counts { same.cell == cell }
+    }
+  }
+}
