@@ -1,10 +1,7 @@
 # Notes
 
 ## Open questions
-1. If a table that says `all` is released again, unchanged, after a district is added, is it a new
-   table? For now the rule for repeats is as it was. The table is screened with the wider `all`, and
-   is a repeat if its blanks come out the same, so a second run doesn't take a second number. To
-   release the same counts for the wider `all`, change the title.
+None.
 
 ## Rules that must always hold
 1. No published count is positive and below the threshold.
@@ -27,6 +24,8 @@
 11. Adding a district takes no release number, and changes nothing that `show` or `list` prints.
 12. A released count keeps its meaning. Its `all` is the districts that the folder had when its
     table was read, and never takes in one that's added later. Rules 2 and 6 depend on this.
+13. Running the same release again never publishes a count that it blanked, even after a district is
+    added.
 
 ## Other rules
 - Zero is published, and so are equal counts. A group covers itself, so a revised count that's
@@ -59,7 +58,8 @@
   blanks a third, that release is named for it too.
 - A table with the same analyst, title, labels, periods as typed and published counts as a current
   release is reported as already released, and takes no new number. It doesn't matter whether its
-  periods came from the column or the option.
+  periods came from the column or the option. The refusal of a table whose `all` has changed comes
+  first, even if a later release is a true repeat.
 - Anyone who can write to the folder can withdraw any release, and the first reason stands. `show`
   refuses a withdrawn table, though its file stays readable. A withdrawal can't be undone, but the
   table can be released again.

@@ -82,8 +82,14 @@ threshold and the age bands stay as they are, and the folder's original `init` s
 
 `all` in an earlier release goes on meaning the districts that there were then, though `show` still
 prints it as `all`. So if a table was counted without the West and is released after it's added,
-write `North;South;East` in place of `all`. Before you run a killed `release` again after an
-addition, see from `list` whether it went through, since the wider `all` may change its blanks.
+write `North;South;East` in place of `all`.
+
+`release` refuses a table that says `all` for its districts if a release whose `all` meant other
+districts, withdrawn or not, has the same analyst, title, labels and periods, and the same count in
+every row that it published. It names the earliest. Write out the districts, or change the title if
+the counts include the added ones. `check` doesn't look for this. **An old table under a new title
+isn't noticed,** nor is one with another analyst, label or published count. Its `all` then takes in
+the added districts, and a count that was blanked before may be published.
 
 An existing folder needs no conversion. Update every analyst's copy first. An older one leaves the
 new district out of `all`, and calls a release damaged if a newer copy made it after the addition.

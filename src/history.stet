@@ -15,11 +15,13 @@ pub type History {
   pub readonly size: Size = 0,
   pub readonly seen: Seen,
   numbers_by_key: Map<RepeatKey, List<Size>> = Map(),
+  pub readonly added_counts: List<Size> = [],  // how many added districts each was made with
   pub readonly last_policy: Policy,  // kept since the next release most likely has the same one
   pub readonly releases: ProofOnly<List<Release>> = proof_only([]),
   pub readonly policies: ProofOnly<List<Policy>> = proof_only([]),  // each release's own
 }
-  claim @releases.size == @size and @policies.size == @size
+  claim @releases.size == @size and @policies.size == @size and @added_counts.size == @size
+  claim every index, release in @releases { @added_counts[index] == release.added_count() }
 
   // Every count in those releases is seen, with the group and the period that its row named when it
   // was released.
@@ -148,6 +150,7 @@ pub fn History.read_next(edit self, folder: ReleaseFolder) {
   @releases = proof_only(@releases + [release])
   @policies = proof_only(@policies + [@last_policy])
   @numbers_by_key.get_or_insert(key_of(release), []).push(number)
+  @added_counts.push(release.added_count())
   @size = number
 }
 
@@ -179,18 +182,23 @@ fn published_in(rows: [Row], number: Size, folder_policy: Policy) -> List<Publis
   counts
 }
 
-// Returns the numbers of the releases that have this one's analyst and title, and may have its
-// rows.
+// Returns the numbers, in order, of the releases that have this one's analyst and title, and may
+// have its labels.
 pub fn History.namesakes(self, release: Release) -> List<Size> {
   claim every number in result {
     1 <= number <= @size and heading_of(@releases[number - 1]) == heading_of(release)
   }
 
   claim every index, earlier in @releases {
-    if heading_of(earlier) == heading_of(release) and earlier.rows == release.rows {
+    if heading_of(earlier) == heading_of(release)
+        and have_same_periods(earlier.rows, release.rows) {
       any number in result { number == index + 1 }
     }
   }
 
   @numbers_by_key.get(key_of(release)) else []
+}
+
+spec fn have_same_periods(a: [Row], b: [Row]) -> Bool {
+  a.size == b.size and every index, row in a { row.period == b[index].period }
 }

@@ -1086,9 +1086,9 @@ test "a released all has just the districts that the folder had at the time" wit
   })
 }
 
-test "a table that was released before a district was added is still a repeat" with scenarios {
+test "a table that names its districts is still a repeat after an addition" with scenarios {
   with_folder(() => {
-    rows = each("North,all,40\n", "all,all,40\n")
+    rows = each("North,all,40\n", "North;South;East,all,40\n")
     _ = release_rows("ann", rows)
     _ = output_of(add_west)
     expect release_rows("ann", rows).starts_with("Already released as number 1:")
@@ -1233,6 +1233,44 @@ test "a count for the wider all isn't taken for a repeat" with scenarios {
   with_folder(() => {
     command = prepare("ann", each("all,all,100\n", "North,65+,9\n ALL ,all,100\n"))
     _ = output_of(command) + output_of(add_west)
+    expect run_command(command) == unclear_all(1)
+  })
+}
+
+test "only the same heading, labels and published counts get a table refused" with scenarios {
+  with_folder(() => {
+    rows = "all,all,2025,100\nEast,65+,2024,3\n"
+    _ = release_dated("ann", rows) + output_of(add_west)
+    (before, after, is_refused) = each(
+      (",3\n", ",30\n", true),
+      ("100", "101", false),
+      ("all,all", "ALL,all", false),
+      ("East", "east", false),
+      ("65+", "18+", false),
+      ("2024", "2024..2024", false),
+      (",3\n", ",3\nNorth,all,2023,9\n", false),
+      ("Cases", "Deaths", false),
+      ("analyst ann", "analyst bob", false),
+    )
+
+    command = prepare_dated("ann", rows.replace(before, after)).replace(before, after)
+    if is_refused {
+      expect run_command(command) == unclear_all(1)
+    } else {
+      expect output_of(command).starts_with("Released as number 2:")
+      expect output_of(command).starts_with("Already released as number 2:")
+    }
+  })
+}
+
+test "the earliest release with another all is named, even beside a true repeat" with scenarios {
+  with_folder(() => {
+    command = prepare("ann", "all,all,100\n")
+    for step in [command, withdraw_first, command, add_west] { _ = output_of(step) }
+
+    // An older copy would have saved this.
+    saved = read_file("shared/release-000001.json") else panic("it was released")
+    write_file("shared/release-000003.json", saved.replace(`"rows"`, `"added_districts":1,"rows"`))
     expect run_command(command) == unclear_all(1)
   })
 }

@@ -7,7 +7,7 @@ import ./history { History, heading_of, were_read }
 import ./policy { Policy }
 import ./release_folder { Release, ReleaseFolder }
 import ./screening { Verdict, is_safe, screen }
-import ./tables { Row, Table, cell_in, is_labeled }
+import ./tables { Row, Table, cell_in, is_copy_of, is_labeled }
 
 // A table's verdicts, and how they changed as other releases got there first.
 pub type Draft {
@@ -29,6 +29,18 @@ pub type Draft {
 
 pub data Outcome { number: Size, is_repeat: Bool, draft: Draft, withdrawn: Set<Size> }
 
+// The table would repeat this release, but "all" doesn't mean what it did then.
+pub type UnclearAll { release: Size }
+
+pub UnclearAll is Shown {
+  fn text(self) -> LogLine {
+    "this table matches release {@release}, whose \"all\" meant other districts. {advice}"
+  }
+}
+
+const advice: LogLine =
+  "Write out the districts, or change the title if the counts include the added ones"
+
 // `own` is the policy that the table was read by. It stays so, whatever is added in the meantime.
 pub fn release(
   folder: ReleaseFolder,
@@ -46,7 +58,8 @@ pub fn release(
   claim before ReleaseFolder.create_release(_, number, _) {
     every lower in 1..number {
       any ReleaseFolder.read_release(_, read_number) returned earlier {
-        read_number == lower and not has_other_all(earlier, (analyst, title), table, own)
+        read_number == lower
+          and not has_other_all(earlier, (analyst, title), table, own.added_districts)
       }
     }
   }
@@ -88,6 +101,10 @@ pub fn release(
       released_at: Clock.now(),
       added_districts: if own.added_districts > 0 { own.added_districts } else { none },
       rows: table.blanked(draft.verdicts),
+    }
+
+    if find_other_all(folder, history, table, offer) is some(earlier) {
+      fail UnclearAll { release: earlier }
     }
 
     if find_repeat(folder, history, listing.withdrawn, offer) is some(earlier) {
@@ -163,23 +180,17 @@ spec fn is_clear_of(cell: Cell, rows: [Row], folder_policy: Policy, threshold: I
   }
 }
 
-// These are the table's own rows, apart from any blanks.
-spec fn is_copy_of(rows: [Row], table: Table) -> Bool {
-  rows.size == table.cells.size and every index, row in rows {
-    row.districts == table.labels[index].districts
-      and row.ages == table.labels[index].ages
-      and row.period == table.labels[index].period
-      and (row.count is none or row.count == table.cells[index].count)
-  }
-}
-
 // Releasing this table under this heading could have made the earlier release, but "all" would now
 // mean other districts.
-spec fn has_other_all(earlier: Release, heading: (Text, Text), table: Table, own: Policy) -> Bool {
-  (any label in table.labels { policy.means_everyone(label.districts) })
-    and earlier.added_count() != own.added_districts
+spec fn has_other_all(earlier: Release, heading: (Text, Text), table: Table, added: Size) -> Bool {
+  says_all(table)
+    and earlier.added_count() != added
     and heading_of(earlier) == heading
     and is_copy_of(earlier.rows, table)
+}
+
+spec fn says_all(table: Table) -> Bool {
+  any label in table.labels { policy.means_everyone(label.districts) }
 }
 
 // This is the only way to save a release. Returns false if someone else got there first.
@@ -215,10 +226,55 @@ fn claim_next_number(
   folder.create_release(history.size + 1, offer)
 }
 
+// Finds the earliest release, withdrawn or not, that this table could have made with another "all".
+// Nobody can tell which is meant now. The wider one could free a blank, and the narrower one would
+// leave a count for the wider one unprotected.
+fn find_other_all(folder: ReleaseFolder, history: History, table: Table, offer: Release) -> Size? {
+  proved require is_copy_of(offer.rows, table)
+  claim if succeeds and result is some(number) {
+    last ReleaseFolder.read_release(_, read_number) returned earlier
+      and read_number == number
+      and says_all(table)
+      and 1 <= number <= history.size
+      and history.releases[number - 1].added_count() != offer.added_count()
+      and heading_of(history.releases[number - 1]) == heading_of(offer)
+      and is_copy_of(earlier.rows, table)
+  }
+
+  claim if succeeds and result is none {
+    every index, earlier in history.releases {
+      if has_other_all(earlier, heading_of(offer), table, offer.added_count()) {
+        is_other_table(index + 1, table)
+      }
+    }
+  }
+
+  if not table.labels.any(label => policy.means_everyone(label.districts)) { return none }
+
+  namesakes = history.namesakes(offer)
+  for done, number in namesakes {
+    invariant every tried in namesakes[..done] {
+      history.added_counts[tried - 1] == offer.added_count() or is_other_table(tried, table)
+    }
+
+    if history.added_counts[number - 1] != offer.added_count()
+        and table.could_make(folder.read_release(number).rows) {
+      return number
+    }
+  }
+
+  none
+}
+
+spec fn is_other_table(number: Int, table: Table) -> Bool {
+  any ReleaseFolder.read_release(_, read_number) returned earlier {
+    read_number == number and not is_copy_of(earlier.rows, table)
+  }
+}
+
 // Finds a current release that's the same as the offer, so that a command is safe to run again
 // after a crash. A table gets the same blanks the second time: each later release has kept clear of
-// the counts that it published, and whatever forced its blanks is still seen. The exception is a
-// table that says "all", if a district has been added in between.
+// the counts that it published, and whatever forced its blanks is still seen.
 fn find_repeat(
   folder: ReleaseFolder,
   history: History,

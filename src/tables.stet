@@ -151,6 +151,30 @@ pub fn Table.blanked(self, verdicts: [Verdict]) -> List<Row> {
   })
 }
 
+// These are the table's own rows, apart from any blanks.
+pub spec fn is_copy_of(rows: [Row], table: Table) -> Bool {
+  rows.size == table.cells.size and every index, row in rows {
+    row.districts == table.labels[index].districts
+      and row.ages == table.labels[index].ages
+      and row.period == table.labels[index].period
+      and (row.count is none or row.count == table.cells[index].count)
+  }
+}
+
+pub fn Table.could_make(self, rows: [Row]) -> Bool {
+  claim result == is_copy_of(rows, self)
+
+  if rows.size != @cells.size { return false }
+  for index, row in rows {
+    if Label { districts: row.districts, ages: row.ages, period: row.period } != @labels[index]
+        or (row.count is some(count) and count != @cells[index].count) {
+      return false
+    }
+  }
+
+  true
+}
+
 pub fn to_csv(rows: [Row]) -> Text {
   var writer = csv.Writer.for_people(',', line_ending: :lf)
   is_dated = rows.any(row => row.period is not none)
