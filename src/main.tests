@@ -1124,6 +1124,25 @@ test "the latest district is missed if a release was made with it" with scenario
   })
 }
 
+test "no district is added in place of a lost one that a release was made with" with scenarios {
+  with_folder(() => {
+    _ = output_of(add_west) + release_rows("ann", "all,all,100\n")
+
+    // The latest release needn't be the one that shows the loss.
+    write_file(
+      "shared/release-000002.json",
+      `{"analyst":"Ann","title":"The North","released_at":"2025-06-02T09:30:00.300648Z","rows":[`
+        + `{"districts":"North","ages":"all","count":40}]}`,
+    )
+    if each(false, true) { _ = output_of(withdraw_first) }
+    remove_file("shared/district-000001.json")
+    names = io.list_names("shared")
+    expect run_command("add-district shared " + each("Central", "West", "North", "all"))
+      == refusal(`"shared/district-000001.json" is missing, and has to be restored`)
+    expect io.list_names("shared") == names
+  })
+}
+
 test "of two districts that are added at once, neither is lost or doubled" with scenarios {
   with_folder(() => check_concurrent(add_west, "add-district shared " + each("Central", "WEST")))
 }
