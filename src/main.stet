@@ -34,6 +34,16 @@ claim before ReleaseFolder.create_district(_, number, district) {
     and known.position_of(district.name) is none
 }
 
+// Nor is one saved until every release that's listed has been read with its own districts. So their
+// files are all there, and a new district can't take the number of one of them.
+claim before ReleaseFolder.create_district(_, _, _) {
+  last ReleaseFolder.listing returned listed
+    and last History.read returned past
+    and past.size == listed.latest
+    and history.were_read(past.releases)
+    and past.has_own_policies()
+}
+
 // Files are written only by exclusive creation.
 claim never uses files except [
   files.read,

@@ -1143,6 +1143,44 @@ test "no district is added in place of a lost one that a release was made with" 
   })
 }
 
+type Event = addition | release_of_all | release_of_blank | withdrawal
+type Events = List<Event> where it.size <= 6
+data Loss { from_end: u8, leaves_empty_file: Bool }
+type Losses = List<Loss> where 1 <= it.size <= 2
+
+test "whichever files are lost, add-district stops just when check does" (
+  events: Events,
+  losses: Losses,
+) with scenarios {
+  with_folder(() => {
+    _ = output_of(add_west) + release_rows("ann", "North,all,40\n")
+    for index, event in events {
+      _ = output_of(match event {
+        :addition => "add-district shared New{index}"
+        :release_of_all => prepare("bob{index}", "all,all,100\n")
+        :release_of_blank => prepare("bob{index}", "East,all,1\n")
+        :withdrawal => withdraw_first
+      })
+    }
+
+    for loss in losses {
+      files = io.list_names("shared").reversed()
+      file = "shared/{files[Int(loss.from_end) % files.size]}"
+      remove_file(file)
+      if loss.leaves_empty_file { write_file(file, "") }
+    }
+
+    names = io.list_names("shared")
+    checked = run_command("check shared ann.csv")
+    added = run_command("add-district shared " + each("North", "Central"))
+    if checked.exit_code == 0 {
+      expect added.exit_code == 0
+    } else {
+      expect added == checked and io.list_names("shared") == names
+    }
+  })
+}
+
 test "of two districts that are added at once, neither is lost or doubled" with scenarios {
   with_folder(() => check_concurrent(add_west, "add-district shared " + each("Central", "WEST")))
 }
