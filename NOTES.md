@@ -26,6 +26,7 @@ None.
     table was read, and never takes in one that's added later. Rules 2 and 6 depend on this.
 13. Running the same release again never publishes a count that it blanked, even after a district is
     added.
+14. An added district never takes the place of one that a release was made with.
 
 ## Other rules
 - Zero is published, and so are equal counts. A group covers itself, so a revised count that's
@@ -50,7 +51,8 @@ None.
 - A release that's under way when a district is added keeps the `all` that its table was read with,
   even if it then loses its number to a table that names the new district.
 - `check`, `release` and `add-district` stop if an added district's file is missing or can't be
-  read. `show`, `list` and `withdraw` don't need those files.
+  read. `show`, `list` and `withdraw` don't need those files. `add-district` looks for a lost or
+  damaged district or release before it looks at the name.
 - Age bands are given in order, with no gaps or overlaps. The threshold is at least 2.
 - Reports count rows from 1, without the header. Errors give the file's line number.
 - If a count clashes with several releases, the report names the earliest.

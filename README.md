@@ -79,6 +79,8 @@ Anyone who can release to a folder can add a district whose cases it has never c
 Tables can then name it, and `all` in a new table includes it. If the name matches a district that's
 there already, nothing changes, so the command is safe to run again. It takes no release number. The
 threshold and the age bands stay as they are, and the folder's original `init` still succeeds.
+Like `check`, it stops and names the file to restore if a release is missing or unreadable, or was
+made with a district whose file is missing.
 
 `all` in an earlier release goes on meaning the districts that there were then, though `show` still
 prints it as `all`. So if a table was counted without the West and is released after it's added,

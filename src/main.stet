@@ -26,12 +26,12 @@ claim before ReleaseFolder.create_release(folder, number, saved) {
     }
 }
 
-// A district is only saved under the number after those that were just read, none of which it
+// A district is only saved under the number after those that were read, none of which it
 // matches.
 claim before ReleaseFolder.create_district(_, number, district) {
-  last ReleaseFolder.read_policy(_, added) returned known
-    and number == added + 1
-    and known.position_of(district.name) is none
+  any ReleaseFolder.read_policy(_, added) returned known {
+    number == added + 1 and known.position_of(district.name) is none
+  }
 }
 
 // Nor is one saved until every release that's listed has been read with its own districts. So their
@@ -131,8 +131,7 @@ fn add_district(folder: ReleaseFolder, name: Str) -> Text {
         and saved.name == name
         and result == "{name} is now one of this folder's districts.\n"
     } else {
-      last ReleaseFolder.read_policy returned known
-        and known.position_of(name) is not none
+      (any ReleaseFolder.read_policy(_, _) returned known { known.position_of(name) is not none })
         and io.Folder.sync returned _
         and result == "{name} was already one of this folder's districts.\n"
     }
@@ -145,9 +144,14 @@ fn add_district(folder: ReleaseFolder, name: Str) -> Text {
 
   claim never uses files except [files.read, io.Folder.sync, ReleaseFolder.create_district]
 
-  var added = folder.listing().added_districts
+  var added = 0
   loop {
+    listing = folder.listing()
+    added = max(added, listing.added_districts)
     var latest = folder.read_policy(added)
+
+    // If the latest districts' files are lost, only the releases that were made with them show it.
+    _ = History.read(folder, latest, listing.latest)
     if not latest.add_district(name) {
       folder.sync()  // Whoever added it may not have got this far.
       return "{name} was already one of this folder's districts.\n"
