@@ -1254,6 +1254,31 @@ test "a district that's said to be there already outlasts a power cut" with scen
   })
 }
 
+// ## A second spelling
+
+fn second_spelling(name: Str, saved: Str) -> CommandResult {
+  refusal("\"{name}\" looks like a second spelling of the district \"{saved}\"")
+}
+
+test "a second spelling is refused, and the saved one is given" with scenarios {
+  with_empty_disk(() => {
+    _ = output_of("init shared --threshold 5 --age-bands 0+ Diyarbakır León 'Saint Denis'")
+    _ = output_of("add-district shared \"L'Aquila\"")
+    (name, saved) = each(
+      ("DİYARBAKIR", "Diyarbakır"),
+      ("l’ aquila", "L'Aquila"),
+      ("Saint  Denis", "Saint Denis"),
+      ("Saint\u{a0}Denis", "Saint Denis"),
+      ("León\u{200b}", "León"),
+    )
+
+    expect run_command("add-district shared '{name}'") == second_spelling(name, saved)
+    expect io.list_names("shared") == ["district-000001.json", "policy.json"]
+    expect output_of("add-district shared LEÓN") == already_added("LEÓN")
+    expect output_of("add-district shared Leon") == now_added("Leon")
+  })
+}
+
 // ## Running a release again after an addition
 
 fn unclear_all(number: Int) -> CommandResult {
