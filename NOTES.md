@@ -48,6 +48,10 @@ None.
   Turkish letters in README.md. A name can't be "all", or have a semicolon or a control character.
 - `add-district` refuses a name that `init` would, before it looks for a match. `init` is compared
   with the original one alone, so an `init` that lists an added district is refused.
+- In looking for a second spelling, Unicode says what's a letter, a mark or a digit. So `ʼ` (U+02BC)
+  is a letter, and `²` and `Ⅱ` aren't digits. Invisible characters are always dropped, and so is a
+  mark that isn't on a letter. Two names that have nothing left match. If several districts match,
+  the first is given.
 - A release that's under way when a district is added keeps the `all` that its table was read with,
   even if it then loses its number to a table that names the new district.
 - `check`, `release` and `add-district` stop if an added district's file is missing or can't be

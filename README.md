@@ -82,6 +82,11 @@ threshold and the age bands stay as they are, and the folder's original `init` s
 Like `check`, it stops and names the file to restore if a release is missing or unreadable, or was
 made with a district whose file is missing.
 
+Any other name is refused, with the district's saved spelling, if it matches one once everything but
+letters, their marks and digits is dropped, and `I`, `İ`, `ı` and `i` count as one letter. So
+`DİYARBAKIR` can't be added beside `Diyarbakır`, nor `L’Aquila` beside `L'Aquila`, but `Leon` can
+beside `León`. **Other misspellings aren't noticed,** and `init` doesn't look for second spellings.
+
 `all` in an earlier release goes on meaning the districts that there were then, though `show` still
 prints it as `all`. So if a table was counted without the West and is released after it's added,
 write `North;South;East` in place of `all`.
@@ -108,8 +113,8 @@ new district out of `all`, and calls a release damaged if a newer copy made it a
   of 2, at which a blank with no related count is exactly 1.
 - Analysts are trusted not to delete releases. If the latest is deleted, nothing notices, and its
   counts are no longer seen.
-- Turkish letters match by Unicode's default rules, which pair `i` with `I`. So `DİYARBAKIR` doesn't
-  match `Diyarbakır`, and is refused.
+- In a table, Turkish letters match by Unicode's default rules, which pair `i` with `I`. So
+  `DİYARBAKIR` doesn't match `Diyarbakır`, and is refused.
 
 ## The shared folder
 It holds policy.json, and a read-only file for each release, withdrawal and added district. Each is

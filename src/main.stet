@@ -27,10 +27,12 @@ claim before ReleaseFolder.create_release(folder, number, saved) {
 }
 
 // A district is only saved under the number after those that were read, none of which it
-// matches.
+// matches, even by a second spelling.
 claim before ReleaseFolder.create_district(_, number, district) {
   any ReleaseFolder.read_policy(_, added) returned known {
-    number == added + 1 and known.position_of(district.name) is none
+    number == added + 1
+      and known.position_of(district.name) is none
+      and not known.has_spelling_of(district.name)
   }
 }
 
@@ -152,17 +154,20 @@ fn add_district(folder: ReleaseFolder, name: Str) -> Text {
 
     // If the latest districts' files are lost, only the releases that were made with them show it.
     _ = History.read(folder, latest, listing.latest)
+    similar = latest.find_spelling(name)
     if not latest.add_district(name) {
       folder.sync()  // Whoever added it may not have got this far.
       return "{name} was already one of this folder's districts.\n"
     }
+
+    if similar is some(saved) { fail policy.Problem.second_spelling(name, saved) }
 
     added += 1
     if folder.create_district(added, AddedDistrict { name }) {
       return "{name} is now one of this folder's districts.\n"
     }
 
-    // Someone else has that number, and may have added the same name.
+    // Someone else has that number, and may have added the same name, or another spelling of it.
   }
 }
 

@@ -1257,7 +1257,7 @@ test "a district that's said to be there already outlasts a power cut" with scen
 // ## A second spelling
 
 fn second_spelling(name: Str, saved: Str) -> CommandResult {
-  refusal("\"{name}\" looks like a second spelling of the district \"{saved}\"")
+  refusal("\"{name}\" looks like a second spelling of the district {saved}")
 }
 
 test "a second spelling is refused, and the saved one is given" with scenarios {

@@ -1,6 +1,7 @@
 // A release folder's threshold, districts and age bands, which give every analyst's words one
 // meaning. A group that could be named in a way that nobody recognized would escape the checks.
 import json { Json }
+import system { unquoted_line }
 import unicode
 import ./disclosure { Group, Threshold }
 import ./positions { Positions, Run }
@@ -11,8 +12,9 @@ pub Terms is Json { is_saved = true }
 
 pub type Policy {
   pub readonly threshold: Threshold,
-  pub readonly added_districts: Size = 0,  // how many it has beyond those in its terms
-  district_positions: Map<Text, Size>,     // by `unicode.name_key`
+  pub readonly added_districts: Size = 0,   // how many it has beyond those in its terms
+  pub readonly district_names: List<Text>,  // as they were saved
+  district_positions: Map<Text, Size>,      // by `unicode.name_key`
   all_districts: Positions,
   bands: List<Ages>,
 }
@@ -26,6 +28,12 @@ pub type Policy {
   claim every position: Size {
     @district_positions.values().has(position) == (position < @district_positions.size)
   }
+
+  // Every district has its saved name.
+  claim @district_names.size == @district_positions.size
+    and every position, name in @district_names {
+      @district_positions.get(unicode.name_key(name)) == position
+    }
 
 // `last` is none if there's no upper end.
 data Ages { first: Int, last: Int? }
@@ -47,6 +55,7 @@ pub type Problem =
   | empty
   | bad_district_name(Text)
   | repeated_district(Text)
+  | second_spelling(name: Text, saved: Text)
   | unknown_district(Text)
   | bad_ages(Text)
   | band_out_of_step(Text)
@@ -59,6 +68,9 @@ pub Problem is Shown {
       :empty => "there has to be at least one district and one age band"
       :bad_district_name(name) => "{name} can't be a district's name"
       :repeated_district(name) => "the district {name} is listed twice"
+      // In quotes, a name that has a quote or a backslash would be escaped, and so misspelled.
+      :second_spelling(name, saved) =>
+        "{name} looks like a second spelling of the district {unquoted_line(saved)}"
       :unknown_district(name) => "{name} isn't one of this folder's districts"
       :bad_ages(ages) => "{ages} isn't an age or a range, such as 0-17 or 65+"
       :band_out_of_step(ages) => "the age band {ages} doesn't start right after the one before it"
@@ -105,7 +117,13 @@ pub fn Policy.new(terms: Terms) -> Policy {
   }
 
   all_districts = Positions.of(district_positions.values())
-  Policy { threshold: terms.threshold, district_positions, all_districts, bands }
+  Policy {
+    threshold: terms.threshold,
+    district_names: terms.districts,
+    district_positions,
+    all_districts,
+    bands,
+  }
 }
 
 // What a district is looked up by. It fails for a name that a table couldn't give.
@@ -132,10 +150,51 @@ pub fn Policy.add_district(edit self, name: Str) -> Bool {
 
   position = @district_positions.size
   @district_positions[key] = position
+  @district_names.push(name)
   @all_districts = Positions.of_runs([Run { first: 0, last: position }])
     else panic("one run has no other to overlap")
   @added_districts += 1
   true
+}
+
+// Returns the saved name of the first district that this name may be another spelling of.
+pub fn Policy.find_spelling(self, name: Str) -> Text? {
+  claim if result is some(saved) {
+    @district_names.has(saved) and spelling_key(saved) == spelling_key(name)
+  } else {
+    not @has_spelling_of(name)
+  }
+
+  key = spelling_key(name)
+  @district_names.first_where(saved => spelling_key(saved) == key)
+}
+
+pub spec fn Policy.has_spelling_of(self, name: Str) -> Bool {
+  any saved in @district_names { spelling_key(saved) == spelling_key(name) }
+}
+
+const dot_above = '\u{307}'
+
+// A name's letters, their marks and its digits, in one case, and with the Turkish İ and ı as i.
+fn spelling_key(name: Str) -> Text {
+  var key = "", letter: Char? = none  // the letter that a mark would be on
+  for c in unicode.nfd(unicode.name_key(name)).chars {
+    // Unicode calls some invisible characters letters or marks, and others may come between them.
+    if unicode.is_default_ignorable(c) { continue }
+
+    if unicode.category(c) is :nonspacing_mark | :spacing_mark | :enclosing_mark {
+      if letter is some(base) and not (base == 'i' and c == dot_above) { key.push_char(c) }
+    } else if unicode.is_letter(c) {
+      base = if c == 'ı' { 'i' } else { c }
+      key.push_char(base)
+      letter = base
+    } else {
+      if unicode.is_digit(c) { key.push_char(c) }
+      letter = none
+    }
+  }
+
+  unicode.nfd(key)  // Marks that were kept apart may now be out of order.
 }
 
 // It has this many more districts than the earlier policy, and nothing else has changed or moved.
