@@ -180,7 +180,11 @@ fn Seen.rarest(self, districts: [Size], bucket: Int) -> Size {
 // Returns the place of the earliest count that would reveal a tiny group together with this cell.
 pub fn Seen.find_clash(self, cell: Cell) -> Place? {
   claim if result is some(place) {
-    any other in @counts { other.place == place and leaks(cell, other.cell, @threshold) }
+    any position, other in @counts {
+      other.place == place
+        and leaks(cell, other.cell, @threshold)
+        and every earlier in @counts[..position] { not leaks(cell, earlier.cell, @threshold) }
+    }
   } else {
     every other in @counts { not leaks(cell, other.cell, @threshold) }
   }

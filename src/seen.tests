@@ -83,3 +83,49 @@ test "a count is compared with a group once, however many periods that group has
   verdicts = tasks.isolated(limits: tasks.Limits { cpu: :total(12ms) }, () => screen(seen, cells))
   expect verdicts.all(verdict => verdict is :publish)
 }
+
+table Span | period: Str {
+  undated  | ""
+  years    | "2020..2024"
+  one_day  | "2024-01-01"
+  two_ends | "2020;2024"
+}
+
+type NationalRows = by_day | to_date | all_undated
+type Step = Size where it <= 7  // how far apart neighboring districts' counts are
+
+// Only the districts' counts in a national row's own band could be part of it, and comparing it
+// with all of the others as well would go far past the limit.
+test "national rows aren't compared with every local count, whatever their periods and counts" (
+  span: Span,
+  kind: NationalRows,
+  step: Step,
+  in_one_table: Bool,
+) {
+  local = List.filled_by(100 * 36, row => {
+    undated = cell([row / 36], [row % 36], 5 + row / 36 * step)
+    if span is :undated { undated } else { during(span.period, undated) }
+  })
+
+  everywhere = List.filled_by(100, district => Size(district))
+  national = List.filled_by(28 * 36, row => {
+    undated = cell(everywhere, [row % 36], 5)
+    day = "2024-01-{(row / 36 + 1).zero_pad(2)}"
+    match kind {
+      :by_day => during(day, undated)
+      :to_date => during("2020..{day}", undated)
+      :all_undated => cell(everywhere, [row % 36], 5 + row / 36 * 5)
+    }
+  })
+
+  var seen = Seen.new(5, 100)
+  if not in_one_table {
+    for row, each_cell in local {
+      seen.add(Published { place: Place { release: 1, row }, cell: each_cell })
+    }
+  }
+
+  cells = if in_one_table { local + national } else { national }
+  verdicts = tasks.isolated(limits: tasks.Limits { cpu: :total(40ms) }, () => screen(seen, cells))
+  expect verdicts.size == cells.size
+}
