@@ -195,8 +195,8 @@ changed, and that the system lets only one rename have a name. These are only te
   One that gives the rest of the country for each of 3,000 districts takes about a second. Large
   groups that are nearly the same compare fastest if `init` lists each region's districts together.
   After five years of weekly tables, of 3,000 rows each, the next takes under a second and about
-  170 MB, whether its period is a week or a century. But a long daily table for `all` districts can
-  take minutes once a large table by district is released (REVIEWS.md, bug 2).
+  200 MB, whether its period is a week or a century. Five years of days for `all` districts, in
+  32,886 rows, take about a quarter of a second after a table of 54,000 rows by district.
 
 ### Checked at run time
 A saved file is refused if its fields are wrong, its policy is invalid or it has a negative count.

@@ -39,7 +39,7 @@ pub spec fn covers(whole: Group, part: Group) -> Bool {
 }
 
 // One period has all of the other's days, or it could have, since one of them isn't given.
-spec fn may_span(whole: Period?, part: Period?) -> Bool {
+pub spec fn may_span(whole: Period?, part: Period?) -> Bool {
   if whole is some(long) and part is some(short) {
     every day: Size {
       if short.days.has(day) { long.days.has(day) }

@@ -89,7 +89,53 @@ pub fn Positions.is_empty(self) -> Bool {
   @runs.is_empty()
 }
 
-pub fn Positions.count(self) -> Int { @runs.sum(run => run.last - run.first + 1) }
+pub spec fn Positions.size(self) -> Int { size_below(@runs, 1 << 62) }
+
+spec fn size_below(runs: [Run], end: Int) -> Int {
+  runs.sum(run => max(min(run.last + 1, end) - run.first, 0))
+}
+
+pub fn Positions.count(self) -> Int {
+  claim result == @size()
+
+  @runs.sum(run => run.last - run.first + 1)
+}
+
+pub proof fn part_is_no_larger(part: Positions, whole: Positions) {
+  claim if every position: Size {
+    if part.has(position) { whole.has(position) }
+  } {
+    part.size() <= whole.size()
+  }
+
+  if every position: Size {
+    if part.has(position) { whole.has(position) }
+  } {
+    no_larger_below(part, whole, 1 << 62)
+  }
+}
+
+proof fn no_larger_below(part: Positions, whole: Positions, end: Int) {
+  require end >= 0
+  require every position: Size {
+    if part.has(position) { whole.has(position) }
+  }
+
+  claim size_below(part.runs, end) <= size_below(whole.runs, end)
+
+  if end > 0 {
+    no_larger_below(part, whole, end - 1)
+    one_more(part.runs, end - 1)
+    one_more(whole.runs, end - 1)
+  }
+}
+
+proof fn one_more(runs: [Run], end: Int) {
+  require are_apart(runs)
+  claim size_below(runs, end + 1) == size_below(runs, end) + if is_in(runs, end) { 1 } else { 0 }
+
+  if runs.size > 0 { one_more(runs[..runs.size - 1], end) }
+}
 
 pub fn Positions.list(self) -> List<Size> {
   claim every position: Size { result.has(position) == @has(position) }

@@ -1,5 +1,6 @@
 // The counts that the public has seen, and the search for one that a new count would clash with.
 import ./disclosure { Cell, Count, Group, Threshold, covers, leaks }
+import ./pools { Pools }
 import ./positions { Run }
 
 // Where a count was published. Releases are numbered from 1, and `row` is an index from 0.
@@ -7,10 +8,9 @@ pub data Place { release: Size, row: Size }
 pub data Published { place: Place, cell: Cell }
 
 // If one group covers another, it has every one of the other's districts, so any of those will do
-// to find the pair. A broad group, with more than half of the districts, is compared with every
-// count of about its size instead, since its districts would cost much and rule out little.
+// to find the pair. But the districts of a broad group, which has more than half of them, would
+// cost much and rule out little. So it finds the other groups in `pools`.
 type Shelf =
-  | every_group
   | broad_groups
   | each_district(Size)  // the other groups, by each district, for those that may cover a new one
   | one_district(Size)   // the same groups, by just one, for those that a new one may cover
@@ -31,10 +31,11 @@ pub type Seen {
   pub readonly counts: List<Published> = [],
   index: Index = Map(),
   series: Map<Group, List<Member>> = Map(),
+  pools: Pools,  // the counts of the groups that aren't broad
 }
   claim every position, other in @counts {
     if other.cell.period is none {
-      is_filed(@index, other.cell, other.cell.count / @threshold, position)
+      is_filed(@index, other.cell, @district_count, other.cell.count / @threshold, position)
     }
   }
 
@@ -47,7 +48,18 @@ pub type Seen {
 
   claim every group, members in @series {
     is_series(members, group, @counts)
-      and is_filed(@index, @counts[members[0].position].cell, series_bucket, members[0].position)
+      and is_filed(
+        @index,
+        @counts[members[0].position].cell,
+        @district_count,
+        series_bucket,
+        members[0].position,
+      )
+  }
+
+  claim @pools.threshold == @threshold and @pools.end <= @counts.size
+  claim every position, other in @counts {
+    if not is_broad_among(other.cell, @district_count) { @pools.has(other.cell, position) }
   }
 
 // These are dated counts of this group, in the order that they were seen.
@@ -64,10 +76,27 @@ spec fn Member.describes(self, cell: Cell) -> Bool {
   @count == cell.count and cell.period is some(period) and @days == period.days.ends()
 }
 
-spec fn is_filed(index: Index, cell: Cell, bucket: Int, position: Int) -> Bool {
-  is_listed(index, :every_group, bucket, position)
-    and (is_listed(index, :broad_groups, bucket, position)
-      or is_filed_by_district(index, cell, bucket, position))
+spec fn is_broad_among(cell: Cell, district_count: Int) -> Bool {
+  cell.group.districts.size() > district_count / 2
+}
+
+// A broad cell searches the pools for the counts that aren't broad, and the shelves for the rest.
+spec fn Seen.is_sought_on_shelves(self, other: Cell, cell: Cell) -> Bool {
+  is_broad_among(other, @district_count) or not is_broad_among(cell, @district_count)
+}
+
+spec fn is_filed(
+  index: Index,
+  cell: Cell,
+  district_count: Int,
+  bucket: Int,
+  position: Int,
+) -> Bool {
+  if is_broad_among(cell, district_count) {
+    is_listed(index, :broad_groups, bucket, position)
+  } else {
+    is_filed_by_district(index, cell, bucket, position)
+  }
 }
 
 spec fn is_filed_by_district(index: Index, cell: Cell, bucket: Int, position: Int) -> Bool {
@@ -89,13 +118,13 @@ spec fn is_listed(index: Index, shelf: Shelf, bucket: Int, position: Int) -> Boo
 pub fn Seen.new(threshold: Threshold, district_count: Size) -> Seen {
   claim result.threshold == threshold and result.counts.is_empty()
 
-  Seen { threshold, district_count }
+  Seen { threshold, district_count, pools: Pools.new(threshold) }
 }
 
 pub fn Seen.add(edit self, take published: Published) {
   claim @counts == old @counts + [old published] and @threshold == old @threshold
 
-  is_dated = published.cell.period is not none
+  (is_dated, is_broad) = (published.cell.period is not none, @is_broad(published.cell))
   if not (is_dated and @series.has(published.cell.group)) {
     bucket = if is_dated { series_bucket } else { published.cell.count / @threshold }
     shelves = @shelves_for(published.cell, bucket)
@@ -111,6 +140,8 @@ pub fn Seen.add(edit self, take published: Published) {
 
     @series.get_or_insert(published.cell.group, []).push(member)
   }
+
+  if not is_broad { @pools.add(published.cell, @counts.size) }
 
   @counts.push(published)
 }
@@ -131,34 +162,37 @@ fn list_under(edit index: Index, shelves: [Shelf], bucket: Int, position: Size) 
 }
 
 fn Seen.shelves_for(self, cell: Cell, bucket: Int) -> List<Shelf> {
-  claim result.has(:every_group)
-  claim result.has(:broad_groups)
-    or ((every district: Size {
+  claim if is_broad_among(cell, @district_count) {
+    result.has(:broad_groups)
+  } else {
+    (every district: Size {
       if cell.group.districts.has(district) { result.has(:each_district(district)) }
     })
       and any district: Size {
         cell.group.districts.has(district) and result.has(:one_district(district))
-      })
+      }
+  }
 
-  if @is_broad(cell) { return [:every_group, :broad_groups] }
+  if @is_broad(cell) { return [:broad_groups] }
 
   districts = cell.group.districts.list()
-  var shelves: List<Shelf> = [:every_group, :one_district(@rarest(districts, bucket))]
+  var shelves: List<Shelf> = [:one_district(@rarest(districts, bucket))]
   for district in districts { shelves.push(:each_district(district)) }
   shelves
 }
 
 fn Seen.shelves_to_search(self, cell: Cell, bucket: Int) -> List<Shelf> {
-  claim result.has(:every_group)
-    or (result.has(:broad_groups)
-      and (every district: Size {
-        if cell.group.districts.has(district) { result.has(:one_district(district)) }
-      })
+  claim result.has(:broad_groups)
+  claim if not is_broad_among(cell, @district_count) {
+    (every district: Size {
+      if cell.group.districts.has(district) { result.has(:one_district(district)) }
+    })
       and any district: Size {
         cell.group.districts.has(district) and result.has(:each_district(district))
-      })
+      }
+  }
 
-  if @is_broad(cell) { return [:every_group] }
+  if @is_broad(cell) { return [:broad_groups] }
 
   districts = cell.group.districts.list()
   var shelves: List<Shelf> = [:broad_groups, :each_district(@rarest(districts, bucket))]
@@ -166,7 +200,11 @@ fn Seen.shelves_to_search(self, cell: Cell, bucket: Int) -> List<Shelf> {
   shelves
 }
 
-fn Seen.is_broad(self, cell: Cell) -> Bool { cell.group.districts.count() > @district_count / 2 }
+fn Seen.is_broad(self, cell: Cell) -> Bool {
+  claim result == is_broad_among(cell, @district_count)
+
+  cell.group.districts.count() > @district_count / 2
+}
 
 // The district with the fewest counts in this bucket. One that many groups share, such as a
 // capital, would have each of them compared with all the others.
@@ -195,14 +233,40 @@ pub fn Seen.find_clash(self, cell: Cell) -> Place? {
   beside = @search_bucket(bucket, cell)
   above = @search_bucket(bucket + 1, cell)
   dated = @search_dated(cell)
-  @counts.get(min(min(below, beside), min(above, dated)))?.place
+  pooled = @search_pools(cell)
+  @counts.get(min(min(below, beside), min(above, min(dated, pooled))))?.place
 }
 
-// Returns the position of the earliest clash with a dated count, or `counts.size`.
+// Returns the position of the earliest clash that isn't sought on the shelves, or `counts.size`.
+fn Seen.search_pools(self, cell: Cell) -> Size {
+  claim if result < @counts.size { leaks(cell, @counts[result].cell, @threshold) }
+  claim every position, other in @counts {
+    if not @is_sought_on_shelves(other.cell, cell) and leaks(cell, other.cell, @threshold) {
+      result <= position
+    }
+  }
+
+  if not @is_broad(cell) { return @counts.size }
+
+  // A pooled group has too few districts to cover this one, so it can only be a part of it.
+  prove every other in @counts {
+    if covers(other.cell.group, cell.group) { is_broad_among(other.cell, @district_count) }
+  } by {
+    positions.part_is_no_larger(cell.group.districts, other.cell.group.districts)
+  }
+
+  @pools.search_parts(@counts, cell)
+}
+
+// Returns the position of the earliest clash with a dated count on the shelves, or `counts.size`.
 fn Seen.search_dated(self, cell: Cell) -> Size {
   claim if result < @counts.size { leaks(cell, @counts[result].cell, @threshold) }
   claim every position, other in @counts {
-    if other.cell.period is not none and leaks(cell, other.cell, @threshold) { result <= position }
+    if other.cell.period is not none
+        and @is_sought_on_shelves(other.cell, cell)
+        and leaks(cell, other.cell, @threshold) {
+      result <= position
+    }
   }
 
   var earliest = @counts.size
@@ -214,11 +278,14 @@ fn Seen.search_dated(self, cell: Cell) -> Size {
   earliest
 }
 
-// Returns the first position of each series whose group covers the cell's, or is covered by it.
+// Returns the first position of each series on the cell's shelves whose group covers the cell's, or
+// is covered by it.
 fn Seen.nested_series(self, cell: Cell) -> Set<Size> {
   claim every first in result { first < @counts.size }
   claim every position, other in @counts {
-    if is_filed(@index, other.cell, series_bucket, position) and are_nested(cell, other.cell) {
+    if is_filed(@index, other.cell, @district_count, series_bucket, position)
+        and @is_sought_on_shelves(other.cell, cell)
+        and are_nested(cell, other.cell) {
       result.has(position)
     }
   }
@@ -286,13 +353,14 @@ fn Seen.search_series(self, group: Group, cell: Cell, limit: Size) -> Size {
   limit
 }
 
-// Returns the position of the earliest clash with an undated count in this bucket, or
+// Returns the position of the earliest clash with an undated count on this bucket's shelves, or
 // `counts.size`.
 fn Seen.search_bucket(self, bucket: Int, cell: Cell) -> Size {
   claim if result < @counts.size { leaks(cell, @counts[result].cell, @threshold) }
   claim every position, other in @counts {
     if other.cell.period is none
         and other.cell.count / @threshold == bucket
+        and @is_sought_on_shelves(other.cell, cell)
         and leaks(cell, other.cell, @threshold) {
       result <= position
     }
