@@ -1,0 +1,57 @@
+#!/usr/bin/env python3
+# Ann releases 54,000 rows while Bob releases a small table for each district, one after another.
+# Hers takes under a second, and would wait out his whole batch if each lost race cost her a new draft.
+import os, random, re, subprocess, threading, time
+
+program = os.environ["PROGRAM"]
+DISTRICTS = [f"d{district}" for district in range(1, 3001)]
+rng = random.Random(1)
+
+
+def run(*args):
+    done = subprocess.run([program, *args], check=True, capture_output=True, text=True, timeout=15)
+    return done.stdout
+
+
+def save(name, districts):
+    with open(name, "w") as file:
+        file.write("districts,ages,count\n")
+        file.writelines(f"{d},{band},{rng.randrange(30)}\n" for d in districts for band in range(18))
+
+
+def release_batch():
+    for district in DISTRICTS:
+        save("small.csv", [district])
+        run("release", "f", "small.csv", "--analyst", "Bob", "--title", district, "--period", "2025-01")
+        has_begun.set()
+        if is_over.is_set():
+            return
+
+
+run("init", "f", "--threshold", "5", "--age-bands", ",".join(map(str, range(18))), *DISTRICTS)
+save("year.csv", DISTRICTS)
+checked = run("check", "f", "year.csv", "--period", "2024").splitlines()
+
+has_begun, is_over = threading.Event(), threading.Event()
+bob = threading.Thread(target=release_batch)
+bob.start()
+try:
+    assert has_begun.wait(15)
+    start = time.monotonic()
+    report = run("release", "f", "year.csv", "--analyst", "Ann", "--title", "Year", "--period", "2024")
+    print(f"{time.monotonic() - start:.2f} s")
+    assert bob.is_alive(), "his batch was over"
+finally:
+    is_over.set()
+    bob.join()
+
+# Every release that got there first is reported, and her blanks and reasons are as they were.
+lines = report.splitlines()
+number = int(re.match(r"Released as number (\d+):", lines[0])[1])
+overtaken = sum("got there first" in line for line in lines)
+assert lines[1 : 1 + overtaken] == [
+    f"Release {each} got there first, and forced no more blanks."
+    for each in range(number - overtaken, number)
+]
+assert lines[1 + overtaken :] == checked[1:]
+print(overtaken, "releases got there first")
