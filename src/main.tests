@@ -728,6 +728,70 @@ test "a blank that a later release frees again isn't reported" with scenarios {
   })
 }
 
+test "a release that forces no blank is still named for a row that it's close to" with scenarios {
+  with_empty_disk(() => {
+    rivals: [Str] = ["South,all,9\n", "North,0-17,33\n", "North,18-64,34\n"]
+    expect report_when_overtaken("North,all,40\nNorth,0-64,37\n", rivals) == """
+      Released as number 4: 1 published, 1 blanked.
+      Release 1 got there first, and forced no more blanks.
+      Release 2 got there first, and forced no more blanks.
+      Release 3 got there first, and forced no more blanks.
+        row 2 (North, ages 0-64): too close to row 1 of release 2
+      {privacy}{caveat}
+      """
+  })
+}
+
+fn main_within(cpu: Duration) -> u8 {
+  tasks.isolated(limits: tasks.Limits { cpu: :total(cpu) }, () => main()) catch _ { 99 }
+}
+
+// In a test, CPU time is a count of steps. The limit allows a few screenings, and not thirteen.
+test "a release isn't screened or written again for each table that forces no blank" (
+  drawn: Samples,
+) with scenarios {
+  scenarios.run(() => main_within(6ms), autostart: false, () => {
+    // No drawn count is over 30, so one can change the second row's reason, but no row's blank.
+    var table = "{dated_header}all,all,2025-01,35\nall,all,2025-01,31\n"
+    for year in 1900..2000 {
+      table.add("North,all,{year},700100\nSouth,all,{year},700200\n")
+    }
+
+    rival_table = to_csv(Model.new(5).as_table(drawn))
+    rivals = List.filled_by(12, index => Rival { analyst: "bob{index}", table: rival_table })
+    report = report_of_lost_race(table, rivals)
+    expect report.starts_with("Released as number 13: 201 published, 1 blanked.")
+    expect report.count("got there first, and forced no more blanks") == 12
+
+    // Each folder that was tried has had one draft of hers.
+    folders = io.list_names(".").count(name => name.starts_with("race"))
+    expect scenarios.count_writes_containing("700100") == folders
+  })
+}
+
+test "a release that loses its number overnight isn't dated before the winner" with scenarios {
+  with_folder(() => {
+    (command, rival) = (prepare("ann", "North,all,40\n"), prepare("bob", "South,all,50\n"))
+    midnight = time.date(Clock.now()).start_of_day() + 24h
+    _ = tasks.sleep(midnight - 10s - Clock.now())
+    _ = sim.pause_at_file_operation(
+      each(1..=past_last_operation),
+      1m,
+      () => output_of(command),
+      _ => {
+        _ = tasks.sleep(20s)
+        output_of(rival)
+      },
+    )
+
+    expect output_of("list shared")
+      .lines()
+      .filter(line => line.contains("Cases"))
+      .map(line => copy line.first_bytes(18).last_bytes(10))
+      .is_sorted()
+  })
+}
+
 test "three analysts at once publish only one of three counts that clash" with scenarios {
   with_folder(() => {
     commands = [
