@@ -71,6 +71,8 @@ None.
   table can be released again.
 - `show` puts a `'` before a district that a spreadsheet would run as a formula, such as `=X`.
 - Analysts' names, titles and reasons are saved as given, and aren't checked for counts.
+- A release's time is that of its draft, which a lost race only renews if a newcomer may have the same
+  table, the blanks change or the day does.
 - Other files in the folder are ignored. Only a name of the program's own form counts, so a release
   has to be restored as `release-000003.json`, and not as `release-3.json`.
 - Dates in `list` are in UTC. It has a `period` column if any release is dated, even a withdrawn

@@ -196,7 +196,10 @@ changed, and that the system lets only one rename have a name. These are only te
   groups that are nearly the same compare fastest if `init` lists each region's districts together.
   After five years of weekly tables, of 3,000 rows each, the next takes under a second and about
   200 MB, whether its period is a week or a century. Five years of days for `all` districts, in
-  32,886 rows, take about a quarter of a second after a table of 54,000 rows by district.
+  32,886 rows, take about a quarter of a second after a table of 54,000 rows by district. A release
+  of 54,000 rows takes about half a second while colleagues release small tables without a pause, if
+  those force no blanks in it. Each one that does has it screened and written again, so a batch of
+  those can keep it waiting. `add-district` reads every release, and takes about as long as `check`.
 
 ### Checked at run time
 A saved file is refused if its fields are wrong, its policy is invalid or it has a negative count.

@@ -6,9 +6,9 @@ import ./release_folder { Problem, Release, ReleaseFolder, is_policy_for }
 import ./seen { Place, Published, Seen }
 import ./tables { Row, cell_in }
 
-// A release's analyst, its title and its first row's period. Weekly tables often share a title, and
-// the period saves reading each of them again to see whether it's being repeated.
-type RepeatKey = (Text, Text, Text?)
+// A release's analyst, its title, its first row's period and its number of rows. Tables often share
+// a title, and the last two save reading each of them again to see whether it's being repeated.
+type RepeatKey = (Text, Text, Text?, Size)
 
 // It covers the releases from 1 to `size`.
 pub type History {
@@ -50,7 +50,7 @@ pub type History {
 pub spec fn heading_of(release: Release) -> (Text, Text) { (release.analyst, release.title) }
 
 fn key_of(release: Release) -> RepeatKey {
-  (release.analyst, release.title, release.rows.first()?.period)
+  (release.analyst, release.title, release.rows.first()?.period, release.rows.size)
 }
 
 spec fn has_rows(counts: [Published], number: Int, rows: [Row], folder_policy: Policy) -> Bool {
@@ -83,6 +83,27 @@ pub spec fn were_read(releases: [Release]) -> Bool {
 pub spec fn History.has_own_policies(self) -> Bool {
   is_policy_for(@last_policy.added_districts, @last_policy)
     and every index, release in @releases { is_policy_for(release.added_count(), @policies[index]) }
+}
+
+// It has the earlier history's releases, and the rest have been read since, each by its own policy.
+pub spec fn History.builds_on(self, earlier: History) -> Bool {
+  earlier.size <= @size
+    and @releases[..earlier.size] == earlier.releases
+    and identical(@policies[..earlier.size], earlier.policies)
+    and is_kept_or_read(@last_policy, earlier)
+    and (every number in earlier.size + 1..@size + 1 {
+      any ReleaseFolder.read_release(_, read_number) returned saved {
+        read_number == number and saved == @releases[number - 1]
+      }
+    })
+    and every index in earlier.size..@size {
+      @policies[index].added_districts == @releases[index].added_count()
+        and is_kept_or_read(@policies[index], earlier)
+    }
+}
+
+spec fn is_kept_or_read(given: Policy, earlier: History) -> Bool {
+  identical(given, earlier.last_policy) or is_policy_for(given.added_districts, given)
 }
 
 pub fn History.read(folder: ReleaseFolder, current: Policy, latest: Size) -> History {

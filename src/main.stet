@@ -10,6 +10,7 @@ import ./publishing
 import ./release_folder { AddedDistrict, Release, ReleaseFolder, Withdrawal, is_policy_for }
 import ./report
 import ./screening { screen }
+import ./staging
 import ./tables { Table }
 
 // Every release goes through the function that requires it to be safe.
@@ -17,12 +18,13 @@ claim never uses ReleaseFolder.create_release except [publishing.claim_next_numb
 
 // A release is only saved under the folder's own policy, and once every lower number has been read
 // and found to be safe beside it. No withdrawal comes into this.
-claim before ReleaseFolder.create_release(folder, number, saved) {
+claim before ReleaseFolder.create_release(folder, number, staged) {
   (any ReleaseFolder.open(_) returned opened {
     identical(opened.first_policy, folder.first_policy)
   })
     and any ReleaseFolder.read_policy(_, _) returned own {
-      own.threshold == folder.first_policy.threshold and publishing.may_be_saved(saved, number, own)
+      own.threshold == folder.first_policy.threshold
+        and publishing.may_be_saved(staged.release, number, own)
     }
 }
 
@@ -52,14 +54,22 @@ claim never uses files except [
   io.Folder.open_or_create,
   io.Folder.open_to_edit,
   io.Folder.sync,
-  release_folder.create_once,
+  staging.Staged.take_name,
+  staging.with_staged,
 ]
 
+// A file only gets its name once all of it has been written and synced.
+claim before staging.Staged.take_name(staged, _, _) { staging.was_written(staged) }
+
 // Each of these claims which name it creates, so nothing else can pass for a release.
+claim never uses staging.Staged.take_name except [
+  release_folder.create_once,
+  ReleaseFolder.create_release,
+]
+
 claim never uses release_folder.create_once except [
   release_folder.set_up,
   ReleaseFolder.create_district,
-  ReleaseFolder.create_release,
   ReleaseFolder.create_withdrawal,
 ]
 

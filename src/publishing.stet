@@ -2,11 +2,17 @@
 //
 // A table is only ever offered for number n once it's been screened against releases 1 to n - 1,
 // and only one table can get that number. So of any two releases, the later has seen the earlier.
+//
+// A lost race has to cost less than a colleague's next release, or a large table would never catch
+// up with a batch of small ones. So it's only written again if its blanks change, and only screened
+// for each newcomer that could change them.
+import time
 import ./disclosure { Cell, is_tiny, leaks }
 import ./history { History, heading_of, were_read }
 import ./policy { Policy }
-import ./release_folder { Release, ReleaseFolder }
-import ./screening { Verdict, is_safe, screen }
+import ./release_folder { Listing, Release, ReleaseFolder, StagedRelease }
+import ./screening { Verdict, have_same_blanks, is_seen, is_settled, screen }
+import ./seen { Seen }
 import ./tables { Row, Table, cell_in, is_copy_of, is_labeled }
 
 // A table's verdicts, and how they changed as other releases got there first.
@@ -16,6 +22,9 @@ pub type Draft {
   // for each additional blank's row, the release that forced it
   pub readonly forced_by: Map<Size, Size> = Map(),
   first_verdicts: ProofOnly<List<Verdict>>,
+  seen: ProofOnly<Seen>,
+  kept: Seen? = none,  // its published cells, from the first lost race on
+  has_old_reasons: Bool = false,
 }
   // A release is only named for a blank that's there, and only if it got there first.
   claim every row, newcomer in @forced_by {
@@ -50,8 +59,8 @@ pub fn release(
   title: Str,
 ) -> Outcome {
   proved require is_labeled(table.labels, table.cells, own)
-  claim before ReleaseFolder.create_release(into, number, saved) {
-    identical(into.first_policy, folder.first_policy) and may_be_saved(saved, number, own)
+  claim before ReleaseFolder.create_release(into, number, staged) {
+    identical(into.first_policy, folder.first_policy) and may_be_saved(staged.release, number, own)
   }
 
   // No table that says "all" is saved beside a release that it could have made with another "all".
@@ -66,11 +75,18 @@ pub fn release(
 
   // The number and the verdicts that are reported are those of what was saved.
   claim if succeeds and not result.is_repeat {
-    last ReleaseFolder.create_release(_, number, saved) returned true
+    last ReleaseFolder.create_release(_, number, staged) returned true
       and number == result.number
-      and saved.analyst == analyst
-      and saved.title == title
-      and saved.rows == table.blanked(result.draft.verdicts)
+      and staged.release.analyst == analyst
+      and staged.release.title == title
+      and staged.release.rows == table.blanked(result.draft.verdicts)
+  }
+
+  // However many races it lost, its blanks and reasons are those of screening it afresh.
+  claim if succeeds {
+    last Draft.update_reasons(_, latest, _) returned _
+      and latest.threshold == own.threshold
+      and result.draft.verdicts == screen(latest, table.cells)
   }
 
   // It takes one number at most, and none for a repeat.
@@ -86,15 +102,13 @@ pub fn release(
 
   var listing = folder.listing()
   var history = History.read(folder, own, listing.latest)
-  var draft = Draft.new(screen(history.seen, table.cells))
+  var draft = Draft.new(history.seen, table.cells)
   loop {
-    invariant is_safe(history.seen, table.cells, draft.verdicts)
-    invariant draft.verdicts == screen(history.seen, table.cells)
+    invariant draft.is_for(history.seen, table.cells)
     invariant ReleaseFolder.create_release never returned true
     invariant were_read(history.releases) and history.has_own_policies()
     invariant history.seen.threshold == own.threshold
 
-    number = history.size + 1
     offer = Release {
       analyst,
       title,
@@ -109,29 +123,147 @@ pub fn release(
 
     if find_repeat(folder, history, listing.withdrawn, offer) is some(earlier) {
       folder.sync()  // The run that made it may have been killed before it could.
+      draft.update_reasons(history.seen, table.cells)
       return Outcome { number: earlier, is_repeat: true, draft, withdrawn: listing.withdrawn }
     }
 
-    prove is_safe_alone(offer.rows, own)
-    prove every index, earlier in history.releases {
-      is_safe_beside(offer.rows, own, earlier.rows, history.policies[index])
+    proof is_safe_as_saved(offer.rows, table, own, draft, history)
+    prove were_read(history.releases)
+    prove may_be_saved(offer, history.size + 1, own)
+    spec before = history
+    is_saved = folder.with_staged(offer, staged => {
+      try_numbers(folder, own, table, staged, edit listing, edit history, edit draft)
+    })
+
+    prove every number in 1..before.size + 1 {
+      history.releases[number - 1] == before.releases[number - 1]
     }
 
-    prove were_read(history.releases)
-    prove may_be_saved(offer, number, own)
-    if claim_next_number(folder, history, offer, proof_only(table), proof_only(own)) {
-      return Outcome { number, is_repeat: false, draft, withdrawn: listing.withdrawn }
+    if is_saved {
+      draft.update_reasons(history.seen, table.cells)
+      return Outcome {
+        number: history.size + 1,
+        is_repeat: false,
+        draft,
+        withdrawn: listing.withdrawn,
+      }
+    }
+  }
+}
+
+// Offers a staged release for one number after another. Returns false once it has to be made
+// afresh.
+fn try_numbers(
+  folder: ReleaseFolder,
+  own: Policy,
+  table: Table,
+  staged: StagedRelease,
+  edit listing: Listing,
+  edit history: History,
+  edit draft: Draft,
+) -> Bool {
+  proved require is_labeled(table.labels, table.cells, own)
+  proved require history.seen.threshold == own.threshold
+  proved require draft.is_for(history.seen, table.cells)
+  proved require draft.has_blanks_of(staged.release.rows, table)
+
+  // Each release that got there first has been read, and is safe beside it.
+  claim before ReleaseFolder.create_release(into, number, given) {
+    identical(into.first_policy, folder.first_policy)
+      and given.release == staged.release
+      and number > (old history).size
+      and ReleaseFolder.create_release never returned true
+      and every lower in (old history).size + 1..number {
+        was_cleared(lower, staged.release, table, own, (old history).last_policy)
+      }
+  }
+
+  claim if succeeds {
+    history.builds_on(old history)
+      and history.seen.threshold == own.threshold
+      and draft.is_for(history.seen, table.cells)
+  }
+
+  claim if succeeds and result {
+    last ReleaseFolder.create_release(_, number, given) returned true
+      and number == history.size + 1
+      and given.release == staged.release
+      and draft.has_blanks_of(staged.release.rows, table)
+  }
+
+  claim if succeeds and not result { ReleaseFolder.create_release never returned true }
+
+  offer = staged.release
+  searched = history.size
+  loop {
+    invariant history.builds_on(old history) and history.seen.threshold == own.threshold
+    invariant draft.is_for(history.seen, table.cells) and draft.has_blanks_of(offer.rows, table)
+    invariant ReleaseFolder.create_release never returned true
+    invariant every index in searched..history.size {
+      not has_other_all(history.releases[index], heading_of(offer), table, own.added_districts)
+    }
+
+    proof is_safe_as_saved(offer.rows, table, own, draft, history)
+    prove every lower in searched + 1..history.size + 1 {
+      is_safe_beside(offer.rows, own, history.releases[lower - 1].rows, history.policies[lower - 1])
+        and not has_other_all(
+          history.releases[lower - 1],
+          heading_of(offer),
+          table,
+          own.added_districts,
+        )
+    }
+
+    prove every lower in searched + 1..history.size + 1 {
+      was_cleared(lower, offer, table, own, (old history).last_policy)
+    }
+
+    number = history.size + 1
+    if claim_next_number(
+      folder,
+      history,
+      staged,
+      proof_only(draft),
+      proof_only(table),
+      proof_only(own),
+    ) {
+      return true
     }
 
     // The newcomers are taken one at a time, to see which of them forces each blank.
     listing = folder.listing()
+    var has_new_blanks = false
     while history.size < max(number, listing.latest) {
-      invariant were_read(history.releases) and history.has_own_policies()
-      invariant draft.verdicts == screen(history.seen, table.cells)
+      invariant history.builds_on(old history) and history.seen.threshold == own.threshold
+      invariant draft.is_for(history.seen, table.cells)
+      invariant has_new_blanks or draft.has_blanks_of(offer.rows, table)
 
+      known = history.seen.counts.size
       history.read_next(folder)
-      draft.revise(screen(history.seen, table.cells), history.size)
+      if draft.take_in(history.seen, known, table.cells, history.size) { has_new_blanks = true }
     }
+
+    // A namesake may be this same table. And after midnight, `list` would give an old date.
+    if has_new_blanks
+        or history.namesakes(offer).any(namesake => namesake > searched)
+        or time.date(Clock.now()) != time.date(offer.released_at) {
+      return false
+    }
+  }
+}
+
+// The release with this number was read, and nothing in it stops the offer from being saved. `kept`
+// is a policy that was read before.
+spec fn was_cleared(number: Int, offer: Release, table: Table, own: Policy, kept: Policy) -> Bool {
+  any ReleaseFolder.read_release(_, read_number) returned earlier {
+    read_number == number
+      and not has_other_all(earlier, heading_of(offer), table, own.added_districts)
+      and ((kept.added_districts == earlier.added_count()
+          and is_safe_beside(offer.rows, own, earlier.rows, kept))
+        or any ReleaseFolder.read_policy(_, _) returned theirs {
+          theirs.added_districts == earlier.added_count()
+            and is_safe_beside(offer.rows, own, earlier.rows, theirs)
+        })
   }
 }
 
@@ -150,6 +282,16 @@ pub spec fn may_be_saved(offer: Release, number: Int, own: Policy) -> Bool {
           }
       }
     }
+}
+
+// What was screened as cells is safe as rows.
+proof fn is_safe_as_saved(rows: [Row], table: Table, own: Policy, draft: Draft, history: History) {
+  require is_labeled(table.labels, table.cells, own) and history.seen.threshold == own.threshold
+  require draft.is_for(history.seen, table.cells) and draft.has_blanks_of(rows, table)
+  claim is_safe_alone(rows, own)
+  claim every index, earlier in history.releases {
+    is_safe_beside(rows, own, earlier.rows, history.policies[index])
+  }
 }
 
 // No count in these rows is tiny, or leaks with another of them. This is about the rows as they're
@@ -197,33 +339,34 @@ spec fn says_all(table: Table) -> Bool {
 fn claim_next_number(
   folder: ReleaseFolder,
   history: History,
-  offer: Release,
+  staged: StagedRelease,
+  draft: ProofOnly<Draft>,
   table: ProofOnly<Table>,
   own: ProofOnly<Policy>,
 ) -> Bool {
-  proved require is_copy_of(offer.rows, table)
-  proved require offer.rows == table.blanked(screen(history.seen, table.cells))
-  proved require is_safe_alone(offer.rows, own)
+  proved require draft.is_for(history.seen, table.cells)
+  proved require draft.has_blanks_of(staged.release.rows, table)
+  proved require is_safe_alone(staged.release.rows, own)
   proved require every index, earlier in history.releases {
-    is_safe_beside(offer.rows, own, earlier.rows, history.policies[index])
+    is_safe_beside(staged.release.rows, own, earlier.rows, history.policies[index])
   }
 
-  claim before ReleaseFolder.create_release(into, number, saved) {
+  claim before ReleaseFolder.create_release(into, number, given) {
     identical(into.first_policy, folder.first_policy)
       and number == history.size + 1
-      and saved == offer
+      and given.release == staged.release
   }
 
   claim if succeeds {
-    last ReleaseFolder.create_release(_, number, saved) returned is_created
+    last ReleaseFolder.create_release(_, number, given) returned is_created
       and number == history.size + 1
-      and saved == offer
+      and given.release == staged.release
       and result == is_created
   }
 
   claim if succeeds and not result { ReleaseFolder.create_release never returned true }
 
-  folder.create_release(history.size + 1, offer)
+  folder.create_release(history.size + 1, staged)
 }
 
 // Finds the earliest release, withdrawn or not, that this table could have made with another "all".
@@ -318,8 +461,66 @@ spec fn has_other_rows(number: Int, rows: [Row]) -> Bool {
   }
 }
 
-fn Draft.new(take verdicts: List<Verdict>) -> Draft {
-  Draft { first_verdicts: proof_only(verdicts), verdicts }
+fn Draft.new(seen: Seen, cells: [Cell]) -> Draft {
+  claim result.is_for(seen, cells) and result.verdicts == screen(seen, cells)
+
+  verdicts = screen(seen, cells)
+  Draft { first_verdicts: proof_only(verdicts), seen: proof_only(seen), verdicts }
+}
+
+// Its blanks are right for what's been seen. Its reasons are true, but may be out of date.
+spec fn Draft.is_for(self, seen: Seen, cells: [Cell]) -> Bool {
+  identical(@seen, seen)
+    and is_settled(seen, cells, @verdicts)
+    and (@has_old_reasons or @verdicts == screen(seen, cells))
+    and if @kept is some(kept) {
+      kept.threshold == seen.threshold and is_seen(cells, @verdicts, kept)
+    }
+}
+
+// These are the table's rows, with just its blanks.
+spec fn Draft.has_blanks_of(self, rows: [Row], table: Table) -> Bool {
+  is_copy_of(rows, table)
+    and rows.size == @verdicts.size
+    and every index, row in rows { (row.count is not none) == (@verdicts[index] is :publish) }
+}
+
+// Takes account of a release that got there first, whose counts are those from `known` on. Returns
+// true if it changed the blanks.
+fn Draft.take_in(edit self, seen: Seen, known: Size, cells: [Cell], newcomer: Size) -> Bool {
+  proved require @is_for(@seen, cells) and seen.threshold == @seen.threshold
+  proved require known <= seen.counts.size and seen.counts[..known] == @seen.counts
+  claim @is_for(seen, cells) and @overtaken_by == old @overtaken_by + [newcomer]
+  claim result == not have_same_blanks(@verdicts, old @verdicts)
+
+  @seen = proof_only(seen)
+  if @kept is some(kept)
+      and seen.counts[known..].all(other => kept.find_clash(other.cell) is none) {
+    @overtaken_by.push(newcomer)
+    @has_old_reasons = true
+    return false
+  }
+
+  @kept = none  // So that two aren't in memory at once.
+  (verdicts, now_kept) = screening.screen_and_keep(seen, cells)
+  is_changed = verdicts.map(each => each is :publish) != @verdicts.map(each => each is :publish)
+  @revise(verdicts, newcomer)
+  (@kept, @has_old_reasons) = (now_kept, false)
+  is_changed
+}
+
+// A newcomer that forced no blank may still be too close to a row that had one already, and a
+// release is named ahead of a row of the same table.
+fn Draft.update_reasons(edit self, seen: Seen, cells: [Cell]) {
+  proved require @is_for(seen, cells)
+  claim @verdicts == screen(seen, cells) and have_same_blanks(@verdicts, old @verdicts)
+
+  @kept = none
+  if not @has_old_reasons { return }
+
+  verdicts = screen(seen, cells)
+  proof screening.blanks_are_unique(seen, cells, verdicts, @verdicts, cells.size)
+  (@verdicts, @has_old_reasons) = (verdicts, false)
 }
 
 // A newcomer can also free a row, by blanking the row that it was too close to. If the freed row

@@ -1,10 +1,9 @@
 // The shared folder. Each file in it is created once, whole, and is never changed or removed. So
 // nobody takes a lock, and an analyst who is suspended or killed can't hold up the others.
-import file_changes
-import file_details
 import io
 import json { Json }
 import ./policy { Policy, Terms }
+import ./staging { Staged }
 import ./tables { Row }
 
 pub data Release {
@@ -232,17 +231,31 @@ pub fn ReleaseFolder.name_of_release(self, number: Size) -> Text {
   @folder.name_of(release_name(number))
 }
 
+// A release that's been written in private, and has no number yet.
+pub type StagedRelease { file: read Staged, pub readonly release: read Release }
+  claim json.spells(@file.contents, @release)
+
+pub fn ReleaseFolder.with_staged<T: Owned, E>(
+  self,
+  release: Release,
+  use: fn(StagedRelease) -> T fails E | io.Error,
+) -> T {
+  staging.with_staged(@path, json.encode(release), file => use(StagedRelease { file, release }))
+}
+
 // Returns false, and saves nothing, if someone else has that number.
-pub fn ReleaseFolder.create_release(self, number: Size, release: Release) -> Bool {
-  claim before create_once(_, _, name, contents) {
-    name == release_name(number) and json.spells(contents, release)
+pub fn ReleaseFolder.create_release(self, number: Size, staged: StagedRelease) -> Bool {
+  claim before Staged.take_name(file, _, name) {
+    name == release_name(number)
+      and file.contents == staged.file.contents
+      and json.spells(file.contents, staged.release)
   }
 
   claim if succeeds {
-    last create_once returned is_created and result == is_created
+    last Staged.take_name returned is_created and result == is_created
   }
 
-  create_once(@path, @folder, release_name(number), json.encode(release))
+  staged.file.take_name(@folder, release_name(number))
 }
 
 pub fn ReleaseFolder.read_withdrawal(self, number: Size) -> Withdrawal? {
@@ -278,52 +291,22 @@ fn read_saved<T: Json + Owned>(folder: io.Folder, name: Str) -> T? {
 }
 
 // Creates a file by exclusive creation, and returns false if the name was taken.
-//
-// A draft that loses its name may hold counts that aren't safe beside the winner's. So it's written
-// in a folder that only its author can enter, which keeps it private even if the program is killed.
 fn create_once(path: Path, folder: io.Folder, name: Str, contents: Str) -> Bool {
-  // The name is only taken by a rename that replaces nothing, once the whole draft is on the disk.
-  claim before io.Folder.rename_new(_, _, to, durable, _) {
-    to == name and durable and io.File.sync returned _
+  claim before Staged.take_name(staged, into, to) {
+    staging.was_written(staged)
+      and staged.contents == contents
+      and identical(into, folder)
+      and to == name
   }
 
-  // The files that this one depends on are durable before it has a name, whoever created them.
-  claim before io.Folder.rename_new(_, _, _, _, _) {
-    any io.Folder.sync(synced, below) returned _ { identical(synced, folder) and below == "" }
+  claim if succeeds {
+    last Staged.take_name returned is_created and result == is_created
   }
 
-  claim before io.File.sync(_) { io.File.add returned _ }
-  claim before io.File.add(_, data) { data == (contents + "\n").bytes and io.File.add never called }
-  claim if succeeds { result == (io.Folder.rename_new returned _) }
-  claim never uses files except [
-    file_changes.with_temp_folder_in,
-    file_details.set_metadata,
-    io.File.add,
-    io.File.sync,
-    io.Folder.create_new,
-    io.Folder.rename_new,
-    io.Folder.sync,
-  ]
-
-  // Otherwise a power cut could keep this file, and lose an earlier one that isn't yet synced.
-  folder.sync()
-  file_changes.with_temp_folder_in(path, (_, drafts) => {
-    draft = drafts.create_new(name, replacing: none)
-    draft.add(contents + "\n")
-
-    // Every analyst has to read this, whatever its author's umask. The folder's own permissions
-    // decide who gets in.
-    file_details.set_metadata(draft, mode: 0o444)
-    draft.sync()
-    drafts.rename_new(name, name, into: folder) catch io.Error { reason: :exists, .. } {
-      return false
-    }
-
-    true
-  })
+  staging.with_staged(path, contents, staged => staged.take_name(folder, name))
 }
 
-// What `create_once` writes for a release, a policy or a district is read back as the same value.
+// What's staged for a release, a policy or a district is read back as the same value.
 pub proof fn reads_back(
   contents: Str,
   file: Str,

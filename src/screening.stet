@@ -35,10 +35,27 @@ spec fn is_justified(seen: Seen, cells: [Cell], verdicts: [Verdict], row: Int) -
   }
 }
 
+// Every cell that these verdicts publish is in `seen`.
+pub spec fn is_seen(cells: [Cell], verdicts: [Verdict], seen: Seen) -> Bool {
+  verdicts.size == cells.size and every row, cell in cells {
+    if verdicts[row] is :publish {
+      any same in seen.counts { same.cell == cell }
+    }
+  }
+}
+
 // Returns a verdict for each cell. Of two cells that clash with each other, the earlier is kept.
 pub fn screen(seen: Seen, cells: [Cell]) -> List<Verdict> {
   claim is_safe(seen, cells, result)
   claim every row in 0..cells.size { is_justified(seen, cells, result, row) }
+
+  screen_and_keep(seen, cells).0
+}
+
+// Also returns the cells that are published, ready to be searched.
+pub fn screen_and_keep(seen: Seen, cells: [Cell]) -> (List<Verdict>, Seen) {
+  claim is_settled(seen, cells, result.0)
+  claim result.1.threshold == seen.threshold and is_seen(cells, result.0, result.1)
 
   var verdicts = List<Verdict>(), kept = Seen.new(seen.threshold, seen.district_count)
   for row, cell in cells {
@@ -74,7 +91,26 @@ pub fn screen(seen: Seen, cells: [Cell]) -> List<Verdict> {
     verdicts.push(verdict)
   }
 
-  verdicts
+  (verdicts, kept)
+}
+
+// These verdicts are safe, and each blank has a true reason, if not the one that `screen` would
+// give.
+pub spec fn is_settled(seen: Seen, cells: [Cell], verdicts: [Verdict]) -> Bool {
+  is_safe(seen, cells, verdicts)
+    and every row in 0..cells.size { is_justified(seen, cells, verdicts, row) }
+}
+
+pub spec fn have_same_blanks(a: [Verdict], b: [Verdict]) -> Bool {
+  a.size == b.size and every row in 0..a.size { (a[row] is :publish) == (b[row] is :publish) }
+}
+
+// There's only one way to blank a table, though a blank may have several true reasons.
+pub proof fn blanks_are_unique(seen: Seen, cells: [Cell], a: [Verdict], b: [Verdict], rows: Int) {
+  require is_settled(seen, cells, a) and is_settled(seen, cells, b) and 0 <= rows <= cells.size
+  claim every row in 0..rows { (a[row] is :publish) == (b[row] is :publish) }
+
+  if rows > 0 { blanks_are_unique(seen, cells, a, b, rows - 1) }
 }
 
 // A table that's screened again, once its published counts are seen, keeps all of its blanks,
@@ -90,14 +126,6 @@ pub proof fn blanks_stay_blank(before: Seen, after: Seen, cells: [Cell]) {
       and is_seen(cells, first, after) {
     every row in 0..cells.size {
       if first[row] is not :publish { second[row] is not :publish }
-    }
-  }
-}
-
-spec fn is_seen(cells: [Cell], verdicts: [Verdict], seen: Seen) -> Bool {
-  verdicts.size == cells.size and every row, cell in cells {
-    if verdicts[row] is :publish {
-      any same in seen.counts { same.cell == cell }
     }
   }
 }
