@@ -541,6 +541,17 @@ fn Draft.revise(edit self, take verdicts: List<Verdict>, newcomer: Size) {
   }
 
   for row, verdict in verdicts {
+    invariant every other in 0..verdicts.size {
+      @forced_by.get(other)
+        == if other < row and verdicts[other] is :publish {
+          none
+        } else if other < row and @verdicts[other] is :publish {
+          newcomer
+        } else {
+          (old @forced_by).get(other)
+        }
+    }
+
     if verdict is :publish {
       _ = @forced_by.swap_remove(row)
     } else if @verdicts[row] is :publish {
