@@ -271,7 +271,21 @@ fn Seen.search_dated(self, cell: Cell) -> Size {
 
   var earliest = @counts.size
   if @series.is_empty() { return earliest }
-  for first in @nested_series(cell) {
+  firsts = @nested_series(cell)
+  for first in firsts {
+    // The series so far have been searched in full.
+    invariant every done in firsts {
+      if not _rest.has(done) {
+        every position, other in @counts {
+          if other.cell.period is not none
+              and other.cell.group == @counts[done].cell.group
+              and leaks(cell, other.cell, @threshold) {
+            earliest <= position
+          }
+        }
+      }
+    }
+
     earliest = @search_series(@counts[first].cell.group, cell, earliest)
   }
 
