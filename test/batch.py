@@ -1,6 +1,6 @@
 #!/usr/bin/env python3
 # Ann releases 54,000 rows while Bob releases a small table for each district, one after another.
-# Hers takes under a second, and would wait out his whole batch if each lost race cost her a new draft.
+# Hers takes under a second, and would wait out his whole batch if each lost race cost a new draft.
 import os, random, re, subprocess, threading, time
 
 program = os.environ["PROGRAM"]
@@ -16,13 +16,17 @@ def run(*args):
 def save(name, districts):
     with open(name, "w") as file:
         file.write("districts,ages,count\n")
-        file.writelines(f"{d},{band},{rng.randrange(30)}\n" for d in districts for band in range(18))
+        file.writelines(f"{d},{b},{rng.randrange(30)}\n" for d in districts for b in range(18))
+
+
+def release(table, analyst, title, period):
+    return run("release", "f", table, "--analyst", analyst, "--title", title, "--period", period)
 
 
 def release_batch():
     for district in DISTRICTS:
         save("small.csv", [district])
-        run("release", "f", "small.csv", "--analyst", "Bob", "--title", district, "--period", "2025-01")
+        release("small.csv", "Bob", district, "2025-01")
         has_begun.set()
         if is_over.is_set():
             return
@@ -38,7 +42,7 @@ bob.start()
 try:
     assert has_begun.wait(15)
     start = time.monotonic()
-    report = run("release", "f", "year.csv", "--analyst", "Ann", "--title", "Year", "--period", "2024")
+    report = release("year.csv", "Ann", "Year", "2024")
     print(f"{time.monotonic() - start:.2f} s")
     assert bob.is_alive(), "his batch was over"
 finally:

@@ -1,6 +1,6 @@
 #!/usr/bin/env python3
 # Checks and releases five years of national days, by age band, after a table of 3,000 districts.
-# Each takes under a second, and would take half a minute if a day were compared with every district.
+# Each takes under a second, and would take 30 s if a day were compared with every district.
 import datetime, os, subprocess, time
 
 program = os.environ["PROGRAM"]
@@ -16,19 +16,22 @@ def run(*args):
     return done.stdout.splitlines()[0]
 
 
-def save(name, rows):
+def save(name, places_and_periods, count):
     with open(name, "w") as file:
-        file.write("districts,ages,period,count\n" + "".join(rows))
+        file.write("districts,ages,period,count\n")
+        for n, (place, period) in enumerate(places_and_periods):
+            file.writelines(f"{place},{band},{period},{count(n)}\n" for band in BANDS)
 
 
 def try_both(folder, local_count, daily_count):
     run("init", folder, "--threshold", "5", "--age-bands", ",".join(BANDS), *DISTRICTS)
-    save("local.csv", (f"{d},{b},2020..2024,{local_count(n)}\n" for n, d in enumerate(DISTRICTS) for b in BANDS))
-    save("daily.csv", (f"all,{b},{day},{daily_count(n)}\n" for n, day in enumerate(DAYS) for b in BANDS))
-    run("release", folder, "local.csv", "--analyst", "ann", "--title", "Local")
+    save("local.csv", [(district, "2020..2024") for district in DISTRICTS], local_count)
+    save("daily.csv", [("all", day) for day in DAYS], daily_count)
+    heading = ["--analyst", "ann", "--title", "Cases"]
+    run("release", folder, "local.csv", *heading)
     totals = "32886 published, 0 blanked."
     assert run("check", folder, "daily.csv").endswith(totals)
-    assert run("release", folder, "daily.csv", "--analyst", "ann", "--title", "Daily").endswith(totals)
+    assert run("release", folder, "daily.csv", *heading).endswith(totals)
 
 
 try_both("common", lambda n: 1001 + n, lambda n: 5000 + n)
