@@ -27,6 +27,8 @@ None.
 13. Running the same release again never publishes a count that it blanked, even after a district is
     added.
 14. An added district never takes the place of one that a release was made with.
+15. A lost race, or a quicker search, never changes a blank or a reason from what screening the
+    table against every earlier release gives.
 
 ## Other rules
 - Zero is published, and so are equal counts. A group covers itself, so a revised count that's
@@ -41,7 +43,7 @@ None.
 - A year has four digits, and a month, week or day has two, so `2025-3` is refused. Spaces may stand
   around `;` and `..`, but not inside a date.
 - Only a range's own days have to be over, so `2025..2025-03` is accepted from March 31, 2025.
-- If `--period` is given twice, the last one stands, as with the other options.
+- If an option is given twice, the last one stands.
 - A period is saved and printed as typed, less its outer spaces.
 - A table whose counts are all blanked is still released, and takes a number.
 - Districts match whatever their case, surrounding spaces or way of typing accents, apart from the
@@ -66,13 +68,11 @@ None.
   release is reported as already released, and takes no new number. It doesn't matter whether its
   periods came from the column or the option. The refusal of a table whose `all` has changed comes
   first, even if a later release is a true repeat.
-- Anyone who can write to the folder can withdraw any release, and the first reason stands. `show`
-  refuses a withdrawn table, though its file stays readable. A withdrawal can't be undone, but the
-  table can be released again.
+- If a release is withdrawn twice, the first reason stands. `show` refuses a withdrawn table, though
+  its file stays readable. A withdrawal can't be undone, but the table can be released again.
 - `show` puts a `'` before a district that a spreadsheet would run as a formula, such as `=X`.
-- Analysts' names, titles and reasons are saved as given, and aren't checked for counts.
-- A release's time is that of its draft, which a lost race only renews if a newcomer may have the same
-  table, the blanks change or the day does.
+- Analysts' names, titles and reasons are saved as given.
+- A release that lost a race may keep the time of its first try, but only within the same UTC day.
 - Other files in the folder are ignored. Only a name of the program's own form counts, so a release
   has to be restored as `release-000003.json`, and not as `release-3.json`.
 - Dates in `list` are in UTC. It has a `period` column if any release is dated, even a withdrawn

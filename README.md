@@ -98,12 +98,15 @@ the counts include the added ones. `check` doesn't look for this. **An old table
 isn't noticed,** nor is one with another analyst, label or published count. Its `all` then takes in
 the added districts, and a count that was blanked before may be published.
 
-An existing folder needs no conversion. Update every analyst's copy first. An older one leaves the
-new district out of `all`, and calls a release damaged if a newer copy made it after the addition.
+An existing folder needs no conversion. Update every analyst's copy first. One from before
+`add-district` goes on releasing, with no warning, and leaves the new district out of `all`. It only
+stops once a newer copy has released after the addition, and calls that release damaged.
 
 ## Limits
 - A new district mustn't overlap the others, which the program can't check.
-- A district can't be removed, renamed or split.
+- A district can't be removed, renamed or split, and no command lists them. A mistyped one is part
+  of `all` for good, so a row that writes out the real districts no longer covers `all`, and a count
+  that's close to it may be published.
 - A folder is for one disease. Nothing is compared across folders.
 - Only pairs are checked, so sums, over periods too, may reveal a blank. A quarter less two of its
   months gives the third.
@@ -112,7 +115,14 @@ new district out of `all`, and calls a release damaged if a newer copy made it a
 - A blank may narrow down its own count, since only risky counts are blanked. Don't use a threshold
   of 2, at which a blank with no related count is exactly 1.
 - Analysts are trusted not to delete releases. If the latest is deleted, nothing notices, and its
-  counts are no longer seen.
+  counts are no longer seen. It's the same if the folder is swapped for a copy during a `release`,
+  which reports success but saves into the old folder.
+- A lost withdrawal isn't noticed. `list` calls its table current again, and `show` prints it. A
+  damaged one stops `list` and that table's `show`, but no release. Its counts stay seen either way.
+- Analysts' names, titles and reasons aren't checked for counts, so a title can give away a blank.
+  Anyone who can write to the folder can withdraw any release, under any name.
+- If `--period` is given twice, the last one stands, with no warning, and the counts are only
+  protected for that period. To give two months, write `--period '2025-01;2025-02'`.
 - In a table, Turkish letters match by Unicode's default rules, which pair `i` with `I`. So
   `DİYARBAKIR` doesn't match `Diyarbakır`, and is refused.
 
@@ -125,9 +135,10 @@ no locks.
   adding a district.
 - The folder's permissions decide who has access. `chgrp analysts shared; chmod 3770 shared` lets a
   group in, and stops its members, apart from the folder's owner, from deleting each other's files.
-- Never edit or delete those files. A gap or a file that can't be read stops all releases, but a
-  well-formed edit, or the loss of the latest releases or of a district that no release was made
-  with, can't be noticed.
+- Never edit or delete those files. A gap among the releases or districts, or a policy, release or
+  district that can't be read, stops all releases and additions. But a well-formed edit can't be
+  noticed, nor can the loss of a withdrawal, of the latest releases, or of the latest districts if
+  no release was made with them. A command may also miss a file that's lost while it's running.
 - A killed run may leave a private `tmp-…~` folder, which can be deleted when no command is running.
 - The disk has to support hard links or exclusive renames, which Linux's own file systems do.
 
@@ -144,9 +155,16 @@ no locks.
 - **Groups.** The threshold given to `init` is the one that's saved, and a folder is opened with its
   saved policy. A row is about just the districts and age bands that its labels name.
 - **Added districts.** `add-district` saves one district at most, and no other file. It saves it
-  only if it matches none of those that it finds in the folder, and changes no other district, age
-  band or threshold. It says "is now" only if it saved that name, and "was already" only if it found
-  it and synced the folder. A new table is read with every district that the folder lists.
+  only if it matches none of those that it finds in the folder, even as a second spelling, and only
+  once it has read every listed release and the districts that each was made with. It changes no
+  other district, age band or threshold. It says "is now" only if it saved that name, and "was
+  already" only if it found it and synced the folder. A new table is read with every district that
+  the folder lists.
+- **Running a release again.** A table that says `all` isn't saved, even after a lost race, if an
+  earlier release with another `all` has its analyst, title, labels, periods and the same count in
+  every published row. And the same cells, screened again once those that were published are seen,
+  keep all of their blanks. That a second run never publishes a blank rests on these two, and as a
+  whole is only tested. So is the refusal itself, and that it names the earliest release.
 - **Blanks.** A release saves the table's own labels, periods and counts, and saves no count for a
   blank. A count is blanked only if it's below the threshold or clashes with a published one, and
   the reason that's found for it is true.
@@ -155,9 +173,10 @@ no locks.
   isn't taken for a release, a withdrawal or a district.
 - **Numbers.** Releasing a table takes at most one number. The number and the blanks that it gives
   back for the report are the ones that were saved.
-- **Lost races.** When a table is screened again, each additional blank is put down to some release,
-  and no published row is. That every release that got there first is reported, and that the right
-  one is named for each blank, is only tested.
+- **Lost races.** A table that lost a race has the blanks and reasons that screening it afresh would
+  give. Each additional blank is put down to some release, and no published row is. That every
+  release that got there first is reported, and that the right one is named for each blank, is only
+  tested.
 - **Repeats.** The search for a repeat finds one exactly when a release that isn't known to be
   withdrawn has the same analyst, title, labels and published counts. A table that's found to be
   "already released" has taken no number. That `release` always heeds the search, so that a second
@@ -176,8 +195,8 @@ changed, and that the system lets only one rename have a name. These are only te
   `withdraw`, `add-district` and `show`, dated and undated, at thresholds from 2 to 12, are compared
   with a plain model in src/model.tests, and so are generated races.
 - Reading the command line and CSV, reading one range of ages or the word `all`, and matching a
-  district's spelling. Also the files' names, and that they're all in the one folder. The claims use
-  the program's own code for these.
+  district's spelling or second spelling. Also the files' names, and that they're all in the one
+  folder. The claims use the program's own code for these.
 - Which days a year, quarter, month, week, day or `A..B` stands for, since the claims use the
   program's own code for that too. Also that a bad or unfinished period is refused, that `--period`
   reaches every row, and the days in `list`.
@@ -187,6 +206,8 @@ changed, and that the system lets only one rename have a name. These are only te
 - That a district is neither lost nor doubled by races, kills, power cuts or failing disks, which
   run in the same simulation. Another 40 real processes add and release at once. Also which names
   are refused, and that `show` and `list` print the same after an addition.
+- That `add-district` stops as `check` does when files are lost or damaged, so that a new district
+  doesn't take a lost one's place.
 - The text of reports, of the note about pairs and of `show`, and that it doesn't depend on a
   blanked count, beyond the reason for the blank.
 - That a blank's reason names the earliest release, and that `release` takes account of withdrawals
@@ -203,6 +224,6 @@ changed, and that the system lets only one rename have a name. These are only te
 
 ### Checked at run time
 A saved file is refused if its fields are wrong, its policy is invalid or it has a negative count.
-`check` and `release` also stop at an earlier count whose labels the policy can't place, or whose
-period can't be read. `list` stops at any saved period that can't be read. `check`, `release` and
-`add-district` stop at an added district whose name is invalid or repeated.
+`check`, `release` and `add-district` also stop at an earlier count whose labels the policy can't
+place, or whose period can't be read, and at an added district whose name is invalid or repeated.
+`list` stops at any saved period that can't be read.

@@ -369,6 +369,22 @@ test "a release isn't shown while its withdrawal can't be read" with scenarios {
   })
 }
 
+test "a lost or damaged withdrawal stops no release, and its counts are still seen" with scenarios {
+  with_folder(() => {
+    _ = release_rows("ann", "North,all,40\n") + output_of(withdraw_first)
+    remove_file("shared/withdrawal-000001.json")
+    is_lost = each(true, false)
+    if not is_lost { write_file("shared/withdrawal-000001.json", "") }
+
+    for command in ["list shared", "show shared 1"] {
+      expect run_command(command).exit_code == if is_lost { 0 } else { 1 }
+    }
+
+    expect release_rows("bob", "North,18+,39\n").contains("too close to row 1 of release 1")
+    expect output_of(add_west) == now_added("West")
+  })
+}
+
 test "a repeat's report says that a release has been withdrawn since" with scenarios {
   with_folder(() => {
     _ = release_rows("ann", "North,all,40\n")
