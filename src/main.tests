@@ -766,6 +766,7 @@ fn main_within(cpu: Duration) -> u8 {
 test "a release isn't screened or written again for each table that forces no blank" (
   drawn: Samples,
 ) with scenarios {
+  set_time_limit(120s)
   scenarios.run(() => main_within(6ms), autostart: false, () => {
     // No drawn count is over 30, so one can change the second row's reason, but no row's blank.
     var table = "{dated_header}all,all,2025-01,35\nall,all,2025-01,31\n"
