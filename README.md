@@ -121,8 +121,8 @@ stops once a newer copy has released after the addition, and calls that release 
   damaged one stops `list` and that table's `show`, but no release. Its counts stay seen either way.
 - Analysts' names, titles and reasons aren't checked for counts, so a title can give away a blank.
   Anyone who can write to the folder can withdraw any release, under any name.
-- If `--period` is given twice, the last one stands, with no warning, and the counts are only
-  protected for that period. To give two months, write `--period '2025-01;2025-02'`.
+- If an option is given twice, the last one stands, with no warning. So with two of `--period`, the
+  counts are only protected for the second. To give two months, write `--period '2025-01;2025-02'`.
 - In a table, Turkish letters match by Unicode's default rules, which pair `i` with `I`. So
   `DİYARBAKIR` doesn't match `Diyarbakır`, and is refused.
 
@@ -131,8 +131,9 @@ It holds policy.json, and a read-only file for each release, withdrawal and adde
 written in a private draft folder, synced, and then renamed to a name that has to be free. There are
 no locks.
 
-- The districts given to `init` mustn't overlap. The policy can't be changed afterward, except by
-  adding a district.
+- The threshold given to `init` is at least 2, its age bands are in order, with no gaps or overlaps,
+  and its districts mustn't overlap. The policy can't be changed afterward, except by adding a
+  district.
 - The folder's permissions decide who has access. `chgrp analysts shared; chmod 3770 shared` lets a
   group in, and stops its members, apart from the folder's owner, from deleting each other's files.
 - Never edit or delete those files. A gap among the releases or districts, or a policy, release or
