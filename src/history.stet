@@ -15,13 +15,13 @@ pub type History {
   pub readonly size: Size = 0,
   pub readonly seen: Seen,
   numbers_by_key: Map<RepeatKey, List<Size>> = Map(),
-  pub readonly added_counts: List<Size> = [],  // how many added districts each was made with
+  pub readonly policy_versions: List<Size> = [],  // the one that each release was made with
   pub readonly last_policy: Policy,  // kept since the next release most likely has the same one
   pub readonly releases: ProofOnly<List<Release>> = proof_only([]),
   pub readonly policies: ProofOnly<List<Policy>> = proof_only([]),  // each release's own
 }
-  claim @releases.size == @size and @policies.size == @size and @added_counts.size == @size
-  claim every index, release in @releases { @added_counts[index] == release.added_count() }
+  claim @releases.size == @size and @policies.size == @size and @policy_versions.size == @size
+  claim every index, release in @releases { @policy_versions[index] == release.policy_version() }
 
   // Every count in those releases is seen, with the group and the period that its row named when it
   // was released.
@@ -81,8 +81,9 @@ pub spec fn were_read(releases: [Release]) -> Bool {
 
 // Each release was read by the folder's policy for just the districts that it was made with.
 pub spec fn History.has_own_policies(self) -> Bool {
-  is_policy_for(@last_policy.added_districts, @last_policy)
-    and every index, release in @releases { is_policy_for(release.added_count(), @policies[index]) }
+  is_policy_for(@last_policy.version, @last_policy) and every index, release in @releases {
+    is_policy_for(release.policy_version(), @policies[index])
+  }
 }
 
 // It has the earlier history's releases, and the rest have been read since, each by its own policy.
@@ -97,13 +98,13 @@ pub spec fn History.builds_on(self, earlier: History) -> Bool {
       }
     })
     and every index in earlier.size..@size {
-      @policies[index].added_districts == @releases[index].added_count()
+      @policies[index].version == @releases[index].policy_version()
         and is_kept_or_read(@policies[index], earlier)
     }
 }
 
 spec fn is_kept_or_read(given: Policy, earlier: History) -> Bool {
-  identical(given, earlier.last_policy) or is_policy_for(given.added_districts, given)
+  identical(given, earlier.last_policy) or is_policy_for(given.version, given)
 }
 
 pub fn History.read(folder: ReleaseFolder, current: Policy, latest: Size) -> History {
@@ -133,9 +134,9 @@ pub fn History.read_next(edit self, folder: ReleaseFolder) {
   claim @seen.threshold == old @seen.threshold
   claim if succeeds {
     identical(@policies, old @policies + [@last_policy])
-      and @last_policy.added_districts == @releases[@size - 1].added_count()
+      and @last_policy.version == @releases[@size - 1].policy_version()
       and (identical(@last_policy, old @last_policy)
-        or is_policy_for(@last_policy.added_districts, @last_policy))
+        or is_policy_for(@last_policy.version, @last_policy))
   }
 
   claim if succeeds {
@@ -153,8 +154,8 @@ pub fn History.read_next(edit self, folder: ReleaseFolder) {
 
   // Its "all" leaves out any district that was added later. And one that overtakes a table may name
   // a district that the table's own policy doesn't have.
-  if release.added_count() != @last_policy.added_districts {
-    @last_policy = folder.read_policy(release.added_count())
+  if release.policy_version() != @last_policy.version {
+    @last_policy = folder.read_policy(release.policy_version())
   }
 
   counts = published_in(release.rows, number, @last_policy) catch problem {
@@ -171,7 +172,7 @@ pub fn History.read_next(edit self, folder: ReleaseFolder) {
   @releases = proof_only(@releases + [release])
   @policies = proof_only(@policies + [@last_policy])
   @numbers_by_key.get_or_insert(key_of(release), []).push(number)
-  @added_counts.push(release.added_count())
+  @policy_versions.push(release.policy_version())
   @size = number
 }
 

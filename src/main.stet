@@ -31,8 +31,8 @@ claim before ReleaseFolder.create_release(folder, number, staged) {
 // A district is only saved under the number after those that were read, none of which it
 // matches, even by a second spelling.
 claim before ReleaseFolder.create_district(_, number, district) {
-  any ReleaseFolder.read_policy(_, added) returned known {
-    number == added + 1
+  any ReleaseFolder.read_policy(_, version) returned known {
+    number == version + 1
       and known.position_of(district.name) is none
       and not known.has_spelling_of(district.name)
   }
@@ -156,11 +156,11 @@ fn add_district(folder: ReleaseFolder, name: Str) -> Text {
 
   claim never uses files except [files.read, io.Folder.sync, ReleaseFolder.create_district]
 
-  var added = 0
+  var version = 0
   loop {
     listing = folder.listing()
-    added = max(added, listing.added_districts)
-    var latest = folder.read_policy(added)
+    version = max(version, listing.policy_version)
+    var latest = folder.read_policy(version)
 
     // If the latest districts' files are lost, only the releases that were made with them show it.
     _ = History.read(folder, latest, listing.latest)
@@ -172,8 +172,8 @@ fn add_district(folder: ReleaseFolder, name: Str) -> Text {
 
     if similar is some(saved) { fail policy.Problem.second_spelling(name, saved) }
 
-    added += 1
-    if folder.create_district(added, AddedDistrict { name }) {
+    version += 1
+    if folder.create_district(version, AddedDistrict { name }) {
       return "{name} is now one of this folder's districts.\n"
     }
 
@@ -188,12 +188,12 @@ fn read_table(file: Path, period: Text?, folder: ReleaseFolder) -> (Table, Polic
   // That policy has every district that the folder lists.
   claim if succeeds {
     last ReleaseFolder.listing returned listed
-      and is_policy_for(listed.added_districts, result.1)
-      and result.1.builds_on(folder.first_policy, listed.added_districts)
+      and is_policy_for(listed.policy_version, result.1)
+      and result.1.builds_on(folder.first_policy, listed.policy_version)
   }
 
   text = io.read_text(file)
-  current = folder.read_policy(folder.listing().added_districts)
+  current = folder.read_policy(folder.listing().policy_version)
   (Table.read(text, current, time.date(Clock.now()), period), current)
 }
 

@@ -12,9 +12,9 @@ pub Terms is Json { is_saved = true }
 
 pub type Policy {
   pub readonly threshold: Threshold,
-  pub readonly added_districts: Size = 0,   // how many it has beyond those in its terms
+  pub readonly version: Size = 0,  // starts at 0, and goes up by one with each added district
   pub readonly district_names: List<Text>,  // as they were saved
-  district_positions: Map<Text, Size>,      // by `unicode.name_key`
+  district_positions: Map<Text, Size>,  // by `unicode.name_key`
   all_districts: Positions,
   bands: List<Ages>,
 }
@@ -83,9 +83,7 @@ pub Problem is Shown {
 const everyone = "all"
 
 pub fn Policy.new(terms: Terms) -> Policy {
-  claim if succeeds {
-    result.threshold == terms.threshold and result.added_districts == 0
-  }
+  claim if succeeds { result.threshold == terms.threshold and result.version == 0 }
 
   // Each district has a position of its own, and each band has the ages that were given.
   claim if succeeds {
@@ -153,7 +151,7 @@ pub fn Policy.add_district(edit self, name: Str) -> Bool {
   @district_names.push(name)
   @all_districts = Positions.of_runs([Run { first: 0, last: position }])
     else panic("one run has no other to overlap")
-  @added_districts += 1
+  @version += 1
   true
 }
 
@@ -201,7 +199,7 @@ fn spelling_key(name: Str) -> Text {
 pub spec fn Policy.builds_on(self, earlier: Policy, more: Int) -> Bool {
   @threshold == earlier.threshold
     and @bands == earlier.bands
-    and @added_districts == earlier.added_districts + more
+    and @version == earlier.version + more
     and @district_positions.size == earlier.district_positions.size + more
     and every key, position in earlier.district_positions {
       @district_positions.get(key) == position

@@ -54,7 +54,7 @@ test "a district isn't added under another spelling" {
   var policy = sample_policy()
   expect policy.add_district("Orl\u{e9}ans")
   expect not policy.add_district(each("north", "East\u{a0}", "ORLE\u{301}ANS"))
-  expect policy.district_count() == 4 and policy.added_districts == 1
+  expect policy.district_count() == 4 and policy.version == 1
 }
 
 fn expect_added_as_if_set_up(name: Str) {

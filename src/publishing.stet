@@ -67,8 +67,7 @@ pub fn release(
   claim before ReleaseFolder.create_release(_, number, _) {
     every lower in 1..number {
       any ReleaseFolder.read_release(_, read_number) returned earlier {
-        read_number == lower
-          and not has_other_all(earlier, (analyst, title), table, own.added_districts)
+        read_number == lower and not has_other_all(earlier, (analyst, title), table, own.version)
       }
     }
   }
@@ -109,14 +108,7 @@ pub fn release(
     invariant were_read(history.releases) and history.has_own_policies()
     invariant history.seen.threshold == own.threshold
 
-    offer = Release {
-      analyst,
-      title,
-      released_at: Clock.now(),
-      added_districts: if own.added_districts > 0 { own.added_districts } else { none },
-      rows: table.blanked(draft.verdicts),
-    }
-
+    offer = Release.new(analyst, title, Clock.now(), own.version, table.blanked(draft.verdicts))
     if find_other_all(folder, history, table, offer) is some(earlier) {
       fail UnclearAll { release: earlier }
     }
@@ -200,18 +192,13 @@ fn try_numbers(
     invariant draft.is_for(history.seen, table.cells) and draft.has_blanks_of(offer.rows, table)
     invariant ReleaseFolder.create_release never returned true
     invariant every index in searched..history.size {
-      not has_other_all(history.releases[index], heading_of(offer), table, own.added_districts)
+      not has_other_all(history.releases[index], heading_of(offer), table, own.version)
     }
 
     proof is_safe_as_saved(offer.rows, table, own, draft, history)
     prove every lower in searched + 1..history.size + 1 {
       is_safe_beside(offer.rows, own, history.releases[lower - 1].rows, history.policies[lower - 1])
-        and not has_other_all(
-          history.releases[lower - 1],
-          heading_of(offer),
-          table,
-          own.added_districts,
-        )
+        and not has_other_all(history.releases[lower - 1], heading_of(offer), table, own.version)
     }
 
     prove every lower in searched + 1..history.size + 1 {
@@ -257,11 +244,11 @@ fn try_numbers(
 spec fn was_cleared(number: Int, offer: Release, table: Table, own: Policy, kept: Policy) -> Bool {
   any ReleaseFolder.read_release(_, read_number) returned earlier {
     read_number == number
-      and not has_other_all(earlier, heading_of(offer), table, own.added_districts)
-      and ((kept.added_districts == earlier.added_count()
+      and not has_other_all(earlier, heading_of(offer), table, own.version)
+      and ((kept.version == earlier.policy_version()
           and is_safe_beside(offer.rows, own, earlier.rows, kept))
         or any ReleaseFolder.read_policy(_, _) returned theirs {
-          theirs.added_districts == earlier.added_count()
+          theirs.version == earlier.policy_version()
             and is_safe_beside(offer.rows, own, earlier.rows, theirs)
         })
   }
@@ -271,13 +258,13 @@ spec fn was_cleared(number: Int, offer: Release, table: Table, own: Policy, kept
 // labels are taken by the policy that its own file calls for.
 pub spec fn may_be_saved(offer: Release, number: Int, own: Policy) -> Bool {
   number >= 1
-    and offer.added_count() == own.added_districts
+    and offer.policy_version() == own.version
     and is_safe_alone(offer.rows, own)
     and every lower in 1..number {
       any ReleaseFolder.read_release(_, read_number) returned earlier {
         read_number == lower
           and any ReleaseFolder.read_policy(_, _) returned theirs {
-            theirs.added_districts == earlier.added_count()
+            theirs.version == earlier.policy_version()
               and is_safe_beside(offer.rows, own, earlier.rows, theirs)
           }
       }
@@ -324,9 +311,14 @@ spec fn is_clear_of(cell: Cell, rows: [Row], folder_policy: Policy, threshold: I
 
 // Releasing this table under this heading could have made the earlier release, but "all" would now
 // mean other districts.
-spec fn has_other_all(earlier: Release, heading: (Text, Text), table: Table, added: Size) -> Bool {
+spec fn has_other_all(
+  earlier: Release,
+  heading: (Text, Text),
+  table: Table,
+  version: Size,
+) -> Bool {
   says_all(table)
-    and earlier.added_count() != added
+    and earlier.policy_version() != version
     and heading_of(earlier) == heading
     and is_copy_of(earlier.rows, table)
 }
@@ -379,14 +371,14 @@ fn find_other_all(folder: ReleaseFolder, history: History, table: Table, offer: 
       and read_number == number
       and says_all(table)
       and 1 <= number <= history.size
-      and history.releases[number - 1].added_count() != offer.added_count()
+      and history.releases[number - 1].policy_version() != offer.policy_version()
       and heading_of(history.releases[number - 1]) == heading_of(offer)
       and is_copy_of(earlier.rows, table)
   }
 
   claim if succeeds and result is none {
     every index, earlier in history.releases {
-      if has_other_all(earlier, heading_of(offer), table, offer.added_count()) {
+      if has_other_all(earlier, heading_of(offer), table, offer.policy_version()) {
         is_other_table(index + 1, table)
       }
     }
@@ -397,10 +389,10 @@ fn find_other_all(folder: ReleaseFolder, history: History, table: Table, offer: 
   namesakes = history.namesakes(offer)
   for done, number in namesakes {
     invariant every tried in namesakes[..done] {
-      history.added_counts[tried - 1] == offer.added_count() or is_other_table(tried, table)
+      history.policy_versions[tried - 1] == offer.policy_version() or is_other_table(tried, table)
     }
 
-    if history.added_counts[number - 1] != offer.added_count()
+    if history.policy_versions[number - 1] != offer.policy_version()
         and table.could_make(folder.read_release(number).rows) {
       return number
     }

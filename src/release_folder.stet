@@ -10,16 +10,25 @@ pub data Release {
   analyst: Text,
   title: Text,
   released_at: Moment,
-  // how many had been added when its table was read, which fixes what its "all" means
-  added_districts: Size? = none,
+  added_districts: Size? = none,  // the saved name for `policy_version`, which is left out for 0
   rows: List<Row>,
 }
 
 pub Release is Json { is_saved = true }
 
-// The field is left out for 0, so such a release is saved as it was before districts could be
-// added.
-pub fn Release.added_count(self) -> Size { @added_districts else 0 }
+pub fn Release.new(
+  analyst: Str,
+  title: Str,
+  released_at: Moment,
+  policy_version: Size,
+  take rows: List<Row>,
+) -> Release {
+  added_districts: Size? = if policy_version > 0 { policy_version } else { none }
+  Release { analyst, title, released_at, added_districts, rows }
+}
+
+// The version of the policy that its table was read by, which fixes what its "all" means.
+pub fn Release.policy_version(self) -> Size { @added_districts else 0 }
 
 // A withdrawal is a file beside the release, which stays as it was and so still counts as seen.
 pub data Withdrawal { analyst: Text, reason: Text, withdrawn_at: Moment }
@@ -31,12 +40,12 @@ pub data AddedDistrict { name: Text }
 pub AddedDistrict is Json { is_saved = true }
 
 // What a listing of the folder showed. A listing can miss a file that's being created, so ask for
-// each release up to `latest`, and each district up to `added_districts`, by its name.
-pub data Listing { latest: Size = 0, withdrawn: Set<Size> = Set(), added_districts: Size = 0 }
+// each release up to `latest`, and each district up to `policy_version`, by its name.
+pub data Listing { latest: Size = 0, withdrawn: Set<Size> = Set(), policy_version: Size = 0 }
 
 // `first_policy` is the one from `init`, with no added districts.
 pub type ReleaseFolder { path: Path, folder: io.Folder, pub readonly first_policy: Policy }
-  claim @first_policy.added_districts == 0
+  claim @first_policy.version == 0
 
 pub type Problem =
   | no_policy(folder: Text)
@@ -86,7 +95,7 @@ pub fn set_up(path: Path, terms: Terms) {
 
   // A new policy could give the old releases another meaning, or a lower threshold.
   listing = list(folder)
-  if (listing.latest > 0 or listing.added_districts > 0) and not folder.exists(policy_name) {
+  if (listing.latest > 0 or listing.policy_version > 0) and not folder.exists(policy_name) {
     fail Problem.missing(folder.name_of(policy_name))
   }
 
@@ -115,16 +124,16 @@ pub fn ReleaseFolder.open(path: Path) -> ReleaseFolder {
   ReleaseFolder { path, folder, first_policy: folder_policy }
 }
 
-// Returns the policy as it stood once this many districts, which have to exist, had been added.
-pub fn ReleaseFolder.read_policy(self, added_districts: Size) -> Policy {
+// Returns this version of the policy. The files of its added districts have to exist.
+pub fn ReleaseFolder.read_policy(self, version: Size) -> Policy {
   claim if succeeds {
-    result.builds_on(@first_policy, added_districts)
-      and result.added_districts == added_districts
-      and has_saved_districts(result, @first_policy.district_count(), added_districts)
+    result.builds_on(@first_policy, version)
+      and result.version == version
+      and has_saved_districts(result, @first_policy.district_count(), version)
   }
 
   var grown = copy @first_policy
-  for done in 0..added_districts {
+  for done in 0..version {
     name = district_name(done + 1)
     district =
       read_saved<AddedDistrict>(@folder, name) else fail Problem.missing(@folder.name_of(name))
@@ -143,9 +152,9 @@ pub fn ReleaseFolder.read_policy(self, added_districts: Size) -> Policy {
   grown
 }
 
-// The folder gave this as its policy, for that many added districts.
-pub spec fn is_policy_for(added_districts: Int, given: Policy) -> Bool {
-  given.added_districts == added_districts
+// The folder gave this as that version of its policy.
+pub spec fn is_policy_for(version: Int, given: Policy) -> Bool {
+  given.version == version
     and any ReleaseFolder.read_policy(_, _) returned saved { identical(saved, given) }
 }
 
@@ -198,7 +207,7 @@ fn list(folder: io.Folder) -> Listing {
     }
 
     if number_in(name, "district-") is some(number) {
-      listing.added_districts = max(listing.added_districts, number)
+      listing.policy_version = max(listing.policy_version, number)
     }
   }
 
@@ -207,7 +216,7 @@ fn list(folder: io.Folder) -> Listing {
 
 spec fn Listing.accounts_for(self, name: Str) -> Bool {
   (if number_in(name, "release-") is some(number) { number <= @latest })
-    and (if number_in(name, "district-") is some(number) { number <= @added_districts })
+    and (if number_in(name, "district-") is some(number) { number <= @policy_version })
     and if number_in(name, "withdrawal-") is some(number) {
       number <= @latest and @withdrawn.has(number)
     }
@@ -215,7 +224,7 @@ spec fn Listing.accounts_for(self, name: Str) -> Bool {
 
 spec fn Listing.comes_from(self, names: [Text]) -> Bool {
   (@latest == 0 or names.has(release_name(@latest)) or names.has(withdrawal_name(@latest)))
-    and (@added_districts == 0 or names.has(district_name(@added_districts)))
+    and (@policy_version == 0 or names.has(district_name(@policy_version)))
     and every number in @withdrawn { names.has(withdrawal_name(number)) }
 }
 
