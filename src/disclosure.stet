@@ -97,12 +97,12 @@ pub proof fn no_safe_count_is_lost(a: Cell, b: Cell, any_time: Period, threshold
 }
 
 // An undated count clashes with just the counts that it would if nothing had a period.
-pub proof fn undated_counts_are_still_protected(undated: Cell, other: Cell, threshold: Threshold) {
+pub proof fn undated_counts_clash_by_group_alone(undated: Cell, other: Cell, threshold: Threshold) {
   require undated.period is none
 
-  spec as_before = undated.clashes_with(Cell { ..other, period: none }, threshold)
-  claim undated.clashes_with(other, threshold) == as_before
-  claim other.clashes_with(undated, threshold) == as_before
+  spec without_periods = undated.clashes_with(Cell { ..other, period: none }, threshold)
+  claim undated.clashes_with(other, threshold) == without_periods
+  claim other.clashes_with(undated, threshold) == without_periods
 }
 
 // ## The code that applies it

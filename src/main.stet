@@ -76,33 +76,33 @@ claim never uses release_folder.create_once except [
 // Checks count tables against all that's been released, and blanks the cells that would reveal a
 // tiny group, alone or by subtracting one count from another.
 type Command =
-  | init(folder: cli.File, districts: List<Text>, Init)  // set up a shared release folder
+  | init(folder: cli.File, districts: List<Text>, InitOptions)  // set up a shared release folder
   | add_district(folder: cli.File, name: Text)  // add a district that overlaps none of the others
   // say what a release would blank, and save nothing
-  | check(folder: cli.File, table: cli.File, Check)
+  | check(folder: cli.File, table: cli.File, CheckOptions)
   // blank a CSV table's risky cells, and release it
-  | release(folder: cli.File, table: cli.File, Heading)
+  | release(folder: cli.File, table: cli.File, ReleaseOptions)
   | show(folder: cli.File, number: ReleaseNumber)  // print a released table as CSV
   | list(folder: cli.File)                         // list the releases
   // stop showing a release, which still counts as seen
-  | withdraw(folder: cli.File, number: ReleaseNumber, Withdraw)
+  | withdraw(folder: cli.File, number: ReleaseNumber, WithdrawOptions)
 
-data Init {
+data InitOptions {
   threshold: Threshold,  // the smallest positive count or difference that may be seen
   age_bands: Text,       // the finest age bands, as in 0-17,18-64,65+
 }
 
-data Check {
+data CheckOptions {
   period: Text?,  // when every row is from, as in 2025-Q1 or 2025-W02..2025-W04
 }
 
-data Heading {
+data ReleaseOptions {
   analyst: Text,  // who is releasing it
   title: Text,    // what the table shows
   period: Text?,  // when every row is from, as in 2025-Q1 or 2025-W02..2025-W04
 }
 
-data Withdraw {
+data WithdrawOptions {
   analyst: Text,  // who is withdrawing it
   reason: Text,   // why, for the list of releases
 }
@@ -110,19 +110,19 @@ data Withdraw {
 type ReleaseNumber = Size where it >= 1, "must be at least 1"
 
 Command is cli.Cli
-Check is cli.Cli { period as "--period PERIOD" }
+CheckOptions is cli.Cli { period as "--period PERIOD" }
 
-Heading is cli.Cli {
+ReleaseOptions is cli.Cli {
   analyst as "--analyst NAME", title as "--title TITLE", period as "--period PERIOD"
 }
 
-Withdraw is cli.Cli { analyst as "--analyst NAME", reason as "--reason TEXT" }
+WithdrawOptions is cli.Cli { analyst as "--analyst NAME", reason as "--reason TEXT" }
 
-Init is cli.Cli {
+InitOptions is cli.Cli {
   threshold as "--threshold N", age_bands as "--age-bands BANDS"
 }
 
-fn init(path: Path, districts: [Text], options: Init) -> Text {
+fn init(path: Path, districts: [Text], options: InitOptions) -> Text {
   claim before release_folder.set_up(_, saved) { saved.threshold == options.threshold }
 
   terms = Terms {
@@ -197,7 +197,7 @@ fn read_table(file: Path, period: Text?, folder: ReleaseFolder) -> (Table, Polic
   (Table.read(text, current, time.date(Clock.now()), period), current)
 }
 
-fn check_table(folder: ReleaseFolder, file: Path, options: Check) -> Text {
+fn check_table(folder: ReleaseFolder, file: Path, options: CheckOptions) -> Text {
   // It screens the table as a release would, against every release that's listed.
   claim before report.of_check(labels, verdicts, withdrawn) {
     last read_table returned given
@@ -219,9 +219,9 @@ fn check_table(folder: ReleaseFolder, file: Path, options: Check) -> Text {
   report.of_check(table.labels, screen(history.seen, table.cells), listing.withdrawn)
 }
 
-fn release(folder: ReleaseFolder, file: Path, heading: Heading) -> Text {
-  (table, current) = read_table(file, heading.period, folder)
-  outcome = publishing.release(folder, current, table, heading.analyst, heading.title)
+fn release(folder: ReleaseFolder, file: Path, options: ReleaseOptions) -> Text {
+  (table, current) = read_table(file, options.period, folder)
+  outcome = publishing.release(folder, current, table, options.analyst, options.title)
   report.of_release(table.labels, outcome)
 }
 
@@ -268,7 +268,7 @@ fn list(folder: ReleaseFolder) -> Text {
   report.of_releases(folder.first_policy.threshold, lines)
 }
 
-fn withdraw(folder: ReleaseFolder, number: ReleaseNumber, options: Withdraw) -> Text {
+fn withdraw(folder: ReleaseFolder, number: ReleaseNumber, options: WithdrawOptions) -> Text {
   _ = find_release(folder, number)
   withdrawal = Withdrawal {
     analyst: options.analyst,
@@ -295,8 +295,8 @@ fn run(command: Command) -> Text {
     :add_district(folder, name) => add_district(ReleaseFolder.open(folder.path()), name.trim())
     :check(folder, table, options) =>
       check_table(ReleaseFolder.open(folder.path()), table.path(), options)
-    :release(folder, table, heading) =>
-      release(ReleaseFolder.open(folder.path()), table.path(), heading)
+    :release(folder, table, options) =>
+      release(ReleaseFolder.open(folder.path()), table.path(), options)
     :show(folder, number) => show(ReleaseFolder.open(folder.path()), number)
     :list(folder) => list(ReleaseFolder.open(folder.path()))
     :withdraw(folder, number, options) =>

@@ -1,6 +1,6 @@
 fn span(text: Str) -> Text {
   period = Period.read(text)
-  "{period.first_day()} to {period.last_day()}, {period.days.count()} days"
+  "{period.first_day()} to {period.last_day()}, {period.days.size()} days"
 }
 
 expect span("1900") == "1900-01-01 to 1900-12-31, 365 days"

@@ -89,29 +89,33 @@ pub fn Positions.is_empty(self) -> Bool {
   @runs.is_empty()
 }
 
-pub spec fn Positions.size(self) -> Int { size_below(@runs, 1 << 62) }
+pub fn Positions.size(self) -> Int {
+  claim result == @size_for_claims()
+
+  @runs.sum(run => run.last - run.first + 1)
+}
+
+// A position is a Size, which is far below this. Counting the positions below a bound, and not the
+// runs' lengths, lets a proof compare two sets one position at a time.
+const past_every_position = 1 << 62
+
+pub spec fn Positions.size_for_claims(self) -> Int { size_below(@runs, past_every_position) }
 
 spec fn size_below(runs: [Run], end: Int) -> Int {
   runs.sum(run => max(min(run.last + 1, end) - run.first, 0))
-}
-
-pub fn Positions.count(self) -> Int {
-  claim result == @size()
-
-  @runs.sum(run => run.last - run.first + 1)
 }
 
 pub proof fn part_is_no_larger(part: Positions, whole: Positions) {
   claim if every position: Size {
     if part.has(position) { whole.has(position) }
   } {
-    part.size() <= whole.size()
+    part.size_for_claims() <= whole.size_for_claims()
   }
 
   if every position: Size {
     if part.has(position) { whole.has(position) }
   } {
-    no_larger_below(part, whole, 1 << 62)
+    no_larger_below(part, whole, past_every_position)
   }
 }
 

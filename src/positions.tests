@@ -11,7 +11,7 @@ test "a set has each position once, in whatever order they were given" (given: [
   distinct = Set.of(positions).keys().sorted()
   expect Positions.of(positions) == Positions.of(distinct)
   expect Positions.of(positions).list() == distinct
-  expect Positions.of(positions).count() == distinct.size
+  expect Positions.of(positions).size() == distinct.size
 }
 
 type Start = Size where it < 20

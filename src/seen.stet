@@ -77,7 +77,7 @@ spec fn Member.describes(self, cell: Cell) -> Bool {
 }
 
 spec fn is_broad_among(cell: Cell, district_count: Int) -> Bool {
-  cell.group.districts.size() > district_count / 2
+  cell.group.districts.size_for_claims() > district_count / 2
 }
 
 // A broad cell searches the pools for the counts that aren't broad, and the shelves for the rest.
@@ -203,7 +203,7 @@ fn Seen.shelves_to_search(self, cell: Cell, bucket: Int) -> List<Shelf> {
 fn Seen.is_broad(self, cell: Cell) -> Bool {
   claim result == is_broad_among(cell, @district_count)
 
-  cell.group.districts.count() > @district_count / 2
+  cell.group.districts.size() > @district_count / 2
 }
 
 // The district with the fewest counts in this bucket. One that many groups share, such as a
