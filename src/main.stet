@@ -5,6 +5,7 @@ import io
 import time
 import ./disclosure { Threshold }
 import ./history { History }
+import ./pair_rule
 import ./policy { Policy, Terms }
 import ./publishing
 import ./release_folder { AddedDistrict, Release, ReleaseFolder, Withdrawal, is_policy_for }
@@ -24,7 +25,7 @@ claim before ReleaseFolder.create_release(folder, number, staged) {
   })
     and any ReleaseFolder.read_policy(_, _) returned own {
       own.threshold == folder.first_policy.threshold
-        and publishing.may_be_saved(staged.release, number, own)
+        and pair_rule.may_be_saved(staged.release, number, own)
     }
 }
 

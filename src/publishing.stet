@@ -7,34 +7,13 @@
 // up with a batch of small ones. So it's only written again if its blanks change, and only screened
 // for each newcomer that could change them.
 import time
-import ./disclosure { Cell, is_tiny, leaks }
+import ./draft { Draft }
 import ./history { History, heading_of, were_read }
+import ./pair_rule { is_safe_alone, is_safe_beside, may_be_saved }
 import ./policy { Policy }
 import ./release_folder { Listing, Release, ReleaseFolder, StagedRelease }
-import ./screening { Verdict, have_same_blanks, is_seen, is_settled, screen }
-import ./seen { Seen }
-import ./tables { Row, Table, cell_in, is_copy_of, is_labeled }
-
-// A table's verdicts, and how they changed as other releases got there first.
-pub type Draft {
-  pub readonly verdicts: List<Verdict>,
-  pub readonly overtaken_by: List<Size> = [],
-  // for each additional blank's row, the release that forced it
-  pub readonly forced_by: Map<Size, Size> = Map(),
-  first_verdicts: ProofOnly<List<Verdict>>,
-  seen: ProofOnly<Seen>,
-  kept: Seen? = none,  // its published cells, from the first lost race on
-  has_old_reasons: Bool = false,
-}
-  // A release is only named for a blank that's there, and only if it got there first.
-  claim every row, newcomer in @forced_by {
-    row < @verdicts.size and @verdicts[row] is not :publish and @overtaken_by.has(newcomer)
-  }
-
-  // One is named for every blank that the first screening didn't have.
-  claim @first_verdicts.size == @verdicts.size and every row, verdict in @verdicts {
-    if @first_verdicts[row] is :publish and verdict is not :publish { @forced_by.has(row) }
-  }
+import ./screening { screen }
+import ./tables { Row, Table, is_copy_of, is_labeled }
 
 pub data Outcome { number: Size, is_repeat: Bool, draft: Draft, withdrawn: Set<Size> }
 
@@ -254,23 +233,6 @@ spec fn was_cleared(number: Int, offer: Release, table: Table, own: Policy, kept
   }
 }
 
-// Its rows are safe by themselves, and beside what was read for every lower number. Each release's
-// labels are taken by the policy that its own file calls for.
-pub spec fn may_be_saved(offer: Release, number: Int, own: Policy) -> Bool {
-  number >= 1
-    and offer.policy_version() == own.version
-    and is_safe_alone(offer.rows, own)
-    and every lower in 1..number {
-      any ReleaseFolder.read_release(_, read_number) returned earlier {
-        read_number == lower
-          and any ReleaseFolder.read_policy(_, _) returned theirs {
-            theirs.version == earlier.policy_version()
-              and is_safe_beside(offer.rows, own, earlier.rows, theirs)
-          }
-      }
-    }
-}
-
 // What was screened as cells is safe as rows.
 proof fn is_safe_as_saved(rows: [Row], table: Table, own: Policy, draft: Draft, history: History) {
   require is_labeled(table.labels, table.cells, own) and history.seen.threshold == own.threshold
@@ -278,34 +240,6 @@ proof fn is_safe_as_saved(rows: [Row], table: Table, own: Policy, draft: Draft, 
   claim is_safe_alone(rows, own)
   claim every index, earlier in history.releases {
     is_safe_beside(rows, own, earlier.rows, history.policies[index])
-  }
-}
-
-// No count in these rows is tiny, or leaks with another of them. This is about the rows as they're
-// saved, so each count's group and period are those that a reader would take from its labels.
-spec fn is_safe_alone(rows: [Row], folder_policy: Policy) -> Bool {
-  every index, row in rows {
-    if row.count is not none {
-      cell_in(row, folder_policy) is some(cell)
-        and not is_tiny(cell.count, folder_policy.threshold)
-        and is_clear_of(cell, rows[..index], folder_policy, folder_policy.threshold)
-    }
-  }
-}
-
-spec fn is_safe_beside(rows: [Row], own: Policy, earlier: [Row], theirs: Policy) -> Bool {
-  every row in rows {
-    if row.count is not none {
-      cell_in(row, own) is some(cell) and is_clear_of(cell, earlier, theirs, own.threshold)
-    }
-  }
-}
-
-spec fn is_clear_of(cell: Cell, rows: [Row], folder_policy: Policy, threshold: Int) -> Bool {
-  every row in rows {
-    if row.count is not none {
-      cell_in(row, folder_policy) is some(other) and not leaks(cell, other, threshold)
-    }
   }
 }
 
@@ -451,106 +385,4 @@ spec fn has_other_rows(number: Int, rows: [Row]) -> Bool {
   any ReleaseFolder.read_release(_, read_number) returned earlier {
     read_number == number and earlier.rows != rows
   }
-}
-
-fn Draft.new(seen: Seen, cells: [Cell]) -> Draft {
-  claim result.is_for(seen, cells) and result.verdicts == screen(seen, cells)
-
-  verdicts = screen(seen, cells)
-  Draft { first_verdicts: proof_only(verdicts), seen: proof_only(seen), verdicts }
-}
-
-// Its blanks are right for what's been seen. Its reasons are true, but may be out of date.
-spec fn Draft.is_for(self, seen: Seen, cells: [Cell]) -> Bool {
-  identical(@seen, seen)
-    and is_settled(seen, cells, @verdicts)
-    and (@has_old_reasons or @verdicts == screen(seen, cells))
-    and if @kept is some(kept) {
-      kept.threshold == seen.threshold and is_seen(cells, @verdicts, kept)
-    }
-}
-
-// These are the table's rows, with just its blanks.
-spec fn Draft.has_blanks_of(self, rows: [Row], table: Table) -> Bool {
-  is_copy_of(rows, table)
-    and rows.size == @verdicts.size
-    and every index, row in rows { (row.count is not none) == (@verdicts[index] is :publish) }
-}
-
-// Takes account of a release that got there first, whose counts are those from `known` on. Returns
-// true if it changed the blanks.
-fn Draft.take_in(edit self, seen: Seen, known: Size, cells: [Cell], newcomer: Size) -> Bool {
-  proved require @is_for(@seen, cells) and seen.threshold == @seen.threshold
-  proved require known <= seen.counts.size and seen.counts[..known] == @seen.counts
-  claim @is_for(seen, cells) and @overtaken_by == old @overtaken_by + [newcomer]
-  claim result == not have_same_blanks(@verdicts, old @verdicts)
-
-  @seen = proof_only(seen)
-  if @kept is some(kept)
-      and seen.counts[known..].all(other => kept.find_clash(other.cell) is none) {
-    @overtaken_by.push(newcomer)
-    @has_old_reasons = true
-    return false
-  }
-
-  @kept = none  // So that two aren't in memory at once.
-  (verdicts, now_kept) = screening.screen_and_keep(seen, cells)
-  is_changed = verdicts.map(each => each is :publish) != @verdicts.map(each => each is :publish)
-  @revise(verdicts, newcomer)
-  (@kept, @has_old_reasons) = (now_kept, false)
-  is_changed
-}
-
-// A newcomer that forced no blank may still be too close to a row that had one already, and a
-// release is named ahead of a row of the same table.
-fn Draft.update_reasons(edit self, seen: Seen, cells: [Cell]) {
-  proved require @is_for(seen, cells)
-  claim @verdicts == screen(seen, cells) and have_same_blanks(@verdicts, old @verdicts)
-
-  @kept = none
-  if not @has_old_reasons { return }
-
-  verdicts = screen(seen, cells)
-  proof screening.blanks_are_unique(seen, cells, verdicts, @verdicts, cells.size)
-  (@verdicts, @has_old_reasons) = (verdicts, false)
-}
-
-// A newcomer can also free a row, by blanking the row that it was too close to. If the freed row
-// then blanks a third, the newcomer has forced that blank too.
-fn Draft.revise(edit self, take verdicts: List<Verdict>, newcomer: Size) {
-  proved require verdicts.size == @verdicts.size
-  claim @verdicts == old verdicts and @overtaken_by == old @overtaken_by + [newcomer]
-
-  // A blank is put down to the release that turned it from a count into a blank.
-  claim every row, verdict in @verdicts {
-    if verdict is not :publish {
-      if (old @verdicts)[row] is :publish {
-        @forced_by.get(row) == newcomer
-      } else {
-        @forced_by.get(row) == (old @forced_by).get(row)
-      }
-    }
-  }
-
-  for row, verdict in verdicts {
-    invariant every other in 0..verdicts.size {
-      @forced_by.get(other)
-        == if other < row and verdicts[other] is :publish {
-          none
-        } else if other < row and @verdicts[other] is :publish {
-          newcomer
-        } else {
-          (old @forced_by).get(other)
-        }
-    }
-
-    if verdict is :publish {
-      _ = @forced_by.swap_remove(row)
-    } else if @verdicts[row] is :publish {
-      @forced_by[row] = newcomer
-    }
-  }
-
-  @verdicts = verdicts
-  @overtaken_by.push(newcomer)
 }

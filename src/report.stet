@@ -4,8 +4,9 @@ import printf
 import time
 import unicode
 import ./disclosure { Threshold }
+import ./draft { Draft }
 import ./periods { Period }
-import ./publishing { Draft, Outcome }
+import ./publishing { Outcome }
 import ./release_folder { Release, Withdrawal }
 import ./screening { Verdict }
 import ./tables { Label, Row }
