@@ -12,22 +12,11 @@ import ./history { History, heading_of, were_read }
 import ./pair_rule { is_safe_alone, is_safe_beside, may_be_saved }
 import ./policy { Policy }
 import ./release_folder { Listing, Release, ReleaseFolder, StagedRelease }
+import ./repeats { find_repeat, has_other_all }
 import ./screening { screen }
-import ./tables { Row, Table, is_copy_of, is_labeled }
+import ./tables { Row, Table, is_labeled }
 
 pub data Outcome { number: Size, is_repeat: Bool, draft: Draft, withdrawn: Set<Size> }
-
-// The table would repeat this release, but "all" doesn't mean what it did then.
-pub type UnclearAll { release: Size }
-
-pub UnclearAll is Shown {
-  fn text(self) -> LogLine {
-    "this table matches release {@release}, whose \"all\" meant other districts. {advice}"
-  }
-}
-
-const advice: LogLine =
-  "Write out the districts, or change the title if the counts include the added ones"
 
 // `own` is the policy that the table was read by. It stays so, whatever is added in the meantime.
 pub fn release(
@@ -88,11 +77,7 @@ pub fn release(
     invariant history.seen.threshold == own.threshold
 
     offer = Release.new(analyst, title, Clock.now(), own.version, table.blanked(draft.verdicts))
-    if find_other_all(folder, history, table, offer) is some(earlier) {
-      fail UnclearAll { release: earlier }
-    }
-
-    if find_repeat(folder, history, listing.withdrawn, offer) is some(earlier) {
+    if find_repeat(folder, history, listing.withdrawn, table, offer) is some(earlier) {
       folder.sync()  // The run that made it may have been killed before it could.
       draft.update_reasons(history.seen, table.cells)
       return Outcome { number: earlier, is_repeat: true, draft, withdrawn: listing.withdrawn }
@@ -243,24 +228,6 @@ proof fn is_safe_as_saved(rows: [Row], table: Table, own: Policy, draft: Draft, 
   }
 }
 
-// Releasing this table under this heading could have made the earlier release, but "all" would now
-// mean other districts.
-spec fn has_other_all(
-  earlier: Release,
-  heading: (Text, Text),
-  table: Table,
-  version: Size,
-) -> Bool {
-  says_all(table)
-    and earlier.policy_version() != version
-    and heading_of(earlier) == heading
-    and is_copy_of(earlier.rows, table)
-}
-
-spec fn says_all(table: Table) -> Bool {
-  any label in table.labels { policy.means_everyone(label.districts) }
-}
-
 // This is the only way to save a release. Returns false if someone else got there first.
 fn claim_next_number(
   folder: ReleaseFolder,
@@ -293,96 +260,4 @@ fn claim_next_number(
   claim if succeeds and not result { ReleaseFolder.create_release never returned true }
 
   folder.create_release(history.size + 1, staged)
-}
-
-// Finds the earliest release, withdrawn or not, that this table could have made with another "all".
-// Nobody can tell which is meant now. The wider one could free a blank, and the narrower one would
-// leave a count for the wider one unprotected.
-fn find_other_all(folder: ReleaseFolder, history: History, table: Table, offer: Release) -> Size? {
-  proved require is_copy_of(offer.rows, table)
-  claim if succeeds and result is some(number) {
-    last ReleaseFolder.read_release(_, read_number) returned earlier
-      and read_number == number
-      and says_all(table)
-      and 1 <= number <= history.size
-      and history.releases[number - 1].policy_version() != offer.policy_version()
-      and heading_of(history.releases[number - 1]) == heading_of(offer)
-      and is_copy_of(earlier.rows, table)
-  }
-
-  claim if succeeds and result is none {
-    every index, earlier in history.releases {
-      if has_other_all(earlier, heading_of(offer), table, offer.policy_version()) {
-        is_other_table(index + 1, table)
-      }
-    }
-  }
-
-  if not table.labels.any(label => policy.means_everyone(label.districts)) { return none }
-
-  namesakes = history.namesakes(offer)
-  for done, number in namesakes {
-    invariant every tried in namesakes[..done] {
-      history.policy_versions[tried - 1] == offer.policy_version() or is_other_table(tried, table)
-    }
-
-    if history.policy_versions[number - 1] != offer.policy_version()
-        and table.could_make(folder.read_release(number).rows) {
-      return number
-    }
-  }
-
-  none
-}
-
-spec fn is_other_table(number: Int, table: Table) -> Bool {
-  any ReleaseFolder.read_release(_, read_number) returned earlier {
-    read_number == number and not is_copy_of(earlier.rows, table)
-  }
-}
-
-// Finds a current release that's the same as the offer, so that a command is safe to run again
-// after a crash. A table gets the same blanks the second time: each later release has kept clear of
-// the counts that it published, and whatever forced its blanks is still seen.
-fn find_repeat(
-  folder: ReleaseFolder,
-  history: History,
-  withdrawn: Set<Size>,
-  offer: Release,
-) -> Size? {
-  claim if succeeds and result is some(number) {
-    1 <= number <= history.size
-      and heading_of(history.releases[number - 1]) == heading_of(offer)
-      and not withdrawn.has(number)
-      and last ReleaseFolder.read_release(_, read_number) returned earlier
-      and read_number == number
-      and earlier.rows == offer.rows
-  }
-
-  claim if succeeds and result is none {
-    every index, namesake in history.releases {
-      if heading_of(namesake) == heading_of(offer) and not withdrawn.has(index + 1) {
-        namesake.rows != offer.rows or has_other_rows(index + 1, offer.rows)
-      }
-    }
-  }
-
-  namesakes = history.namesakes(offer)
-  for done, number in namesakes {
-    invariant every tried in namesakes[..done] {
-      withdrawn.has(tried) or has_other_rows(tried, offer.rows)
-    }
-
-    if not withdrawn.has(number) and folder.read_release(number).rows == offer.rows {
-      return number
-    }
-  }
-
-  none
-}
-
-spec fn has_other_rows(number: Int, rows: [Row]) -> Bool {
-  any ReleaseFolder.read_release(_, read_number) returned earlier {
-    read_number == number and earlier.rows != rows
-  }
 }
