@@ -132,6 +132,7 @@ pub fn History.read(folder: ReleaseFolder, current: Policy, latest: Size) -> His
 // Adds the next release, which has to exist.
 pub fn History.read_next(edit self, folder: ReleaseFolder) {
   claim @seen.threshold == old @seen.threshold
+  claim if fails { identical(@seen, old @seen) }
   claim if succeeds {
     identical(@policies, old @policies + [@last_policy])
       and @last_policy.version == @releases[@size - 1].policy_version()

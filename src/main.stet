@@ -15,7 +15,7 @@ import ./staging
 import ./tables { Table }
 
 // Every release goes through the function that requires it to be safe.
-claim never uses ReleaseFolder.create_release except [publishing.claim_next_number]
+claim never uses ReleaseFolder.create_release except [publishing.Race.claim_next_number]
 
 // A release is only saved under the folder's own policy, and once every lower number has been read
 // and found to be safe beside it. No withdrawal comes into this.

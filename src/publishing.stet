@@ -4,17 +4,17 @@
 // and only one table can get that number. So of any two releases, the later has seen the earlier.
 //
 // A lost race has to cost less than a colleague's next release, or a large table would never catch
-// up with a batch of small ones. So it's only written again if its blanks change, and only screened
-// for each newcomer that could change them.
+// up with a batch of small ones. So one written file is offered for number after number, and is
+// only written again if it's out of date.
 import time
 import ./draft { Draft }
 import ./history { History, heading_of, were_read }
 import ./pair_rule { is_safe_alone, is_safe_beside, may_be_saved }
 import ./policy { Policy }
-import ./release_folder { Listing, Release, ReleaseFolder, StagedRelease }
+import ./release_folder { Release, ReleaseFolder, StagedRelease }
 import ./repeats { find_repeat, has_other_all }
-import ./screening { screen }
-import ./tables { Row, Table, is_labeled }
+import ./screening { have_same_blanks, screen }
+import ./tables { Table, is_copy_of, is_labeled }
 
 pub data Outcome { number: Size, is_repeat: Bool, draft: Draft, withdrawn: Set<Size> }
 
@@ -67,197 +67,163 @@ pub fn release(
       and ReleaseFolder.create_release never returned true
   }
 
-  var listing = folder.listing()
-  var history = History.read(folder, own, listing.latest)
-  var draft = Draft.new(history.seen, table.cells)
+  var race = Race.start(folder, own, table)
   loop {
-    invariant draft.is_for(history.seen, table.cells)
+    invariant identical(race.own, own) and race.table == table
+    invariant were_read(race.history.releases) and race.history.has_own_policies()
     invariant ReleaseFolder.create_release never returned true
-    invariant were_read(history.releases) and history.has_own_policies()
-    invariant history.seen.threshold == own.threshold
 
-    offer = Release.new(analyst, title, Clock.now(), own.version, table.blanked(draft.verdicts))
-    if find_repeat(folder, history, listing.withdrawn, table, offer) is some(earlier) {
+    rows = table.blanked(race.draft.verdicts)
+    offer = Release.new(analyst, title, Clock.now(), own.version, rows)
+    if find_repeat(folder, race.history, race.withdrawn, table, offer) is some(earlier) {
       folder.sync()  // The run that made it may have been killed before it could.
-      draft.update_reasons(history.seen, table.cells)
-      return Outcome { number: earlier, is_repeat: true, draft, withdrawn: listing.withdrawn }
+      return race.finish(earlier, is_repeat: true)
     }
 
-    proof is_safe_as_saved(offer.rows, table, own, draft, history)
-    prove were_read(history.releases)
-    prove may_be_saved(offer, history.size + 1, own)
-    spec before = history
-    is_saved = folder.with_staged(offer, staged => {
-      try_numbers(folder, own, table, staged, edit listing, edit history, edit draft)
-    })
-
-    prove every number in 1..before.size + 1 {
-      history.releases[number - 1] == before.releases[number - 1]
-    }
-
-    if is_saved {
-      draft.update_reasons(history.seen, table.cells)
-      return Outcome {
-        number: history.size + 1,
-        is_repeat: false,
-        draft,
-        withdrawn: listing.withdrawn,
-      }
+    if folder.with_staged(offer, staged => race.try_numbers(folder, staged)) is some(number) {
+      return race.finish(number, is_repeat: false)
     }
   }
 }
 
-// Offers a staged release for one number after another. Returns false once it has to be made
-// afresh.
-fn try_numbers(
-  folder: ReleaseFolder,
-  own: Policy,
-  table: Table,
-  staged: StagedRelease,
-  edit listing: Listing,
-  edit history: History,
-  edit draft: Draft,
-) -> Bool {
-  proved require is_labeled(table.labels, table.cells, own)
-  proved require history.seen.threshold == own.threshold
-  proved require draft.is_for(history.seen, table.cells)
-  proved require draft.has_blanks_of(staged.release.rows, table)
-
-  // Each release that got there first has been read, and is safe beside it.
-  claim before ReleaseFolder.create_release(into, number, given) {
-    identical(into.first_policy, folder.first_policy)
-      and given.release == staged.release
-      and number > (old history).size
-      and ReleaseFolder.create_release never returned true
-      and every lower in (old history).size + 1..number {
-        was_cleared(lower, staged.release, table, own, (old history).last_policy)
-      }
-  }
-
-  claim if succeeds {
-    history.builds_on(old history)
-      and history.seen.threshold == own.threshold
-      and draft.is_for(history.seen, table.cells)
-  }
-
-  claim if succeeds and result {
-    last ReleaseFolder.create_release(_, number, given) returned true
-      and number == history.size + 1
-      and given.release == staged.release
-      and draft.has_blanks_of(staged.release.rows, table)
-  }
-
-  claim if succeeds and not result { ReleaseFolder.create_release never returned true }
-
-  offer = staged.release
-  searched = history.size
-  loop {
-    invariant history.builds_on(old history) and history.seen.threshold == own.threshold
-    invariant draft.is_for(history.seen, table.cells) and draft.has_blanks_of(offer.rows, table)
-    invariant ReleaseFolder.create_release never returned true
-    invariant every index in searched..history.size {
-      not has_other_all(history.releases[index], heading_of(offer), table, own.version)
-    }
-
-    proof is_safe_as_saved(offer.rows, table, own, draft, history)
-    prove every lower in searched + 1..history.size + 1 {
-      is_safe_beside(offer.rows, own, history.releases[lower - 1].rows, history.policies[lower - 1])
-        and not has_other_all(history.releases[lower - 1], heading_of(offer), table, own.version)
-    }
-
-    prove every lower in searched + 1..history.size + 1 {
-      was_cleared(lower, offer, table, own, (old history).last_policy)
-    }
-
-    number = history.size + 1
-    if claim_next_number(
-      folder,
-      history,
-      staged,
-      proof_only(draft),
-      proof_only(table),
-      proof_only(own),
-    ) {
-      return true
-    }
-
-    // The newcomers are taken one at a time, to see which of them forces each blank.
-    listing = folder.listing()
-    var has_new_blanks = false
-    while history.size < max(number, listing.latest) {
-      invariant history.builds_on(old history) and history.seen.threshold == own.threshold
-      invariant draft.is_for(history.seen, table.cells)
-      invariant has_new_blanks or draft.has_blanks_of(offer.rows, table)
-
-      known = history.seen.counts.size
-      history.read_next(folder)
-      if draft.take_in(history.seen, known, table.cells, history.size) { has_new_blanks = true }
-    }
-
-    // A namesake may be this same table. And after midnight, `list` would give an old date.
-    if has_new_blanks
-        or history.namesakes(offer).any(namesake => namesake > searched)
-        or time.date(Clock.now()) != time.date(offer.released_at) {
-      return false
-    }
-  }
-}
-
-// The release with this number was read, and nothing in it stops the offer from being saved. `kept`
-// is a policy that was read before.
-spec fn was_cleared(number: Int, offer: Release, table: Table, own: Policy, kept: Policy) -> Bool {
-  any ReleaseFolder.read_release(_, read_number) returned earlier {
-    read_number == number
-      and not has_other_all(earlier, heading_of(offer), table, own.version)
-      and ((kept.version == earlier.policy_version()
-          and is_safe_beside(offer.rows, own, earlier.rows, kept))
-        or any ReleaseFolder.read_policy(_, _) returned theirs {
-          theirs.version == earlier.policy_version()
-            and is_safe_beside(offer.rows, own, earlier.rows, theirs)
-        })
-  }
-}
-
-// What was screened as cells is safe as rows.
-proof fn is_safe_as_saved(rows: [Row], table: Table, own: Policy, draft: Draft, history: History) {
-  require is_labeled(table.labels, table.cells, own) and history.seen.threshold == own.threshold
-  require draft.is_for(history.seen, table.cells) and draft.has_blanks_of(rows, table)
-  claim is_safe_alone(rows, own)
-  claim every index, earlier in history.releases {
-    is_safe_beside(rows, own, earlier.rows, history.policies[index])
-  }
-}
-
-// This is the only way to save a release. Returns false if someone else got there first.
-fn claim_next_number(
-  folder: ReleaseFolder,
+// A table on its way to a number, and the releases that it has been screened against so far.
+type Race {
+  table: read Table,
+  own: read Policy,
   history: History,
-  staged: StagedRelease,
-  draft: ProofOnly<Draft>,
-  table: ProofOnly<Table>,
-  own: ProofOnly<Policy>,
-) -> Bool {
-  proved require draft.is_for(history.seen, table.cells)
-  proved require draft.has_blanks_of(staged.release.rows, table)
-  proved require is_safe_alone(staged.release.rows, own)
-  proved require every index, earlier in history.releases {
-    is_safe_beside(staged.release.rows, own, earlier.rows, history.policies[index])
+  withdrawn: Set<Size>,
+  draft: Draft,
+}
+  claim is_labeled(@table.labels, @table.cells, @own)
+  claim @history.seen.threshold == @own.threshold and @draft.is_for(@history.seen, @table.cells)
+
+fn Race.start(folder: ReleaseFolder, own: Policy, table: Table) -> Race {
+  proved require is_labeled(table.labels, table.cells, own)
+  claim if succeeds { identical(result.own, own) and result.table == table }
+  claim if succeeds {
+    were_read(result.history.releases) and result.history.has_own_policies()
   }
 
+  listing = folder.listing()
+  history = History.read(folder, own, listing.latest)
+  draft = Draft.new(history.seen, table.cells)
+  Race { table, own, history, withdrawn: listing.withdrawn, draft }
+}
+
+// Returns the number that the staged release got, or none if it went out of date first.
+fn Race.try_numbers(edit self, folder: ReleaseFolder, staged: StagedRelease) -> Size? {
+  proved require @can_offer(staged.release)
+  claim if succeeds { @builds_on(old self) }
+  claim if succeeds and result is some(number) {
+    last ReleaseFolder.create_release(_, taken, given) returned true
+      and taken == number
+      and given.release == staged.release
+      and @can_offer(staged.release)
+  }
+
+  claim if succeeds and result is none { ReleaseFolder.create_release never returned true }
+
+  loop {
+    invariant @builds_on(old self) and @can_offer(staged.release)
+    invariant @has_no_namesake_since(old @history.size, staged.release)
+    invariant ReleaseFolder.create_release never returned true
+
+    proof is_safe_as_saved(self, staged.release)
+    if @claim_next_number(folder, staged) { return @history.size + 1 }
+    if not @catch_up(folder, staged.release) { return none }
+  }
+}
+
+// This is the only way to save a release, so whoever saves one has to prove that it's safe. Returns
+// false if someone else got there first.
+fn Race.claim_next_number(self, folder: ReleaseFolder, staged: StagedRelease) -> Bool {
+  proved require @can_offer(staged.release) and @is_safe(staged.release)
   claim before ReleaseFolder.create_release(into, number, given) {
     identical(into.first_policy, folder.first_policy)
-      and number == history.size + 1
+      and number == @history.size + 1
       and given.release == staged.release
+      and ReleaseFolder.create_release never returned true
   }
 
   claim if succeeds {
     last ReleaseFolder.create_release(_, number, given) returned is_created
-      and number == history.size + 1
+      and number == @history.size + 1
       and given.release == staged.release
       and result == is_created
   }
 
   claim if succeeds and not result { ReleaseFolder.create_release never returned true }
 
-  folder.create_release(history.size + 1, staged)
+  folder.create_release(@history.size + 1, staged)
+}
+
+// Reads the releases that got there first, and returns whether the offer is still up to date.
+fn Race.catch_up(edit self, folder: ReleaseFolder, offer: Release) -> Bool {
+  proved require @can_offer(offer)
+  claim if succeeds { @builds_on(old self) }
+  claim if succeeds and result {
+    @can_offer(offer) and @has_no_namesake_since(old @history.size, offer)
+  }
+
+  lost = @history.size + 1
+  listing = folder.listing()
+  @withdrawn = listing.withdrawn
+
+  // The newcomers are taken one at a time, to see which of them forces each blank.
+  var has_new_blanks = false
+  while @history.size < max(lost, listing.latest) {
+    invariant @builds_on(old self) and (has_new_blanks or @can_offer(offer))
+
+    known = @history.seen.counts.size
+    @history.read_next(folder)
+    if @draft.take_in(@history.seen, known, @table.cells, @history.size) { has_new_blanks = true }
+  }
+
+  // A namesake may be this same table. And after midnight, `list` would give an old date.
+  not has_new_blanks
+    and @history.namesakes(offer).all(namesake => namesake < lost)
+    and time.date(Clock.now()) == time.date(offer.released_at)
+}
+
+fn Race.finish(take self, number: Size, is_repeat: Bool) -> Outcome {
+  claim result.number == number and result.is_repeat == is_repeat
+  claim have_same_blanks(result.draft.verdicts, (old self).draft.verdicts)
+  claim last Draft.update_reasons(_, latest, _) returned _
+    and latest.threshold == (old self).own.threshold
+    and result.draft.verdicts == screen(latest, (old self).table.cells)
+
+  var draft = take @draft
+  draft.update_reasons(@history.seen, @table.cells)
+  Outcome { number, is_repeat, draft, withdrawn: @withdrawn }
+}
+
+// ## For the proofs
+
+// It's the same race, and has read on from there.
+spec fn Race.builds_on(self, earlier: Race) -> Bool {
+  @table == earlier.table and identical(@own, earlier.own) and @history.builds_on(earlier.history)
+}
+
+// The offer has the table's rows, with just the blanks that they need now.
+spec fn Race.can_offer(self, offer: Release) -> Bool { @draft.has_blanks_of(offer.rows, @table) }
+
+// No release after the first `searched` has the offer's heading and could be the same table.
+spec fn Race.has_no_namesake_since(self, searched: Size, offer: Release) -> Bool {
+  every index in searched..@history.size {
+    not (heading_of(@history.releases[index]) == heading_of(offer)
+      and is_copy_of(@history.releases[index].rows, @table))
+  }
+}
+
+// The offer keeps the pair rule, by itself and beside each release that has been read.
+spec fn Race.is_safe(self, offer: Release) -> Bool {
+  is_safe_alone(offer.rows, @own) and every index, earlier in @history.releases {
+    is_safe_beside(offer.rows, @own, earlier.rows, @history.policies[index])
+  }
+}
+
+// What was screened as cells is safe as rows.
+proof fn is_safe_as_saved(race: Race, offer: Release) {
+  require race.can_offer(offer)
+  claim race.is_safe(offer)
 }
