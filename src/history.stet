@@ -3,7 +3,8 @@ import ./disclosure { Cell }
 import ./periods { Period }
 import ./policy { Policy }
 import ./release_folder { Problem, Release, ReleaseFolder, is_policy_for }
-import ./seen { Place, Published, Seen }
+import ./search { Place, Published }
+import ./seen { Seen }
 import ./tables { Row, cell_in }
 
 // A release's analyst, its title, its first row's period and its number of rows. Tables often share

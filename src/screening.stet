@@ -1,6 +1,7 @@
 // Decides which cells of a table can be published beside everything that's been seen.
 import ./disclosure { Cell, is_tiny, leaks }
-import ./seen { Place, Published, Seen }
+import ./search { Place, Published }
+import ./seen { Seen }
 
 pub type Verdict =
   | publish
