@@ -161,17 +161,18 @@ fn add_district(folder: ReleaseFolder, name: Str) -> Text {
   loop {
     listing = folder.listing()
     version = max(version, listing.policy_version)
-    var latest = folder.read_policy(version)
+    latest = folder.read_policy(version)
 
     // If the latest districts' files are lost, only the releases that were made with them show it.
     _ = History.read(folder, latest, listing.latest)
-    similar = latest.find_spelling(name)
-    if not latest.add_district(name) {
+    if latest.has_district(name) {
       folder.sync()  // Whoever added it may not have got this far.
       return "{name} was already one of this folder's districts.\n"
     }
 
-    if similar is some(saved) { fail policy.Problem.second_spelling(name, saved) }
+    if latest.find_spelling(name) is some(saved) {
+      fail policy.Problem.second_spelling(name, saved)
+    }
 
     version += 1
     if folder.create_district(version, AddedDistrict { name }) {

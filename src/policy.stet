@@ -4,7 +4,8 @@ import json { Json }
 import system { unquoted_line }
 import unicode
 import ./disclosure { Group, Threshold }
-import ./positions { Positions, Run }
+import ./positions { Positions }
+import ./spelling { spelling_key }
 
 // The policy as its owner wrote it.
 pub data Terms { threshold: Threshold, districts: List<Text>, age_bands: List<Text> }
@@ -13,27 +14,24 @@ pub Terms is Json { is_saved = true }
 pub type Policy {
   pub readonly threshold: Threshold,
   pub readonly version: Size = 0,  // starts at 0, and goes up by one with each added district
-  pub readonly district_names: List<Text>,  // as they were saved
-  district_positions: Map<Text, Size>,  // by `unicode.name_key`
-  all_districts: Positions,
+  districts: Districts,
   bands: List<Ages>,
 }
-  claim @district_positions.size > 0 and @bands.size > 0
+  claim @districts.positions.size > 0 and @bands.size > 0
   claim are_in_step(@bands)
-  claim not @all_districts.is_empty() and every position: Size {
-    @all_districts.has(position) == @district_positions.values().has(position)
-  }
 
+type Districts {
+  names: List<Text> = [],              // as they were saved
+  positions: Map<Text, Size> = Map(),  // by `unicode.name_key`
+}
   // So "all" is the first so many districts, in the order that they were given and added.
   claim every position: Size {
-    @district_positions.values().has(position) == (position < @district_positions.size)
+    @positions.values().has(position) == (position < @positions.size)
   }
 
   // Every district has its saved name.
-  claim @district_names.size == @district_positions.size
-    and every position, name in @district_names {
-      @district_positions.get(unicode.name_key(name)) == position
-    }
+  claim @names.size == @positions.size
+    and every position, name in @names { @positions.get(unicode.name_key(name)) == position }
 
 // `last` is none if there's no upper end.
 data Ages { first: Int, last: Int? }
@@ -94,13 +92,11 @@ pub fn Policy.new(terms: Terms) -> Policy {
 
   if terms.districts.is_empty() or terms.age_bands.is_empty() { fail Problem.empty }
 
-  var district_positions = Map<Text, Size>()
-  for position, name in terms.districts {
-    invariant district_positions.size == position
+  var districts = Districts {}
+  for done, name in terms.districts {
+    invariant districts.names == terms.districts[..done]
 
-    key = district_key(name)
-    if district_positions.has(key) { fail Problem.repeated_district(name) }
-    district_positions[key] = position
+    districts.add(name)
   }
 
   // With no gaps and no overlaps, a range of ages is a run of bands in at most one way.
@@ -114,14 +110,21 @@ pub fn Policy.new(terms: Terms) -> Policy {
     bands.push(band)
   }
 
-  all_districts = Positions.of(district_positions.values())
-  Policy {
-    threshold: terms.threshold,
-    district_names: terms.districts,
-    district_positions,
-    all_districts,
-    bands,
+  Policy { threshold: terms.threshold, districts, bands }
+}
+
+// Gives the name the next position. It fails if the name is invalid or is there already.
+fn Districts.add(edit self, name: Str) {
+  claim if succeeds {
+    not (old @positions).has(unicode.name_key(name)) and @names == old @names + [name]
+  } else {
+    identical(self, old self)
   }
+
+  key = district_key(name)
+  if @positions.has(key) { fail Problem.repeated_district(name) }
+  @positions[key] = @names.size
+  @names.push(name)
 }
 
 // What a district is looked up by. It fails for a name that a table couldn't give.
@@ -134,65 +137,43 @@ fn district_key(name: Str) -> Text {
   key
 }
 
-// Returns false, and changes nothing, if the name matches a district that's there already.
-pub fn Policy.add_district(edit self, name: Str) -> Bool {
-  claim if succeeds { result == ((old self).position_of(name) is none) }
-  claim if succeeds and result {
-    @builds_on(old self, 1) and @position_of(name) == (old self).district_count()
+// It fails, and changes nothing, for a name that `Policy.new` would refuse after the others.
+pub fn Policy.add_district(edit self, name: Str) {
+  claim if succeeds {
+    (old self).position_of(name) is none
+      and @builds_on(old self, 1)
+      and @position_of(name) == (old self).district_count()
   } else {
     identical(self, old self)
   }
 
-  key = district_key(name)
-  if @district_positions.has(key) { return false }
+  claim if fails :repeated_district(_) { @position_of(name) is not none }
 
-  position = @district_positions.size
-  @district_positions[key] = position
-  @district_names.push(name)
-  @all_districts = Positions.of_runs([Run { first: 0, last: position }])
-    else panic("one run has no other to overlap")
+  @districts.add(name)
   @version += 1
-  true
+}
+
+// It fails for a name that no district could have.
+pub fn Policy.has_district(self, name: Str) -> Bool {
+  claim if succeeds { result == (@position_of(name) is not none) }
+
+  @districts.positions.has(district_key(name))
 }
 
 // Returns the saved name of the first district that this name may be another spelling of.
 pub fn Policy.find_spelling(self, name: Str) -> Text? {
   claim if result is some(saved) {
-    @district_names.has(saved) and spelling_key(saved) == spelling_key(name)
+    @districts.names.has(saved) and spelling_key(saved) == spelling_key(name)
   } else {
     not @has_spelling_of(name)
   }
 
   key = spelling_key(name)
-  @district_names.first_where(saved => spelling_key(saved) == key)
+  @districts.names.first_where(saved => spelling_key(saved) == key)
 }
 
 pub spec fn Policy.has_spelling_of(self, name: Str) -> Bool {
-  any saved in @district_names { spelling_key(saved) == spelling_key(name) }
-}
-
-const dot_above = '\u{307}'
-
-// A name's letters, their marks and its digits, in one case, and with the Turkish İ and ı as i.
-fn spelling_key(name: Str) -> Text {
-  var key = "", letter: Char? = none  // the letter that a mark would be on
-  for c in unicode.nfd(unicode.name_key(name)).chars {
-    // Unicode calls some invisible characters letters or marks, and others may come between them.
-    if unicode.is_default_ignorable(c) { continue }
-
-    if unicode.category(c) is :nonspacing_mark | :spacing_mark | :enclosing_mark {
-      if letter is some(base) and not (base == 'i' and c == dot_above) { key.push_char(c) }
-    } else if unicode.is_letter(c) {
-      base = if c == 'ı' { 'i' } else { c }
-      key.push_char(base)
-      letter = base
-    } else {
-      if unicode.is_digit(c) { key.push_char(c) }
-      letter = none
-    }
-  }
-
-  unicode.nfd(key)  // Marks that were kept apart may now be out of order.
+  any saved in @districts.names { spelling_key(saved) == spelling_key(name) }
 }
 
 // It has this many more districts than the earlier policy, and nothing else has changed or moved.
@@ -200,16 +181,16 @@ pub spec fn Policy.builds_on(self, earlier: Policy, more: Int) -> Bool {
   @threshold == earlier.threshold
     and @bands == earlier.bands
     and @version == earlier.version + more
-    and @district_positions.size == earlier.district_positions.size + more
-    and every key, position in earlier.district_positions {
-      @district_positions.get(key) == position
+    and @districts.positions.size == earlier.districts.positions.size + more
+    and every key, position in earlier.districts.positions {
+      @districts.positions.get(key) == position
     }
 }
 
-pub fn Policy.district_count(self) -> Size { @district_positions.size }
+pub fn Policy.district_count(self) -> Size { @districts.positions.size }
 
 pub spec fn Policy.position_of(self, district: Str) -> Size? {
-  @district_positions.get(unicode.name_key(district))
+  @districts.positions.get(unicode.name_key(district))
 }
 
 pub spec fn Policy.has_bands(self, texts: [Text]) -> Bool {
@@ -220,7 +201,7 @@ pub spec fn Policy.has_bands(self, texts: [Text]) -> Bool {
 // The text is "all", or has the name of the district at this position.
 pub spec fn Policy.names_district(self, text: Str, position: Size) -> Bool {
   if means_everyone(text) {
-    @district_positions.values().has(position)
+    @districts.positions.values().has(position)
   } else {
     any name in text.split(';') { @position_of(name) == position }
   }
@@ -258,7 +239,7 @@ fn Policy.read_districts(self, text: Str) -> Positions {
       and every position: Size { result.has(position) == @names_district(text, position) }
   }
 
-  if means_everyone(text) { return @all_districts }
+  if means_everyone(text) { return Positions.below(@district_count()) }
 
   var positions = Set<Size>()
   spec names = text.split(';').remaining()
@@ -268,7 +249,7 @@ fn Policy.read_districts(self, text: Str) -> Positions {
       positions.has(position) == any earlier in names[..done] { @position_of(earlier) == position }
     }
 
-    position = @district_positions.get(unicode.name_key(name))
+    position = @districts.positions.get(unicode.name_key(name))
       else fail Problem.unknown_district(name.trim())
     if not positions.add(position) { fail Problem.repeated_district(name.trim()) }
   }

@@ -44,16 +44,19 @@ test "a policy's districts have to be distinct, and possible to name in a table"
 
 test "an added district can be named, is part of all, and moves no other" {
   var policy = sample_policy()
-  expect policy.add_district("West") and policy.add_district("Central")
+  policy.add_district("West")
+  policy.add_district("Central")
   expect policy.read_group("central;East", "65+") == cell([2, 4], [2], 0).group
   expect policy.read_group(each("all", "West;North;Central;South;East"), "0-17")
     == cell([0, 1, 2, 3, 4], [0], 0).group
 }
 
-test "a district isn't added under another spelling" {
+test "a district isn't added again in another case, or with spaces or another form of accent" {
   var policy = sample_policy()
-  expect policy.add_district("Orl\u{e9}ans")
-  expect not policy.add_district(each("north", "East\u{a0}", "ORLE\u{301}ANS"))
+  policy.add_district("Orl\u{e9}ans")
+  name = each("north", "East\u{a0}", "ORLE\u{301}ANS")
+  expect policy.has_district(name)
+  expect policy.add_district(name) fails :repeated_district(_)
   expect policy.district_count() == 4 and policy.version == 1
 }
 
@@ -61,15 +64,18 @@ fn expect_added_as_if_set_up(name: Str) {
   var policy = policy_of(["North"], ["0+"])
   set_up = policy_of(["North", copy name], ["0+"]) catch problem {
     if problem is :repeated_district(_) {
-      expect not policy.add_district(name)
+      expect policy.has_district(name)
+      expect policy.add_district(name) fails :repeated_district(_)
     } else {
+      expect policy.has_district(name) fails :bad_district_name(_)
       expect policy.add_district(name) fails :bad_district_name(_)
     }
 
     return
   }
 
-  expect policy.add_district(name)
+  expect not policy.has_district(name)
+  policy.add_district(name)
   expect policy.read_group(name, "all") == set_up.read_group(name, "all")
 }
 

@@ -46,6 +46,13 @@ pub fn Positions.of(positions: [Size]) -> Positions {
   Positions { runs }
 }
 
+// Every position from 0 up to `end`, which is left out.
+pub fn Positions.below(end: Size) -> Positions {
+  claim every position: Size { result.has(position) == (position < end) }
+
+  Positions { runs: if end == 0 { [] } else { [Run { first: 0, last: end - 1 }] } }
+}
+
 // Returns none if two of the runs overlap.
 pub fn Positions.of_runs(given: [Run]) -> Positions? {
   require every run in given { run.first <= run.last }

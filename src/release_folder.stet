@@ -137,15 +137,8 @@ pub fn ReleaseFolder.read_policy(self, version: Size) -> Policy {
     name = district_name(done + 1)
     district =
       read_saved<AddedDistrict>(@folder, name) else fail Problem.missing(@folder.name_of(name))
-    is_new = grown.add_district(district.name) catch problem {
+    grown.add_district(district.name) catch problem {
       fail Problem.damaged(@folder.name_of(name), "{problem}")
-    }
-
-    if not is_new {
-      fail Problem.damaged(
-        @folder.name_of(name),
-        "{policy.Problem.repeated_district(district.name)}",
-      )
     }
   }
 
