@@ -3,12 +3,13 @@ import cli
 import error
 import io
 import time
+import ./adding
 import ./disclosure { Threshold }
 import ./history { History }
 import ./pair_rule
 import ./policy { Policy, Terms }
 import ./publishing
-import ./release_folder { AddedDistrict, Release, ReleaseFolder, Withdrawal, is_policy_for }
+import ./release_folder { Release, ReleaseFolder, Withdrawal, is_policy_for }
 import ./report
 import ./screening { screen }
 import ./staging
@@ -137,49 +138,23 @@ fn init(path: Path, districts: [Text], options: InitOptions) -> Text {
 }
 
 fn add_district(folder: ReleaseFolder, name: Str) -> Text {
-  // It says that the district is new only if it saved that name, and otherwise has found it.
   claim if succeeds {
-    if ReleaseFolder.create_district returned true {
-      last ReleaseFolder.create_district(_, _, saved) returned true
-        and saved.name == name
-        and result == "{name} is now one of this folder's districts.\n"
-    } else {
-      (any ReleaseFolder.read_policy(_, _) returned known { known.position_of(name) is not none })
-        and io.Folder.sync returned _
-        and result == "{name} was already one of this folder's districts.\n"
-    }
+    last adding.add_district(_, given) returned is_new
+      and given == name
+      and if is_new {
+        result == "{name} is now one of this folder's districts.\n"
+      } else {
+        result == "{name} was already one of this folder's districts.\n"
+      }
   }
 
-  // It saves one district at most, and nothing else.
-  claim before ReleaseFolder.create_district(_, _, _) {
-    ReleaseFolder.create_district never returned true
-  }
+  claim adding.add_district.calls.size <= 1
+  claim never uses files except [adding.add_district]
 
-  claim never uses files except [files.read, io.Folder.sync, ReleaseFolder.create_district]
-
-  var version = 0
-  loop {
-    listing = folder.listing()
-    version = max(version, listing.policy_version)
-    latest = folder.read_policy(version)
-
-    // If the latest districts' files are lost, only the releases that were made with them show it.
-    _ = History.read(folder, latest, listing.latest)
-    if latest.has_district(name) {
-      folder.sync()  // Whoever added it may not have got this far.
-      return "{name} was already one of this folder's districts.\n"
-    }
-
-    if latest.find_spelling(name) is some(saved) {
-      fail policy.Problem.second_spelling(name, saved)
-    }
-
-    version += 1
-    if folder.create_district(version, AddedDistrict { name }) {
-      return "{name} is now one of this folder's districts.\n"
-    }
-
-    // Someone else has that number, and may have added the same name, or another spelling of it.
+  if adding.add_district(folder, name) {
+    "{name} is now one of this folder's districts.\n"
+  } else {
+    "{name} was already one of this folder's districts.\n"
   }
 }
 
