@@ -10,9 +10,11 @@ import server/scenarios {
 }
 import ./model { Model, Sample, Samples, to_csv }
 
-const init_command = "init shared --threshold 5 --age-bands 0-17,18-64,65+ North South East"
+// ## Folders and commands
 
+const init_command = "init shared --threshold 5 --age-bands 0-17,18-64,65+ North South East"
 const withdraw_first = "withdraw shared 1 --analyst bob --reason Miscounted"
+const add_west = "add-district shared West"
 
 fn with_empty_disk(scene: fn()) { scenarios.run(main, autostart: false, scene) }
 
@@ -23,12 +25,16 @@ fn with_folder(scene: fn()) {
   })
 }
 
+fn output_of(command: Str) -> Text {
+  outcome = run_command(command)
+  expect outcome.exit_code == 0 and outcome.stderr == ""
+  outcome.stdout
+}
+
+// ## Tables
+
 const header = "districts,ages,count\n"
-
-const caveat =
-  "Only pairs of counts were checked. Three or more together may still reveal a tiny group.\n"
-
-const privacy = "Keep this report to yourself, since its reasons narrow down the blanked counts.\n"
+const dated_header = "districts,ages,period,count\n"
 
 // Saves an analyst's table, and returns the command that releases it.
 fn prepare_table(analyst: Str, table: Str) -> Text {
@@ -38,16 +44,112 @@ fn prepare_table(analyst: Str, table: Str) -> Text {
 
 fn prepare(analyst: Str, rows: Str) -> Text { prepare_table(analyst, header + rows) }
 
-fn output_of(command: Str) -> Text {
-  outcome = run_command(command)
-  expect outcome.exit_code == 0 and outcome.stderr == ""
-  outcome.stdout
-}
+fn prepare_dated(analyst: Str, rows: Str) -> Text { prepare_table(analyst, dated_header + rows) }
 
 fn release_rows(analyst: Str, rows: Str) -> Text { output_of(prepare(analyst, rows)) }
 
+fn release_dated(analyst: Str, rows: Str) -> Text { output_of(prepare_dated(analyst, rows)) }
+
+// ## What the program says
+
+const caveat =
+  "Only pairs of counts were checked. Three or more together may still reveal a tiny group.\n"
+
+const privacy = "Keep this report to yourself, since its reasons narrow down the blanked counts.\n"
+
+fn now_added(name: Str) -> Text { "{name} is now one of this folder's districts.\n" }
+
+fn already_added(name: Str) -> Text { "{name} was already one of this folder's districts.\n" }
+
 fn refusal(message: Str) -> CommandResult {
   CommandResult { exit_code: 1, stderr: "safe-tables: {message}\n" }
+}
+
+fn unclear_all(number: Int) -> CommandResult {
+  refusal(
+    "this table matches release {number}, whose \"all\" meant other districts. Write out the "
+      + "districts, or change the title if the counts include the added ones"
+  )
+}
+
+// ## Saved files
+
+// These are spelled out by hand, so that a change to the saved format fails a test.
+const saved_policy =
+  `{"threshold":5,"districts":["North","South","East"],"age_bands":["0-17","18-64","65+"]}`
+
+const north_row = `{"districts":"North","ages":"all","count":40}`
+const blank_row = `{"districts":"East","ages":"65+"}`
+
+fn write_release(
+  number: Int,
+  rows: [Str],
+  analyst: Str = "Ann",
+  title: Str = "Old",
+  released_at: Str = "2025-06-02T09:30:00.300648Z",
+) {
+  heading = "\"analyst\":\"{analyst}\",\"title\":\"{title}\",\"released_at\":\"{released_at}\""
+  write_file("shared/release-{number.zero_pad(6)}.json", "\{{heading},\"rows\":[{rows.join(",")}]}")
+}
+
+fn saved_file(path: Str) -> Text { read_file(path) else panic("the file was saved") }
+
+// ## Races and kills
+
+// A release in a small folder makes fewer file operations than this.
+const past_last_operation = 60
+
+// Kills a command just before this file operation, if it gets that far.
+fn kill_at(operation: Int, command: Str) {
+  _ = sim.pause_at_file_operation(
+    operation,
+    1m,
+    () => run_command(command),
+    caller => sim.kill(caller),
+  )
+}
+
+// Kills a command as soon as it has created this file, which is before it has synced the folder.
+// That moment is found by killing it a little later each time.
+fn kill_once_created(command: Str, name: Str) {
+  for operation in 1..=past_last_operation {
+    kill_at(operation, command)
+    if read_file("shared/{name}") is not none { return }
+  }
+
+  panic("the file was never created")
+}
+
+// The seed decides which of the changes that weren't synced are kept.
+fn cut_power(seed: Int) { scenarios.main_host().edit_disk(disk => disk.restart(seed)) }
+
+// Someone who may add a district, and then releases a table.
+data Rival { district: Text? = none, analyst: Text = "bob", table: Text }
+
+// Pauses a release just after it has checked its table, while the rivals release theirs, and
+// returns its report. That moment is found by trying each of its file operations, on a new folder
+// each time.
+fn report_of_lost_race(table: Str, rivals: [Rival]) -> Text {
+  for operation in 1..100 {
+    folder = "race{operation}"
+    _ = output_of(init_command.replace("shared", folder))
+    command = prepare_table("ann", table).replace("shared", folder)
+    (report, _) = sim.pause_at_file_operation(
+      operation,
+      1m,
+      () => output_of(command),
+      _ => {
+        for rival in rivals {
+          if rival.district is some(name) { _ = output_of("add-district {folder} {name}") }
+          _ = output_of(prepare_table(rival.analyst, rival.table).replace("shared", folder))
+        }
+      },
+    )
+
+    if report.contains("got there first") { return report }
+  }
+
+  panic("the release was never overtaken")
 }
 
 // ## Setting up
@@ -103,7 +205,7 @@ test "counts and differences are held to the threshold that was set up" with sce
 
 test "nothing is released under a policy that init would have refused" with scenarios {
   with_folder(() => {
-    saved = read_file("shared/policy.json") else panic("it was set up")
+    saved = saved_file("shared/policy.json")
     (good, bad) = each((":5,", ":1,"), (`"threshold":5,`, ""), ("South", "north"), ("18-", "19-"))
     write_file("shared/policy.json", saved.replace(good, bad))
     outcome = run_command(prepare("ann", "North,all,40\n"))
@@ -177,7 +279,7 @@ test "nothing that's printed or saved depends on the counts that were blanked" w
       ]
 
       printed = commands.map(command => output_of(command.replace("shared", folder)))
-      saved = read_file("{folder}/release-000002.json") else panic("it was released")
+      saved = saved_file("{folder}/release-000002.json")
       (_, saved_rows) = saved.cut_text(`"rows"`)
       traces.push(printed + [copy saved_rows else panic("it has rows")])
     }
@@ -199,7 +301,7 @@ test "nothing is released while an earlier release can't be read" with scenarios
   with_folder(() => {
     _ = release_rows("ann", "North,all,40\n")
     _ = release_rows("bob", "South,all,50\n")
-    saved = read_file("shared/release-000001.json") else panic("it was released")
+    saved = saved_file("shared/release-000001.json")
     remove_file("shared/release-000001.json")
     command = prepare("cat", "North,0-64,38\n")
     expect run_command(command)
@@ -302,13 +404,7 @@ test "the list's date changes at midnight in UTC" with scenarios {
     (moment, date) =
       each(("2027-06-30T23:59:59Z", "2027-06-30"), ("2027-07-01T00:00:00Z", "2027-07-01"))
 
-    write_file(
-      "shared/release-000001.json",
-      `{"analyst":"ann","title":"Cases","released_at":"MOMENT","rows":[]}`.replace(
-        "MOMENT",
-        moment,
-      ),
-    )
+    write_release(1, [], analyst: "ann", released_at: moment)
     expect output_of("list shared").lines()[1].starts_with("1       {date}  ann")
   })
 }
@@ -428,12 +524,6 @@ test "a release that gets there first counts as seen, even if it's withdrawn at 
 
 // ## Periods
 
-const dated_header = "districts,ages,period,count\n"
-
-fn prepare_dated(analyst: Str, rows: Str) -> Text { prepare_table(analyst, dated_header + rows) }
-
-fn release_dated(analyst: Str, rows: Str) -> Text { output_of(prepare_dated(analyst, rows)) }
-
 const first_quarter = """
   North,all,2025-01,40
   North,all,2025-02,42
@@ -520,11 +610,7 @@ test "a table can't have both a period column and --period, even if they agree" 
 test "a folder from before periods takes dated tables, and still protects its counts"
     with scenarios {
   with_folder(() => {
-    write_file(
-      "shared/release-000001.json",
-      `{"analyst":"Ann","title":"Old","released_at":"2025-06-02T09:30:00.300648Z","rows":[`
-        + `{"districts":"North","ages":"all","count":40},{"districts":"East","ages":"65+"}]}`,
-    )
+    write_release(1, [north_row, blank_row])
     write_file(
       "shared/withdrawal-000001.json",
       `{"analyst":"Ann","reason":"Wrong title","withdrawn_at":"2025-06-03T09:30:00.303209Z"}`,
@@ -556,11 +642,9 @@ test "a folder from before periods takes dated tables, and still protects its co
 test "an undated release is saved as it was before periods" with scenarios {
   with_folder(() => {
     _ = release_rows("ann", "North,all,40\nEast,65+,3\n")
-    saved = read_file("shared/release-000001.json") else panic("it was released")
+    saved = saved_file("shared/release-000001.json")
     expect not saved.contains("added_districts")
-    expect saved.contains(
-      `[{"districts":"North","ages":"all","count":40},{"districts":"East","ages":"65+"}]`
-    )
+    expect saved.contains("[{north_row},{blank_row}]")
   })
 }
 
@@ -587,7 +671,7 @@ test "a day can be given from the midnight that starts it in UTC" with scenarios
 }
 
 fn change_first_release(before: Str, after: Str) {
-  saved = read_file("shared/release-000001.json") else panic("it was released")
+  saved = saved_file("shared/release-000001.json")
   remove_file("shared/release-000001.json")
   write_file("shared/release-000001.json", saved.replace(before, after))
 }
@@ -662,35 +746,6 @@ test "a table is a repeat only if its periods are typed in the same way" with sc
 }
 
 // ## Releasing at the same time
-
-// Someone who may add a district, and then releases a table.
-data Rival { district: Text? = none, analyst: Text = "bob", table: Text }
-
-// Pauses a release just after it has checked its table, while the rivals release theirs, and
-// returns its report. That moment is found by trying each of its file operations, on a new folder
-// each time.
-fn report_of_lost_race(table: Str, rivals: [Rival]) -> Text {
-  for operation in 1..100 {
-    folder = "race{operation}"
-    _ = output_of(init_command.replace("shared", folder))
-    command = prepare_table("ann", table).replace("shared", folder)
-    (report, _) = sim.pause_at_file_operation(
-      operation,
-      1m,
-      () => output_of(command),
-      _ => {
-        for rival in rivals {
-          if rival.district is some(name) { _ = output_of("add-district {folder} {name}") }
-          _ = output_of(prepare_table(rival.analyst, rival.table).replace("shared", folder))
-        }
-      },
-    )
-
-    if report.contains("got there first") { return report }
-  }
-
-  panic("the release was never overtaken")
-}
 
 fn report_when_overtaken(rows: Str, rivals: [Str]) -> Text {
   report_of_lost_race(header + rows, rivals.map(rival => Rival { table: header + rival }))
@@ -828,8 +883,6 @@ test "three analysts at once publish only one of three counts that clash" with s
   })
 }
 
-const past_last_operation = 60
-
 test "wherever a release is suspended, another goes ahead, and the later one yields"
     with scenarios {
   with_folder(() => {
@@ -921,37 +974,12 @@ test "a table that has been shown outlasts a power cut, wherever its release was
     with scenarios {
   with_folder(() => {
     command = prepare("ann", "North,all,40\n")
-    _ = sim.pause_at_file_operation(
-      each(1..=past_last_operation),
-      1m,
-      () => run_command(command),
-      caller => sim.kill(caller),
-    )
+    kill_at(each(1..=past_last_operation), command)
     shown = run_command("show shared 1")
     power_loss()
     if shown.exit_code == 0 { expect run_command("show shared 1") == shown }
   })
 }
-
-// Kills a command as soon as it has created this file, which is before it has synced the folder.
-// That moment is found by killing it a little later each time.
-fn kill_once_created(command: Str, name: Str) {
-  for operation in 1..=past_last_operation {
-    _ = sim.pause_at_file_operation(
-      operation,
-      1m,
-      () => run_command(command),
-      caller => sim.kill(caller),
-    )
-
-    if read_file("shared/{name}") is not none { return }
-  }
-
-  panic("the file was never created")
-}
-
-// The seed decides which of the changes that weren't synced are kept.
-fn cut_power(seed: Int) { scenarios.main_host().edit_disk(disk => disk.restart(seed)) }
 
 test "a power cut doesn't keep a release and lose the one before it" with scenarios {
   with_folder(() => {
@@ -1001,12 +1029,7 @@ test "wherever a release is killed, others can't read a count that wasn't publis
     with scenarios {
   with_folder(() => {
     command = prepare("ann", "North,all,70001\nNorth,0-64,70002\n")
-    _ = sim.pause_at_file_operation(
-      each(1..=past_last_operation),
-      1m,
-      () => run_command(command),
-      caller => sim.kill(caller),
-    )
+    kill_at(each(1..=past_last_operation), command)
 
     // What's left doesn't get in the way of a release that makes ann's first count unsafe.
     _ = release_rows("bob", "North,18+,70000\n")
@@ -1026,12 +1049,6 @@ test "wherever a release is killed, others can't read a count that wasn't publis
 }
 
 // ## Adding a district
-
-const add_west = "add-district shared West"
-
-fn now_added(name: Str) -> Text { "{name} is now one of this folder's districts.\n" }
-
-fn already_added(name: Str) -> Text { "{name} was already one of this folder's districts.\n" }
 
 test "a district is added once, and printed as it was typed" with scenarios {
   with_folder(() => {
@@ -1099,15 +1116,8 @@ test "adding a district takes no number, and changes nothing that's shown or lis
 
 test "a folder from before takes a district, which tables can then name" with scenarios {
   with_empty_disk(() => {
-    write_file(
-      "shared/policy.json",
-      `{"threshold":5,"districts":["North","South","East"],"age_bands":["0-17","18-64","65+"]}`,
-    )
-    write_file(
-      "shared/release-000001.json",
-      `{"analyst":"Ann","title":"Old","released_at":"2025-06-02T09:30:00.300648Z","rows":[`
-        + `{"districts":"North","ages":"all","count":40},{"districts":"East","ages":"65+"}]}`,
-    )
+    write_file("shared/policy.json", saved_policy)
+    write_release(1, [north_row, blank_row])
     expect output_of("add-district shared ' West '") == now_added("West")
     rows = """
       West,all,2025-01,30
@@ -1210,11 +1220,7 @@ test "no district is added in place of a lost one that a release was made with" 
     _ = output_of(add_west) + release_rows("ann", "all,all,100\n")
 
     // The latest release needn't be the one that shows the loss.
-    write_file(
-      "shared/release-000002.json",
-      `{"analyst":"Ann","title":"The North","released_at":"2025-06-02T09:30:00.300648Z","rows":[`
-        + `{"districts":"North","ages":"all","count":40}]}`,
-    )
+    write_release(2, [north_row], title: "The North")
     if each(false, true) { _ = output_of(withdraw_first) }
     remove_file("shared/district-000001.json")
     names = io.list_names("shared")
@@ -1452,13 +1458,6 @@ test "a folder that has both spellings works as before" with scenarios {
 
 // ## Running a release again after an addition
 
-fn unclear_all(number: Int) -> CommandResult {
-  refusal(
-    "this table matches release {number}, whose \"all\" meant other districts. Write out the "
-      + "districts, or change the title if the counts include the added ones"
-  )
-}
-
 test "a table that says all is refused if it's run again after an addition" with scenarios {
   with_folder(() => {
     total = prepare("ann", "all,all,100\n")
@@ -1522,7 +1521,7 @@ test "the earliest release with another all is named, even beside a true repeat"
     for step in [command, withdraw_first, command, add_west] { _ = output_of(step) }
 
     // An older copy would have saved this.
-    saved = read_file("shared/release-000001.json") else panic("it was released")
+    saved = saved_file("shared/release-000001.json")
     write_file("shared/release-000003.json", saved.replace(`"rows"`, `"added_districts":1,"rows"`))
     expect run_command(command) == unclear_all(1)
   })
