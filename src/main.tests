@@ -12,20 +12,20 @@ import ./model { Model, Sample, Samples, to_csv }
 
 // ## Folders and commands
 
-const init_command = "init shared --threshold 5 --age-bands 0-17,18-64,65+ North South East"
-const withdraw_first = "withdraw shared 1 --analyst bob --reason Miscounted"
-const add_west = "add-district shared West"
+pub const init_command = "init shared --threshold 5 --age-bands 0-17,18-64,65+ North South East"
+pub const withdraw_first = "withdraw shared 1 --analyst bob --reason Miscounted"
+pub const add_west = "add-district shared West"
 
-fn with_empty_disk(scene: fn()) { scenarios.run(main, autostart: false, scene) }
+pub fn with_empty_disk(scene: fn()) { scenarios.run(main, autostart: false, scene) }
 
-fn with_folder(scene: fn()) {
+pub fn with_folder(scene: fn()) {
   with_empty_disk(() => {
     expect run_command(init_command).exit_code == 0
     scene()
   })
 }
 
-fn output_of(command: Str) -> Text {
+pub fn output_of(command: Str) -> Text {
   outcome = run_command(command)
   expect outcome.exit_code == 0 and outcome.stderr == ""
   outcome.stdout
@@ -33,8 +33,8 @@ fn output_of(command: Str) -> Text {
 
 // ## Tables
 
-const header = "districts,ages,count\n"
-const dated_header = "districts,ages,period,count\n"
+pub const header = "districts,ages,count\n"
+pub const dated_header = "districts,ages,period,count\n"
 
 // Saves an analyst's table, and returns the command that releases it.
 fn prepare_table(analyst: Str, table: Str) -> Text {
@@ -42,26 +42,29 @@ fn prepare_table(analyst: Str, table: Str) -> Text {
   "release shared {analyst}.csv --analyst {analyst} --title Cases"
 }
 
-fn prepare(analyst: Str, rows: Str) -> Text { prepare_table(analyst, header + rows) }
+pub fn prepare(analyst: Str, rows: Str) -> Text { prepare_table(analyst, header + rows) }
 
-fn prepare_dated(analyst: Str, rows: Str) -> Text { prepare_table(analyst, dated_header + rows) }
+pub fn prepare_dated(analyst: Str, rows: Str) -> Text {
+  prepare_table(analyst, dated_header + rows)
+}
 
-fn release_rows(analyst: Str, rows: Str) -> Text { output_of(prepare(analyst, rows)) }
+pub fn release_rows(analyst: Str, rows: Str) -> Text { output_of(prepare(analyst, rows)) }
 
-fn release_dated(analyst: Str, rows: Str) -> Text { output_of(prepare_dated(analyst, rows)) }
+pub fn release_dated(analyst: Str, rows: Str) -> Text { output_of(prepare_dated(analyst, rows)) }
 
 // ## What the program says
 
-const caveat =
+pub const caveat =
   "Only pairs of counts were checked. Three or more together may still reveal a tiny group.\n"
 
-const privacy = "Keep this report to yourself, since its reasons narrow down the blanked counts.\n"
+pub const privacy =
+  "Keep this report to yourself, since its reasons narrow down the blanked counts.\n"
 
-fn now_added(name: Str) -> Text { "{name} is now one of this folder's districts.\n" }
+pub fn now_added(name: Str) -> Text { "{name} is now one of this folder's districts.\n" }
 
 fn already_added(name: Str) -> Text { "{name} was already one of this folder's districts.\n" }
 
-fn refusal(message: Str) -> CommandResult {
+pub fn refusal(message: Str) -> CommandResult {
   CommandResult { exit_code: 1, stderr: "safe-tables: {message}\n" }
 }
 
@@ -78,10 +81,10 @@ fn unclear_all(number: Int) -> CommandResult {
 const saved_policy =
   `{"threshold":5,"districts":["North","South","East"],"age_bands":["0-17","18-64","65+"]}`
 
-const north_row = `{"districts":"North","ages":"all","count":40}`
-const blank_row = `{"districts":"East","ages":"65+"}`
+pub const north_row = `{"districts":"North","ages":"all","count":40}`
+pub const blank_row = `{"districts":"East","ages":"65+"}`
 
-fn write_release(
+pub fn write_release(
   number: Int,
   rows: [Str],
   analyst: Str = "Ann",
@@ -92,12 +95,12 @@ fn write_release(
   write_file("shared/release-{number.zero_pad(6)}.json", "\{{heading},\"rows\":[{rows.join(",")}]}")
 }
 
-fn saved_file(path: Str) -> Text { read_file(path) else panic("the file was saved") }
+pub fn saved_file(path: Str) -> Text { read_file(path) else panic("the file was saved") }
 
 // ## Races and kills
 
 // A release in a small folder makes fewer file operations than this.
-const past_last_operation = 60
+pub const past_last_operation = 60
 
 // Kills a command just before this file operation, if it gets that far.
 fn kill_at(operation: Int, command: Str) {
@@ -150,599 +153,6 @@ fn report_of_lost_race(table: Str, rivals: [Rival]) -> Text {
   }
 
   panic("the release was never overtaken")
-}
-
-// ## Setting up
-
-test "a folder's policy can be repeated but not changed" with scenarios {
-  with_empty_disk(() => {
-    ready = CommandResult { stdout: "The release folder is ready, with a threshold of 5.\n" }
-    expect run_command(init_command) == ready
-    policy_file = read_file("shared/policy.json")
-    expect run_command(init_command) == ready
-    (before, after) = each(
-      ("threshold 5", "threshold 3"),
-      ("North South", "South North"),
-      ("East", "East West"),
-      ("18-64,65+", "18+"),
-    )
-
-    expect run_command(init_command.replace(before, after))
-      == refusal(`"shared" already has a different policy, which can't be changed`)
-    expect read_file("shared/policy.json") == policy_file
-  })
-}
-
-test "spaces around a district or an age band aren't part of the policy" with scenarios {
-  with_folder(() => {
-    spaced = "init shared --threshold 5 --age-bands '0-17, 18-64, 65+' ' North' South 'East '"
-    expect output_of(spaced) == "The release folder is ready, with a threshold of 5.\n"
-  })
-}
-
-test "an invalid policy isn't saved" with scenarios {
-  with_empty_disk(() => {
-    expect run_command("init shared --threshold 1 --age-bands 0+ North").exit_code == 2
-    expect run_command("init shared --threshold 5 --age-bands 0-9,5+ North")
-      == refusal(`the age band "5+" doesn't start right after the one before it`)
-    expect read_file("shared/policy.json") is none
-  })
-}
-
-test "counts and differences are held to the threshold that was set up" with scenarios {
-  with_empty_disk(() => {
-    threshold = each(2, 10, 1_000_000)
-    expect output_of(init_command.replace("threshold 5", "threshold {threshold}"))
-      == "The release folder is ready, with a threshold of {threshold}.\n"
-
-    _ = release_rows("ann", "North,0-17,{threshold - 1}\nSouth,0-17,{threshold}\n")
-    _ = release_rows("bob", "South,0-64,{2 * threshold - 1}\nSouth,all,{2 * threshold}\n")
-    expect output_of("show shared 1") == "{header}North,0-17,\nSouth,0-17,{threshold}\n"
-    expect output_of("show shared 2") == "{header}South,0-64,\nSouth,all,{2 * threshold}\n"
-    expect output_of("list shared").contains("The threshold is {threshold}.\n")
-  })
-}
-
-test "nothing is released under a policy that init would have refused" with scenarios {
-  with_folder(() => {
-    saved = saved_file("shared/policy.json")
-    (good, bad) = each((":5,", ":1,"), (`"threshold":5,`, ""), ("South", "north"), ("18-", "19-"))
-    write_file("shared/policy.json", saved.replace(good, bad))
-    outcome = run_command(prepare("ann", "North,all,40\n"))
-    expect outcome.exit_code == 1
-      and outcome.stderr.starts_with(`safe-tables: "shared/policy.json" is damaged`)
-    expect read_file("shared/release-000001.json") is none
-  })
-}
-
-test "of two policies that are set at once, one wins" with scenarios {
-  with_empty_disk(() => check_concurrent(init_command, "{init_command} West"))
-}
-
-test "whatever fails, a policy is saved whole or not at all" with scenarios {
-  with_empty_disk(() => check_all_or_nothing(init_command))
-}
-
-// ## Releasing
-
-test "a table is checked against itself and every earlier release" with scenarios {
-  with_folder(() => {
-    expect release_rows("ann", "North,all,40\nSouth,65+,0\n")
-      == "Released as number 1: 2 published, 0 blanked.\n{caveat}"
-    _ = release_rows("bob", "East,all,90\n")
-    expect release_rows("cat", "North,0-64,37\nEast,0-17,3\nSouth,0-17,20\nSouth,0-64,24\n") == """
-      Released as number 3: 1 published, 3 blanked.
-        row 1 (North, ages 0-64): too close to row 1 of release 1
-        row 2 (East, ages 0-17): below the threshold
-        row 4 (South, ages 0-64): too close to row 3 of this table
-      {privacy}{caveat}
-      """
-    expect output_of("show shared 3")
-      == "{header}North,0-64,\nEast,0-17,\nSouth,0-17,20\nSouth,0-64,\n"
-    expect run_command("show shared 4") == refusal("there's no release 4")
-  })
-}
-
-test "a released count is read back as just the group that it was released for" with scenarios {
-  with_folder(() => {
-    _ = release_rows("ann", "East;North,65+;0-17,40\n")
-
-    // The groups that are published would clash with hers if it were any narrower or wider.
-    (group, is_blanked) = each(
-      ("North,0-17", true),
-      ("all,all", true),
-      ("North,18-64", false),
-      ("South,0-17", false),
-      ("all,18+", false),
-      ("East,all", false),
-    )
-
-    expect release_rows("bob", "{group},42\n").contains("row 1 of release 1") == is_blanked
-  })
-}
-
-test "nothing that's printed or saved depends on the counts that were blanked" with scenarios {
-  with_empty_disk(() => {
-    var traces = List<List<Text>>()
-    for index, (tiny, near_old, near_new) in [(1, 36, 56), (4, 44, 64)] {
-      folder = "shared{index}"
-      commands = [
-        init_command,
-        prepare("ann", "North,all,40\n"),
-        "check shared bob.csv",
-        prepare(
-          "bob",
-          "East,all,{tiny}\nNorth,18+,{near_old}\nSouth,all,60\nSouth,18+,{near_new}\n",
-        ),
-        "show shared 2",
-        "list shared",
-      ]
-
-      printed = commands.map(command => output_of(command.replace("shared", folder)))
-      saved = saved_file("{folder}/release-000002.json")
-      (_, saved_rows) = saved.cut_text(`"rows"`)
-      traces.push(printed + [copy saved_rows else panic("it has rows")])
-    }
-
-    expect traces[0] == traces[1]
-    expect traces[0][3].starts_with("Released as number 2: 1 published, 3 blanked.")
-  })
-}
-
-test "a table that's refused takes no number" with scenarios {
-  with_folder(() => {
-    expect run_command(prepare("ann", "North,all,40\nWest,all,9\n"))
-      == refusal(`line 3: "West" isn't one of this folder's districts`)
-    expect release_rows("ann", "North,all,41\n").starts_with("Released as number 1: 1 published")
-  })
-}
-
-test "nothing is released while an earlier release can't be read" with scenarios {
-  with_folder(() => {
-    _ = release_rows("ann", "North,all,40\n")
-    _ = release_rows("bob", "South,all,50\n")
-    saved = saved_file("shared/release-000001.json")
-    remove_file("shared/release-000001.json")
-    command = prepare("cat", "North,0-64,38\n")
-    expect run_command(command)
-      == refusal(`"shared/release-000001.json" is missing, and has to be restored`)
-
-    write_file(
-      "shared/release-000001.json",
-      each("", saved.first_bytes(70), saved.replace("North", "West"), saved.replace("count", "n")),
-    )
-    outcome = run_command(command)
-    expect outcome.exit_code == 1 and outcome.stderr.contains("is damaged, and has to be restored")
-    expect read_file("shared/release-000003.json") is none
-  })
-}
-
-test "releases whose policy is gone can't be added to, or given a new one" with scenarios {
-  with_folder(() => {
-    _ = release_rows("ann", "North,all,40\n")
-    remove_file("shared/policy.json")
-    expect run_command(prepare("bob", "South,all,50\n"))
-      == refusal(`"shared" isn't a release folder, since it has no policy.json`)
-    expect run_command(init_command)
-      == refusal(`"shared/policy.json" is missing, and has to be restored`)
-  })
-}
-
-test "someone's own file isn't taken for a release or a withdrawal" with scenarios {
-  with_folder(() => {
-    _ = release_rows("ann", "North,all,40\n")
-    write_file("shared/" + each("release-2027.json", "withdrawal-1.json"), "notes")
-    expect release_rows("ann", "North,all,40\n").starts_with("Already released as number 1:")
-    expect release_rows("bob", "South,all,50\n").starts_with("Released as number 2:")
-  })
-}
-
-// ## Checking and listing
-
-test "a check says what would be blanked, and saves nothing" with scenarios {
-  with_folder(() => {
-    _ = release_rows("ann", "North,all,40\n")
-    _ = prepare("bob", "North,0-64,39\nSouth,all,50\n")
-    expect output_of("check shared bob.csv") == """
-      Nothing was released. As things stand: 1 published, 1 blanked.
-        row 1 (North, ages 0-64): too close to row 1 of release 1
-      {privacy}{caveat}
-      """
-    expect release_rows("cat", "South,all,51\n").starts_with("Released as number 2: 1 published")
-  })
-}
-
-test "a check gives the reasons that a release would, for every earlier release" with scenarios {
-  with_folder(() => {
-    for row in ["North,all,40\n", "South,all,50\n", "East,all,60\n"] {
-      _ = release_rows("ann", row)
-    }
-
-    _ = output_of("withdraw shared 2 --analyst ann --reason Miscounted")
-    command = prepare("bob", "East,18+,59\nSouth,18+,49\nNorth,18+,39\nNorth,65+,9\n")
-    reasons = """
-      1 published, 3 blanked.
-        row 1 (East, ages 18+): too close to row 1 of release 3
-        row 2 (South, ages 18+): too close to row 1 of release 2 (withdrawn, but already seen)
-        row 3 (North, ages 18+): too close to row 1 of release 1
-      {privacy}{caveat}
-      """
-    expect output_of("check shared bob.csv") == "Nothing was released. As things stand: {reasons}"
-    expect output_of(command) == "Released as number 4: {reasons}"
-  })
-}
-
-test "a check is refused while an earlier release can't be read" with scenarios {
-  with_folder(() => {
-    _ = release_rows("ann", "North,all,40\n")
-    _ = release_rows("bob", "South,all,50\n")
-    write_file("shared/release-000002.json", "")
-    outcome = run_command("check shared ann.csv")
-    expect outcome.exit_code == 1 and outcome.stdout == ""
-    expect outcome.stderr.starts_with(`safe-tables: "shared/release-000002.json" is damaged`)
-  })
-}
-
-test "the list has a line for each release" with scenarios {
-  with_folder(() => {
-    _ = release_rows("ann", "North,all,40\nEast,all,1\nSouth,all,0\n")
-    _ = release_rows("bob", "South,all,50\n")
-    _ = output_of(withdraw_first)
-    today = time.date(Clock.now())
-    expect output_of("list shared") == """
-      number  date        analyst  published  blanked  title  status
-      1       {today}  ann      2          1        Cases  withdrawn by bob: Miscounted
-      2       {today}  bob      1          0        Cases  current
-      The threshold is 5.
-      {caveat}
-      """
-  })
-}
-
-test "the list's date changes at midnight in UTC" with scenarios {
-  with_folder(() => {
-    (moment, date) =
-      each(("2027-06-30T23:59:59Z", "2027-06-30"), ("2027-07-01T00:00:00Z", "2027-07-01"))
-
-    write_release(1, [], analyst: "ann", released_at: moment)
-    expect output_of("list shared").lines()[1].starts_with("1       {date}  ann")
-  })
-}
-
-test "a label or a title can't add a line to a report" with scenarios {
-  with_folder(() => {
-    command = prepare("ann", "\"North;\nEast\",all,3\n").replace("Cases", "'Cases\n2'")
-    expect output_of(command).lines()[1]
-      == "  row 1 (North;\u{fffd}East, ages all): below the threshold"
-    expect output_of("list shared").lines()[1].ends_with("Cases\u{fffd}2  current")
-  })
-}
-
-// ## Withdrawing
-
-test "a withdrawn table isn't shown, but still counts as seen" with scenarios {
-  with_folder(() => {
-    _ = release_rows("ann", "North,all,40\n")
-    expect output_of(withdraw_first) == "Release 1 is withdrawn. Its counts still count as seen.\n"
-    expect output_of("withdraw shared 1 --analyst cat --reason Other")
-      == "Release 1 was already withdrawn. Its counts still count as seen.\n"
-    expect run_command("show shared 1") == refusal("release 1 was withdrawn: Miscounted")
-    expect release_rows("ann", "North,all,41\n") == """
-      Released as number 2: 0 published, 1 blanked.
-        row 1 (North, ages all): too close to row 1 of release 1 (withdrawn, but already seen)
-      {privacy}{caveat}
-      """
-  })
-}
-
-test "a number can't be withdrawn before it's released" with scenarios {
-  with_folder(() => {
-    expect run_command(withdraw_first) == refusal("there's no release 1")
-    _ = release_rows("ann", "North,all,40\n")
-    expect output_of("show shared 1") == "{header}North,all,40\n"
-  })
-}
-
-test "deleting a withdrawn release doesn't make it unseen" with scenarios {
-  with_folder(() => {
-    _ = release_rows("ann", "North,all,40\n")
-    _ = output_of(withdraw_first)
-    remove_file("shared/release-000001.json")
-    expect run_command(prepare("ann", "North,all,41\n"))
-      == refusal(`"shared/release-000001.json" is missing, and has to be restored`)
-  })
-}
-
-test "a release isn't shown while its withdrawal can't be read" with scenarios {
-  with_folder(() => {
-    _ = release_rows("ann", "North,all,40\n")
-
-    // The first is an empty file, and the second makes it a folder.
-    write_file("shared/withdrawal-000001.json" + each("", "/note"), "")
-    outcome = run_command("show shared 1")
-    expect outcome.exit_code == 1 and outcome.stdout == ""
-    expect outcome.stderr.contains("withdrawal-000001.json")
-  })
-}
-
-test "a lost or damaged withdrawal stops no release, and its counts are still seen" with scenarios {
-  with_folder(() => {
-    _ = release_rows("ann", "North,all,40\n") + output_of(withdraw_first)
-    remove_file("shared/withdrawal-000001.json")
-    is_lost = each(true, false)
-    if not is_lost { write_file("shared/withdrawal-000001.json", "") }
-
-    for command in ["list shared", "show shared 1"] {
-      expect run_command(command).exit_code == if is_lost { 0 } else { 1 }
-    }
-
-    expect release_rows("bob", "North,18+,39\n").contains("too close to row 1 of release 1")
-    expect output_of(add_west) == now_added("West")
-  })
-}
-
-test "a repeat's report says that a release has been withdrawn since" with scenarios {
-  with_folder(() => {
-    _ = release_rows("ann", "North,all,40\n")
-    _ = release_rows("bob", "North,18+,39\n")
-    _ = output_of(withdraw_first)
-    expect release_rows("bob", "North,18+,39\n") == """
-      Already released as number 2: 0 published, 1 blanked.
-        row 1 (North, ages 18+): too close to row 1 of release 1 (withdrawn, but already seen)
-      {privacy}{caveat}
-      """
-  })
-}
-
-test "of two withdrawals at once, the first one's reason stands" with scenarios {
-  with_folder(() => {
-    _ = release_rows("ann", "North,all,40\n")
-    other = "withdraw shared 1 --analyst cat --reason Other"
-    check_concurrent(withdraw_first, other, reads: ["list shared"])
-  })
-}
-
-test "a release that gets there first counts as seen, even if it's withdrawn at once"
-    with scenarios {
-  with_folder(() => {
-    (command, rival) = (prepare("ann", "North,all,40\n"), prepare("bob", "North,18+,39\n"))
-    (report, rival_report) = sim.pause_at_file_operation(
-      each(1..=past_last_operation),
-      1m,
-      () => output_of(command),
-      _ => output_of(rival) + output_of(withdraw_first),
-    )
-
-    if rival_report is some(text) and text.starts_with("Released as number 1:") {
-      expect report.contains("too close to row 1 of release 1 (withdrawn, but already seen)")
-      expect output_of("show shared 2") == "{header}North,all,\n"
-    } else {
-      expect report.starts_with("Released as number 1: 1 published")
-    }
-  })
-}
-
-// ## Periods
-
-const first_quarter = """
-  North,all,2025-01,40
-  North,all,2025-02,42
-  North,all,2025-01..2025-02,82
-  North,all,2025-Q1,85
-  all,all,2025-03,44
-  North,65+,2025-03,3
-  North,all,2025-01;2025-03,43
-  """
-
-test "months don't clash with each other, but can with a period that has them" with scenarios {
-  with_folder(() => {
-    expect release_dated("ann", first_quarter) == """
-      Released as number 1: 4 published, 3 blanked.
-        row 4 (North, ages all, 2025-Q1): too close to row 3 of this table
-        row 6 (North, ages 65+, 2025-03): below the threshold
-        row 7 (North, ages all, 2025-01;2025-03): too close to row 1 of this table
-      {privacy}{caveat}
-      """
-    expect output_of("show shared 1").starts_with("{dated_header}North,all,2025-01,40\n")
-    expect output_of("show shared 1").contains("\nNorth,all,2025-Q1,\n")
-  })
-}
-
-test "--period dates every row, and an undated table is compared with them all" with scenarios {
-  with_folder(() => {
-    _ = release_dated("ann", first_quarter)
-    weeks = prepare("bob", "North,all,38\nSouth,all,41\n")
-    expect output_of("{weeks} --period 2025-W02..2025-W04") == """
-      Released as number 2: 1 published, 1 blanked.
-        row 1 (North, ages all, 2025-W02..2025-W04): too close to row 1 of release 1
-      {privacy}{caveat}
-      """
-    reasons = """
-      1 published, 1 blanked.
-        row 1 (North, ages all, 2025-W06..2025-W08): too close to row 2 of release 1
-      {privacy}{caveat}
-      """
-    expect output_of("check shared bob.csv --period 2025-W06..2025-W08")
-      == "Nothing was released. As things stand: {reasons}"
-    expect output_of("{weeks} --period 2025-W06..2025-W08") == "Released as number 3: {reasons}"
-    expect output_of("show shared 2")
-      == "{dated_header}North,all,2025-W02..2025-W04,\nSouth,all,2025-W02..2025-W04,41\n"
-
-    _ = prepare("cat", "North;East,all,80\nEast,all,60\nSouth,18+,39\n")
-    expect output_of("check shared cat.csv") == """
-      Nothing was released. As things stand: 1 published, 2 blanked.
-        row 1 (North;East, ages all): too close to row 3 of release 1
-        row 3 (South, ages 18+): too close to row 2 of release 2
-      {privacy}{caveat}
-      """
-  })
-}
-
-test "--period gives the same table as a column would" with scenarios {
-  with_folder(() => {
-    _ = release_dated("ann", "North,all,2025-q1,40\nEast,all,2025-q1,1\n")
-    command = prepare("ann", "North,all,40\nEast,all,1\n")
-    expect output_of("{command} --period ' 2025-q1 '").starts_with("Already released as number 1:")
-  })
-}
-
-test "a bad --period refuses the table, and is named" with scenarios {
-  with_folder(() => {
-    release_command = prepare("ann", "North,all,38\nSouth,all,41\n")
-    command = each(release_command, "check shared ann.csv")
-    period = each("2025..2999", "''", "' '", "all", "2025-W53", "2025..2024", "'2025;2025-01'")
-    outcome = run_command("{command} --period {period}")
-    expect outcome.exit_code == 1 and outcome.stdout == ""
-    expect outcome.stderr.starts_with("safe-tables: --period: ")
-    expect run_command("show shared 1") == refusal("there's no release 1")
-  })
-}
-
-test "a table can't have both a period column and --period, even if they agree" with scenarios {
-  with_folder(() => {
-    release_command = prepare_dated("ann", "North,all,2025,40\n")
-    command = each(release_command, "check shared ann.csv")
-    expect run_command("{command} --period 2025")
-      == refusal("--period can't be given for a table that has a period column")
-  })
-}
-
-test "a folder from before periods takes dated tables, and still protects its counts"
-    with scenarios {
-  with_folder(() => {
-    write_release(1, [north_row, blank_row])
-    write_file(
-      "shared/withdrawal-000001.json",
-      `{"analyst":"Ann","reason":"Wrong title","withdrawn_at":"2025-06-03T09:30:00.303209Z"}`,
-    )
-    command = prepare_dated(
-      "bob",
-      """
-        all,all,2024,43
-        South,all,2020,100
-        South,all,2020-W02..2020-W53,98
-        South,all,2020-w02..2020-12-31,97
-        East,all,2024-02,20
-        East,all,2024-01-15..2024-02-28,22
-        East,all,2024-01-15..2024-02-14;2024-02-15..2024-03-01,24
-        """,
-    )
-    reasons = """
-      4 published, 3 blanked.
-        row 1 (all, ages all, 2024): too close to row 1 of release 1 (withdrawn, but already seen)
-        row 4 (South, ages all, 2020-w02..2020-12-31): too close to row 2 of this table
-        row 7 (East, ages all, 2024-01-15..2024-02-14;2024-02-15..2024-03-01): too close to row 5 of this table
-      {privacy}{caveat}
-      """
-    expect output_of("check shared bob.csv") == "Nothing was released. As things stand: {reasons}"
-    expect output_of(command) == "Released as number 2: {reasons}"
-  })
-}
-
-test "an undated release is saved as it was before periods" with scenarios {
-  with_folder(() => {
-    _ = release_rows("ann", "North,all,40\nEast,65+,3\n")
-    saved = saved_file("shared/release-000001.json")
-    expect not saved.contains("added_districts")
-    expect saved.contains("[{north_row},{blank_row}]")
-  })
-}
-
-test "a table with a week that doesn't exist takes no number" with scenarios {
-  with_folder(() => {
-    outcome = run_command(prepare_dated("ann", "North,all,2020-W53,40\nNorth,all,2025-W53,60\n"))
-    expect outcome.exit_code == 1 and outcome.stdout == ""
-    expect outcome.stderr.starts_with(`safe-tables: line 3: "2025-W53" isn't a real year`)
-    expect run_command("show shared 1") == refusal("there's no release 1")
-  })
-}
-
-test "a day can be given from the midnight that starts it in UTC" with scenarios {
-  with_folder(() => {
-    today = time.date(Clock.now())
-    midnight = today.start_of_day() + 24h
-    command = prepare_dated("ann", "North,all,{time.date(midnight)},40\n")
-    _ = tasks.sleep(midnight - 1m - Clock.now())
-    expect run_command(command)
-      == refusal("line 2: the period goes past today, which is {today} in UTC")
-    _ = tasks.sleep(1m)
-    expect output_of(command).starts_with("Released as number 1:")
-  })
-}
-
-fn change_first_release(before: Str, after: Str) {
-  saved = saved_file("shared/release-000001.json")
-  remove_file("shared/release-000001.json")
-  write_file("shared/release-000001.json", saved.replace(before, after))
-}
-
-test "a saved period counts even if it goes past today" with scenarios {
-  with_folder(() => {
-    _ = release_dated("ann", "North,all,2020..2021,40\n")
-    change_first_release("..2021", "..2999")
-    expect output_of("list shared").contains("2020-01-01..2999-12-31")
-    expect release_dated("bob", "North,all,2022,39\n").contains("too close to row 1 of release 1")
-  })
-}
-
-test "nothing is released while a saved period can't be read" with scenarios {
-  with_folder(() => {
-    _ = release_dated("ann", "North,all,2020-Q1,40\n")
-    change_first_release("2020-Q1", each("", "2020-Q5"))
-    outcome = run_command(prepare_dated("bob", "South,all,2022,60\n"))
-    expect outcome.exit_code == 1 and outcome.stderr.contains("is damaged, and has to be restored")
-  })
-}
-
-test "the list gives each dated release's earliest and latest day" with scenarios {
-  with_folder(() => {
-    _ = release_rows("ann", "North,all,40\n")
-    _ = release_dated(
-      "bob",
-      "South,all,2025-02,50\nEast,all,2025-Q3;2025-W01,1\nEast,all,2025-03,0\n",
-    )
-    _ = output_of("withdraw shared 2 --analyst bob --reason Early")
-    today = time.date(Clock.now())
-    expect output_of("list shared") == """
-      number  date        analyst  published  blanked  period                  title  status
-      1       {today}  ann      1          0                                Cases  current
-      2       {today}  bob      2          1        2024-12-30..2025-09-30  Cases  withdrawn by bob: Early
-      The threshold is 5.
-      {caveat}
-      """
-  })
-}
-
-test "the list stops at a saved period that can't be read" with scenarios {
-  with_folder(() => {
-    _ = release_dated("ann", "North,all,2020-Q1,1\n")
-    change_first_release("2020-Q1", "2020-Q5")
-    outcome = run_command("list shared")
-    expect outcome.exit_code == 1 and outcome.stdout == ""
-    expect outcome.stderr.starts_with(`safe-tables: "shared/release-000001.json" is damaged`)
-  })
-}
-
-test "a repeat is found among other periods' tables that have its title" with scenarios {
-  with_folder(() => {
-    command = prepare("ann", "North,all,40\n")
-    for week in 1..=3 { _ = output_of("{command} --period 2025-W0{week}") }
-    week = each(1..=3)
-    expect output_of("{command} --period 2025-W0{week}")
-      .starts_with("Already released as number {week}:")
-  })
-}
-
-test "a table is a repeat only if its periods are typed in the same way" with scenarios {
-  with_folder(() => {
-    rows = "North,all,2020-Q1,40\nEast,all,2020-Q2,1\n"
-    _ = release_dated("ann", rows)
-    expect release_dated("ann", rows.replace("Q1", "Q1 "))
-      .starts_with("Already released as number 1:")
-    (before, after) = each(("Q1", "q1"), ("Q1", "01..2020-03"), ("Q1", "Q3"), ("Q2", "Q3"))
-    expect release_dated("ann", rows.replace(before, after)).starts_with("Released as number 2:")
-    expect release_rows("ann", "North,all,40\nEast,all,1\n").starts_with("Released as number 3:")
-  })
 }
 
 // ## Releasing at the same time
@@ -909,7 +319,7 @@ test "wherever a release is suspended, another goes ahead, and the later one yie
   })
 }
 
-// ## Running again, and failures
+// ## With the same districts
 
 test "the same table takes no new number, unless it was withdrawn" with scenarios {
   with_folder(() => {
@@ -955,227 +365,42 @@ test "the same table, released twice at once, takes one number" with scenarios {
   })
 }
 
-test "whatever fails, a table is released whole and once, or not at all" with scenarios {
+test "a repeat's report says that a release has been withdrawn since" with scenarios {
   with_folder(() => {
     _ = release_rows("ann", "North,all,40\n")
-    command = prepare("bob", "North,0-64,39\nSouth,all,50\n")
-    check_all_or_nothing(command, reads: ["show shared 1", "show shared 2", "show shared 3"])
+    _ = release_rows("bob", "North,18+,39\n")
+    _ = output_of(withdraw_first)
+    expect release_rows("bob", "North,18+,39\n") == """
+      Already released as number 2: 0 published, 1 blanked.
+        row 1 (North, ages 18+): too close to row 1 of release 1 (withdrawn, but already seen)
+      {privacy}{caveat}
+      """
   })
 }
 
-test "whatever fails, a withdrawal is made or not" with scenarios {
-  with_folder(() => {
-    _ = release_rows("ann", "North,all,40\n")
-    check_all_or_nothing(withdraw_first, reads: ["show shared 1"])
-  })
-}
-
-test "a table that has been shown outlasts a power cut, wherever its release was killed"
-    with scenarios {
+test "a repeat is found among other periods' tables that have its title" with scenarios {
   with_folder(() => {
     command = prepare("ann", "North,all,40\n")
-    kill_at(each(1..=past_last_operation), command)
-    shown = run_command("show shared 1")
-    power_loss()
-    if shown.exit_code == 0 { expect run_command("show shared 1") == shown }
+    for week in 1..=3 { _ = output_of("{command} --period 2025-W0{week}") }
+    week = each(1..=3)
+    expect output_of("{command} --period 2025-W0{week}")
+      .starts_with("Already released as number {week}:")
   })
 }
 
-test "a power cut doesn't keep a release and lose the one before it" with scenarios {
+test "a table is a repeat only if its periods are typed in the same way" with scenarios {
   with_folder(() => {
-    kill_once_created(prepare("ann", "North,all,40\n"), "release-000001.json")
-    kill_once_created(prepare("bob", "South,all,50\n"), "release-000002.json")
-    cut_power(each(0..16))
-    expect release_rows("cat", "East,all,60\n").starts_with("Released as number")
+    rows = "North,all,2020-Q1,40\nEast,all,2020-Q2,1\n"
+    _ = release_dated("ann", rows)
+    expect release_dated("ann", rows.replace("Q1", "Q1 "))
+      .starts_with("Already released as number 1:")
+    (before, after) = each(("Q1", "q1"), ("Q1", "01..2020-03"), ("Q1", "Q3"), ("Q2", "Q3"))
+    expect release_dated("ann", rows.replace(before, after)).starts_with("Released as number 2:")
+    expect release_rows("ann", "North,all,40\nEast,all,1\n").starts_with("Released as number 3:")
   })
 }
 
-test "after a power cut, a folder works, and has all that anyone was told of" (seed: u16)
-    with scenarios {
-  with_empty_disk(() => {
-    writes: List<(Text, Text)> = [
-      (init_command, "policy.json"),
-      (prepare("ann", "North,all,40\n"), "release-000001.json"),
-      (withdraw_first, "withdrawal-000001.json"),
-      (prepare("bob", "South,all,50\n"), "release-000002.json"),
-    ]
-
-    // No command gets as far as its last sync, and each builds on what the one before it left.
-    for (command, name) in writes[..sim.one_of([1, 2, 3, 4])] { kill_once_created(command, name) }
-
-    // The empty command stands for nobody asking, since it doesn't open the folder.
-    question = sim.one_of(["", "list shared", "show shared 1", "show shared 2"])
-    answer = run_command(question)
-    cut_power(seed)
-    if answer.exit_code == 0 or answer.stderr.contains("was withdrawn") {
-      expect run_command(question) == answer
-    }
-
-    _ = output_of(init_command)
-    expect release_rows("cat", "East,all,60\n").starts_with("Released as number")
-  })
-}
-
-test "a release whose report is lost says that it went through" with scenarios {
-  with_folder(() => {
-    process = start_command(prepare("ann", "North,all,40\n"))
-    process.close_output()
-    expect process.wait_for_exit(1m) == 3
-    expect output_of("show shared 1") == "{header}North,all,40\n"
-  })
-}
-
-test "wherever a release is killed, others can't read a count that wasn't published"
-    with scenarios {
-  with_folder(() => {
-    command = prepare("ann", "North,all,70001\nNorth,0-64,70002\n")
-    kill_at(each(1..=past_last_operation), command)
-
-    // What's left doesn't get in the way of a release that makes ann's first count unsafe.
-    _ = release_rows("bob", "North,18+,70000\n")
-    var files_with_a_count = 0
-    for entry in io.list("shared") {
-      if entry.stat.kind is :folder {
-        expect file_details.metadata("shared/{entry.name}", false)?.mode == 0o700
-      } else {
-        contents = io.read_text("shared/{entry.name}")
-        expect not contents.contains(":70002")
-        if contents.contains(":70000") or contents.contains(":70001") { files_with_a_count += 1 }
-      }
-    }
-
-    expect files_with_a_count == 1
-  })
-}
-
-// ## Adding a district
-
-test "a district is added once, and printed as it was typed" with scenarios {
-  with_folder(() => {
-    expect output_of("add-district shared north") == already_added("north")
-    expect io.list_names("shared") == ["policy.json"]
-    expect output_of("add-district shared ' West '") == now_added("West")
-    expect output_of("add-district shared WEST") == already_added("WEST")
-    expect io.list_names("shared") == ["district-000001.json", "policy.json"]
-    expect read_file("shared/district-000001.json") == `{"name":"West"}` + "\n"
-  })
-}
-
-test "a name is refused just as init refuses it, and nothing changes" with scenarios {
-  with_folder(() => {
-    name = each("all", "' ALL '", "''", "' '", "'West;Central'", "'North;South'", "'a\tb'")
-    outcome = run_command("add-district shared {name}")
-    expect outcome.exit_code == 1 and outcome.stderr.ends_with("can't be a district's name\n")
-    expect outcome == run_command("init other --threshold 5 --age-bands 0+ {name}")
-    expect io.list_names("shared") == ["policy.json"]
-  })
-}
-
-test "a folder that isn't a release folder is refused as it is by check" with scenarios {
-  with_empty_disk(() => {
-    write_file("plain/notes.txt", "")
-    write_file("damaged/policy.json", "")
-    folder = each("absent", "plain", "plain/notes.txt", "damaged")
-    outcome = run_command("add-district {folder} West")
-    expect outcome.exit_code == 1 and outcome == run_command("check {folder} table.csv")
-    expect not io.exists("absent") and io.list_names("plain") == ["notes.txt"]
-    expect io.list_names("damaged") == ["policy.json"]
-  })
-}
-
-test "only the original init still succeeds, and it removes no district" with scenarios {
-  with_folder(() => {
-    _ = output_of(add_west)
-    expect output_of(init_command) == "The release folder is ready, with a threshold of 5.\n"
-    expect run_command("{init_command} West")
-      == refusal(`"shared" already has a different policy, which can't be changed`)
-    expect output_of(add_west) == already_added("West")
-  })
-}
-
-test "added districts whose policy is gone can't be given a new one" with scenarios {
-  with_folder(() => {
-    _ = output_of(add_west)
-    remove_file("shared/policy.json")
-    expect run_command("{init_command} West")
-      == refusal(`"shared/policy.json" is missing, and has to be restored`)
-  })
-}
-
-test "adding a district takes no number, and changes nothing that's shown or listed"
-    with scenarios {
-  with_folder(() => {
-    _ = release_rows("ann", "all,all,40\nEast,65+,3\n")
-    reads: List<Text> = ["list shared", "show shared 1", "show shared 2"]
-    before = reads.map(command => run_command(command))
-    _ = output_of(add_west)
-    expect reads.map(command => run_command(command)) == before
-    expect release_rows("bob", "South,all,20\n").starts_with("Released as number 2:")
-  })
-}
-
-test "a folder from before takes a district, which tables can then name" with scenarios {
-  with_empty_disk(() => {
-    write_file("shared/policy.json", saved_policy)
-    write_release(1, [north_row, blank_row])
-    expect output_of("add-district shared ' West '") == now_added("West")
-    rows = """
-      West,all,2025-01,30
-      North;west,all,2025-01,42
-      West,65+,2025-02,20
-      all,65+,2025-02,23
-      West,0-17,2025-01,3
-      North;South;East;West,18-64,2025-03,70
-      """
-    expect release_dated("bob", rows) == """
-      Released as number 2: 3 published, 3 blanked.
-        row 2 (North;west, ages all, 2025-01): too close to row 1 of release 1
-        row 4 (all, ages 65+, 2025-02): too close to row 3 of this table
-        row 5 (West, ages 0-17, 2025-01): below the threshold
-      {privacy}{caveat}
-      """
-    expect output_of("add-district shared WEST") == already_added("WEST")
-    expect output_of(init_command) == "The release folder is ready, with a threshold of 5.\n"
-    _ = prepare("cat", "West,18+,28\nSouth;West,0-17,12\nall,18+,72\n")
-    expect output_of("check shared cat.csv") == """
-      Nothing was released. As things stand: 1 published, 2 blanked.
-        row 1 (West, ages 18+): too close to row 1 of release 2
-        row 3 (all, ages 18+): too close to row 6 of release 2
-      {privacy}{caveat}
-      """
-    expect output_of("show shared 2") == """
-      districts,ages,period,count
-      West,all,2025-01,30
-      "North;west","all","2025-01",""
-      West,65+,2025-02,20
-      all,65+,2025-02,
-      West,0-17,2025-01,
-      "North;South;East;West","18-64","2025-03","70"
-
-      """
-  })
-}
-
-test "a released all has just the districts that the folder had at the time" with scenarios {
-  with_folder(() => {
-    _ = release_rows("ann", "all,65+,100\n")
-    _ = output_of(add_west)
-    _ = release_rows("ann", "all,65+,200\n")
-    _ = output_of("add-district shared Central")
-    (row, is_blanked) = each(
-      ("North;South;East,all,102", true),  // A wider "all" wouldn't be covered by this,
-      ("West,65+,98", false),              // and would cover this.
-      ("all,65+,102", true),
-      ("North;South;East;West,all,202", true),
-      ("North;South;East,all,202", false),
-      ("West,65+,198", true),
-      ("Central,65+,198", false),
-    )
-
-    command = prepare("bob", "{row}\n")
-    expect output_of(each(command, "check shared bob.csv")).contains("1 blanked") == is_blanked
-  })
-}
+// ## After a district is added
 
 test "a table that names its districts is still a repeat after an addition" with scenarios {
   with_folder(() => {
@@ -1185,278 +410,6 @@ test "a table that names its districts is still a repeat after an addition" with
     expect release_rows("ann", rows).starts_with("Already released as number 1:")
   })
 }
-
-test "nothing is checked, released or added while a district can't be read" with scenarios {
-  with_folder(() => {
-    _ = release_rows("ann", "North,all,40\n")
-    _ = output_of(add_west) + output_of("add-district shared Central")
-    remove_file("shared/district-000001.json")
-    contents: Text? = each(none, "", `{"name":"all"}`, `{"name":"north"}`)
-    if contents is some(text) { write_file("shared/district-000001.json", text) }
-
-    why = if contents is none { "missing" } else { "damaged" }
-    for command in [prepare("bob", "East,all,9\n"), "check shared bob.csv", add_west] {
-      outcome = run_command(command)
-      expect outcome.exit_code == 1
-        and outcome.stderr.starts_with(`safe-tables: "shared/district-000001.json" is ` + why)
-    }
-
-    expect output_of("show shared 1") == "{header}North,all,40\n"
-  })
-}
-
-test "the latest district is missed if a release was made with it" with scenarios {
-  with_folder(() => {
-    _ = output_of(add_west)
-    _ = release_rows("ann", "all,all,40\n")
-    remove_file("shared/district-000001.json")
-    expect run_command(prepare("bob", "East,all,9\n"))
-      == refusal(`"shared/district-000001.json" is missing, and has to be restored`)
-  })
-}
-
-test "no district is added in place of a lost one that a release was made with" with scenarios {
-  with_folder(() => {
-    _ = output_of(add_west) + release_rows("ann", "all,all,100\n")
-
-    // The latest release needn't be the one that shows the loss.
-    write_release(2, [north_row], title: "The North")
-    if each(false, true) { _ = output_of(withdraw_first) }
-    remove_file("shared/district-000001.json")
-    names = io.list_names("shared")
-    expect run_command("add-district shared " + each("Central", "West", "North", "all"))
-      == refusal(`"shared/district-000001.json" is missing, and has to be restored`)
-    expect io.list_names("shared") == names
-  })
-}
-
-type Event = addition | release_of_all | release_of_blank | withdrawal
-type Events = List<Event> where it.size <= 6
-data Loss { from_end: u8, leaves_empty_file: Bool }
-type Losses = List<Loss> where 1 <= it.size <= 2
-
-test "whichever files are lost, add-district stops just when check does" (
-  events: Events,
-  losses: Losses,
-) with scenarios {
-  with_folder(() => {
-    _ = output_of(add_west) + release_rows("ann", "North,all,40\n")
-    for index, event in events {
-      _ = output_of(match event {
-        :addition => "add-district shared New{index}"
-        :release_of_all => prepare("bob{index}", "all,all,100\n")
-        :release_of_blank => prepare("bob{index}", "East,all,1\n")
-        :withdrawal => withdraw_first
-      })
-    }
-
-    for loss in losses {
-      files = io.list_names("shared").reversed()
-      file = "shared/{files[Int(loss.from_end) % files.size]}"
-      remove_file(file)
-      if loss.leaves_empty_file { write_file(file, "") }
-    }
-
-    names = io.list_names("shared")
-    checked = run_command("check shared ann.csv")
-    added = run_command("add-district shared " + each("North", "Central"))
-    if checked.exit_code == 0 {
-      expect added.exit_code == 0
-    } else {
-      expect added == checked and io.list_names("shared") == names
-    }
-  })
-}
-
-test "of two districts that are added at once, neither is lost or doubled" with scenarios {
-  with_folder(() => check_concurrent(add_west, "add-district shared " + each("Central", "WEST")))
-}
-
-test "four people at once add each of three districts once" with scenarios {
-  with_folder(() => {
-    names: List<Text> = ["West", "Central", "west", "Coast"]
-    said =
-      simulate(only: [], () => tasks.map(names, name => output_of("add-district shared {name}")))
-
-    expect said.count(line => line.contains("is now")) == 3
-    expect said[1] == now_added("Central") and said[3] == now_added("Coast")
-    for name in names {
-      expect output_of("add-district shared {name}") == already_added(name)
-    }
-
-    expect io.list_names("shared").size == 4
-  })
-}
-
-test "a release that's overtaken by a new district's table keeps its own all" with scenarios {
-  with_empty_disk(() => {
-    rival = Rival { district: "West", table: "{header}West,all,98\nall,65+,52\n" }
-    expect report_of_lost_race("{header}all,all,100\nNorth,65+,50\n", [rival]) == """
-      Released as number 2: 1 published, 1 blanked.
-      Release 1 got there first, and forced a blank in row 2.
-        row 2 (North, ages 65+): too close to row 2 of release 1
-      {privacy}{caveat}
-      """
-  })
-}
-
-test "wherever a release is suspended for an addition, its all is kept as it was screened"
-    with scenarios {
-  with_folder(() => {
-    command = prepare("ann", "North;South;East,all,102\nall,65+,100\nall,0-17,50\n")
-    operation = each(1..=past_last_operation)
-    (report, said) =
-      sim.pause_at_file_operation(operation, 1m, () => output_of(command), _ => output_of(add_west))
-
-    if operation == past_last_operation { expect said is none }
-    if said is none { return }
-
-    // Her first row covers her second just if that leaves out the West.
-    has_west = report.contains("0 blanked")
-    if operation == 1 { expect has_west }
-    expect said == now_added("West")
-    expect release_rows("bob", "West,0-17,48\n").contains("row 3 of release 1") == has_west
-  })
-}
-
-test "a power cut doesn't keep a release and lose the district that it names" with scenarios {
-  with_folder(() => {
-    kill_once_created(add_west, "district-000001.json")
-    kill_once_created(prepare("ann", "West,all,40\n"), "release-000001.json")
-    cut_power(each(0..16))
-    expect release_rows("cat", "West,all,60\n").starts_with("Released as number")
-  })
-}
-
-test "whatever fails, a district is added once or not at all" with scenarios {
-  with_folder(() => check_all_or_nothing(add_west))
-}
-
-test "a district that's said to be there already outlasts a power cut" with scenarios {
-  with_folder(() => {
-    kill_once_created(add_west, "district-000001.json")
-    expect output_of(add_west) == already_added("West")
-    cut_power(each(0..16))
-    expect output_of(add_west) == already_added("West")
-  })
-}
-
-// ## A second spelling
-
-fn second_spelling(name: Str, saved: Str) -> CommandResult {
-  refusal("\"{name}\" looks like a second spelling of the district {saved}")
-}
-
-test "a second spelling is refused, and the saved one is given" with scenarios {
-  with_empty_disk(() => {
-    _ = output_of("init shared --threshold 5 --age-bands 0+ Diyarbakır León 'Saint Denis'")
-    _ = output_of("add-district shared \"L'Aquila\"")
-    (name, saved) = each(
-      ("DİYARBAKIR", "Diyarbakır"),
-      ("l’ aquila", "L'Aquila"),
-      ("Saint  Denis", "Saint Denis"),
-      ("Saint\u{a0}Denis", "Saint Denis"),
-      ("León\u{200b}", "León"),
-    )
-
-    expect run_command("add-district shared '{name}'") == second_spelling(name, saved)
-    expect io.list_names("shared") == ["district-000001.json", "policy.json"]
-    expect output_of("add-district shared LEÓN") == already_added("LEÓN")
-    expect output_of("add-district shared Leon") == now_added("Leon")
-  })
-}
-
-// Each row is one letter or digit, whichever way it's typed.
-table Letter  | ways: Str {
-  i           | "i I İ ı i\u{307} I\u{307}"
-  i_acute     | "í Í ı\u{301} İ\u{301}"
-  i_dot_below | "ị Ị İ\u{323}"
-  z           | "z Z"
-  z_dot       | "ż Ż z\u{307}"
-  sigma       | "σ Σ ς"
-  ka          | "क"
-  kaa         | "का क\u{200d}ा"
-  one         | "1"
-  arabic_two  | "٢"
-}
-
-// None of these is a letter, a letter's mark or a digit.
-const fillers: List<Text> = [
-  "",
-  "",
-  " ",
-  "  ",
-  "\u{a0}",
-  "\u{200b}",
-  "\u{2060}",
-  "\u{3164}",
-  "\u{fe0f}",
-  "’",
-  "-",
-  ".",
-  "≠",
-  " \u{301}",
-]
-
-type Letters = List<Letter> where 1 <= it.size <= 3
-
-fn some_spelling(letters: [Letter]) -> Text {
-  typed = letters.map(letter => sim.one_of(fillers) + sim.one_of(letter.ways.split(' ').list()))
-  (typed.join("") + sim.one_of(fillers)).trim()
-}
-
-test "however it's typed, a name is added just if it has other letters, marks or digits" (
-  letters: Letters,
-  changed: Letter,
-) with scenarios {
-  with_folder(() => {
-    saved = some_spelling(letters)
-    expect output_of("add-district shared -- '{saved}'") == now_added(saved)
-
-    // A table can use just the spellings that were already there.
-    name = some_spelling(letters)
-    _ = prepare("ann", "{name},all,40\n")
-    is_known = run_command("check shared ann.csv").exit_code == 0
-    expect run_command("add-district shared -- '{name}'")
-      == if is_known {
-        CommandResult { stdout: already_added(name) }
-      } else {
-        second_spelling(name, saved)
-      }
-
-    expect io.list_names("shared") == ["district-000001.json", "policy.json"]
-
-    others = letters[1..] + [changed]
-    other = some_spelling(others)
-    said = run_command("add-district shared -- '{other}'").stdout
-    expect (said == now_added(other)) == (others != letters)
-  })
-}
-
-test "of two spellings that are added at once, one is refused" with scenarios {
-  with_folder(() => {
-    check_concurrent("add-district shared Diyarbakır", "add-district shared DİYARBAKIR")
-    _ = run_command("add-district shared Diyarbakır")
-    _ = run_command("add-district shared DİYARBAKIR")
-    expect io.list_names("shared") == ["district-000001.json", "policy.json"]
-  })
-}
-
-test "a folder that has both spellings works as before" with scenarios {
-  with_empty_disk(() => {
-    _ = output_of("init shared --threshold 5 --age-bands 0-17,18+ Diyarbakır DİYARBAKIR 'A\"B'")
-    write_file("shared/district-000001.json", `{"name":"Diyar bakır"}`)
-    expect release_rows("ann", "Diyarbakır,all,40\nDİYARBAKIR,18+,38\nDiyar bakır,18+,39\n")
-      .starts_with("Released as number 1: 3 published")
-    expect output_of("add-district shared dİyarbakir") == already_added("dİyarbakir")
-    expect run_command("add-district shared Diyarbakir")
-      == second_spelling("Diyarbakir", "Diyarbakır")
-    expect run_command("add-district shared AB") == second_spelling("AB", "A\"B")
-    expect output_of(add_west) == now_added("West")
-  })
-}
-
-// ## Running a release again after an addition
 
 test "a table that says all is refused if it's run again after an addition" with scenarios {
   with_folder(() => {
@@ -1594,6 +547,506 @@ test "running a release again never publishes a count that it blanked" (
         expect again.exit_code == 0
       }
     }
+  })
+}
+
+// ## Releases and withdrawals
+
+test "whatever fails, a table is released whole and once, or not at all" with scenarios {
+  with_folder(() => {
+    _ = release_rows("ann", "North,all,40\n")
+    command = prepare("bob", "North,0-64,39\nSouth,all,50\n")
+    check_all_or_nothing(command, reads: ["show shared 1", "show shared 2", "show shared 3"])
+  })
+}
+
+test "whatever fails, a withdrawal is made or not" with scenarios {
+  with_folder(() => {
+    _ = release_rows("ann", "North,all,40\n")
+    check_all_or_nothing(withdraw_first, reads: ["show shared 1"])
+  })
+}
+
+test "a table that has been shown outlasts a power cut, wherever its release was killed"
+    with scenarios {
+  with_folder(() => {
+    command = prepare("ann", "North,all,40\n")
+    kill_at(each(1..=past_last_operation), command)
+    shown = run_command("show shared 1")
+    power_loss()
+    if shown.exit_code == 0 { expect run_command("show shared 1") == shown }
+  })
+}
+
+test "a power cut doesn't keep a release and lose the one before it" with scenarios {
+  with_folder(() => {
+    kill_once_created(prepare("ann", "North,all,40\n"), "release-000001.json")
+    kill_once_created(prepare("bob", "South,all,50\n"), "release-000002.json")
+    cut_power(each(0..16))
+    expect release_rows("cat", "East,all,60\n").starts_with("Released as number")
+  })
+}
+
+test "after a power cut, a folder works, and has all that anyone was told of" (seed: u16)
+    with scenarios {
+  with_empty_disk(() => {
+    writes: List<(Text, Text)> = [
+      (init_command, "policy.json"),
+      (prepare("ann", "North,all,40\n"), "release-000001.json"),
+      (withdraw_first, "withdrawal-000001.json"),
+      (prepare("bob", "South,all,50\n"), "release-000002.json"),
+    ]
+
+    // No command gets as far as its last sync, and each builds on what the one before it left.
+    for (command, name) in writes[..sim.one_of([1, 2, 3, 4])] { kill_once_created(command, name) }
+
+    // The empty command stands for nobody asking, since it doesn't open the folder.
+    question = sim.one_of(["", "list shared", "show shared 1", "show shared 2"])
+    answer = run_command(question)
+    cut_power(seed)
+    if answer.exit_code == 0 or answer.stderr.contains("was withdrawn") {
+      expect run_command(question) == answer
+    }
+
+    _ = output_of(init_command)
+    expect release_rows("cat", "East,all,60\n").starts_with("Released as number")
+  })
+}
+
+test "wherever a release is killed, others can't read a count that wasn't published"
+    with scenarios {
+  with_folder(() => {
+    command = prepare("ann", "North,all,70001\nNorth,0-64,70002\n")
+    kill_at(each(1..=past_last_operation), command)
+
+    // What's left doesn't get in the way of a release that makes ann's first count unsafe.
+    _ = release_rows("bob", "North,18+,70000\n")
+    var files_with_a_count = 0
+    for entry in io.list("shared") {
+      if entry.stat.kind is :folder {
+        expect file_details.metadata("shared/{entry.name}", false)?.mode == 0o700
+      } else {
+        contents = io.read_text("shared/{entry.name}")
+        expect not contents.contains(":70002")
+        if contents.contains(":70000") or contents.contains(":70001") { files_with_a_count += 1 }
+      }
+    }
+
+    expect files_with_a_count == 1
+  })
+}
+
+test "a release whose report is lost says that it went through" with scenarios {
+  with_folder(() => {
+    process = start_command(prepare("ann", "North,all,40\n"))
+    process.close_output()
+    expect process.wait_for_exit(1m) == 3
+    expect output_of("show shared 1") == "{header}North,all,40\n"
+  })
+}
+
+// ## Policies and districts
+
+test "whatever fails, a policy is saved whole or not at all" with scenarios {
+  with_empty_disk(() => check_all_or_nothing(init_command))
+}
+
+test "whatever fails, a district is added once or not at all" with scenarios {
+  with_folder(() => check_all_or_nothing(add_west))
+}
+
+test "a power cut doesn't keep a release and lose the district that it names" with scenarios {
+  with_folder(() => {
+    kill_once_created(add_west, "district-000001.json")
+    kill_once_created(prepare("ann", "West,all,40\n"), "release-000001.json")
+    cut_power(each(0..16))
+    expect release_rows("cat", "West,all,60\n").starts_with("Released as number")
+  })
+}
+
+test "a district that's said to be there already outlasts a power cut" with scenarios {
+  with_folder(() => {
+    kill_once_created(add_west, "district-000001.json")
+    expect output_of(add_west) == already_added("West")
+    cut_power(each(0..16))
+    expect output_of(add_west) == already_added("West")
+  })
+}
+
+// ## Adding a district
+
+test "a district is added once, and printed as it was typed" with scenarios {
+  with_folder(() => {
+    expect output_of("add-district shared north") == already_added("north")
+    expect io.list_names("shared") == ["policy.json"]
+    expect output_of("add-district shared ' West '") == now_added("West")
+    expect output_of("add-district shared WEST") == already_added("WEST")
+    expect io.list_names("shared") == ["district-000001.json", "policy.json"]
+    expect read_file("shared/district-000001.json") == `{"name":"West"}` + "\n"
+  })
+}
+
+test "a name is refused just as init refuses it, and nothing changes" with scenarios {
+  with_folder(() => {
+    name = each("all", "' ALL '", "''", "' '", "'West;Central'", "'North;South'", "'a\tb'")
+    outcome = run_command("add-district shared {name}")
+    expect outcome.exit_code == 1 and outcome.stderr.ends_with("can't be a district's name\n")
+    expect outcome == run_command("init other --threshold 5 --age-bands 0+ {name}")
+    expect io.list_names("shared") == ["policy.json"]
+  })
+}
+
+test "a folder that isn't a release folder is refused as it is by check" with scenarios {
+  with_empty_disk(() => {
+    write_file("plain/notes.txt", "")
+    write_file("damaged/policy.json", "")
+    folder = each("absent", "plain", "plain/notes.txt", "damaged")
+    outcome = run_command("add-district {folder} West")
+    expect outcome.exit_code == 1 and outcome == run_command("check {folder} table.csv")
+    expect not io.exists("absent") and io.list_names("plain") == ["notes.txt"]
+    expect io.list_names("damaged") == ["policy.json"]
+  })
+}
+
+test "only the original init still succeeds, and it removes no district" with scenarios {
+  with_folder(() => {
+    _ = output_of(add_west)
+    expect output_of(init_command) == "The release folder is ready, with a threshold of 5.\n"
+    expect run_command("{init_command} West")
+      == refusal(`"shared" already has a different policy, which can't be changed`)
+    expect output_of(add_west) == already_added("West")
+  })
+}
+
+test "added districts whose policy is gone can't be given a new one" with scenarios {
+  with_folder(() => {
+    _ = output_of(add_west)
+    remove_file("shared/policy.json")
+    expect run_command("{init_command} West")
+      == refusal(`"shared/policy.json" is missing, and has to be restored`)
+  })
+}
+
+test "adding a district takes no number, and changes nothing that's shown or listed"
+    with scenarios {
+  with_folder(() => {
+    _ = release_rows("ann", "all,all,40\nEast,65+,3\n")
+    reads: List<Text> = ["list shared", "show shared 1", "show shared 2"]
+    before = reads.map(command => run_command(command))
+    _ = output_of(add_west)
+    expect reads.map(command => run_command(command)) == before
+    expect release_rows("bob", "South,all,20\n").starts_with("Released as number 2:")
+  })
+}
+
+test "a folder from before takes a district, which tables can then name" with scenarios {
+  with_empty_disk(() => {
+    write_file("shared/policy.json", saved_policy)
+    write_release(1, [north_row, blank_row])
+    expect output_of("add-district shared ' West '") == now_added("West")
+    rows = """
+      West,all,2025-01,30
+      North;west,all,2025-01,42
+      West,65+,2025-02,20
+      all,65+,2025-02,23
+      West,0-17,2025-01,3
+      North;South;East;West,18-64,2025-03,70
+      """
+    expect release_dated("bob", rows) == """
+      Released as number 2: 3 published, 3 blanked.
+        row 2 (North;west, ages all, 2025-01): too close to row 1 of release 1
+        row 4 (all, ages 65+, 2025-02): too close to row 3 of this table
+        row 5 (West, ages 0-17, 2025-01): below the threshold
+      {privacy}{caveat}
+      """
+    expect output_of("add-district shared WEST") == already_added("WEST")
+    expect output_of(init_command) == "The release folder is ready, with a threshold of 5.\n"
+    _ = prepare("cat", "West,18+,28\nSouth;West,0-17,12\nall,18+,72\n")
+    expect output_of("check shared cat.csv") == """
+      Nothing was released. As things stand: 1 published, 2 blanked.
+        row 1 (West, ages 18+): too close to row 1 of release 2
+        row 3 (all, ages 18+): too close to row 6 of release 2
+      {privacy}{caveat}
+      """
+    expect output_of("show shared 2") == """
+      districts,ages,period,count
+      West,all,2025-01,30
+      "North;west","all","2025-01",""
+      West,65+,2025-02,20
+      all,65+,2025-02,
+      West,0-17,2025-01,
+      "North;South;East;West","18-64","2025-03","70"
+
+      """
+  })
+}
+
+test "a released all has just the districts that the folder had at the time" with scenarios {
+  with_folder(() => {
+    _ = release_rows("ann", "all,65+,100\n")
+    _ = output_of(add_west)
+    _ = release_rows("ann", "all,65+,200\n")
+    _ = output_of("add-district shared Central")
+    (row, is_blanked) = each(
+      ("North;South;East,all,102", true),  // A wider "all" wouldn't be covered by this,
+      ("West,65+,98", false),              // and would cover this.
+      ("all,65+,102", true),
+      ("North;South;East;West,all,202", true),
+      ("North;South;East,all,202", false),
+      ("West,65+,198", true),
+      ("Central,65+,198", false),
+    )
+
+    command = prepare("bob", "{row}\n")
+    expect output_of(each(command, "check shared bob.csv")).contains("1 blanked") == is_blanked
+  })
+}
+
+test "nothing is checked, released or added while a district can't be read" with scenarios {
+  with_folder(() => {
+    _ = release_rows("ann", "North,all,40\n")
+    _ = output_of(add_west) + output_of("add-district shared Central")
+    remove_file("shared/district-000001.json")
+    contents: Text? = each(none, "", `{"name":"all"}`, `{"name":"north"}`)
+    if contents is some(text) { write_file("shared/district-000001.json", text) }
+
+    why = if contents is none { "missing" } else { "damaged" }
+    for command in [prepare("bob", "East,all,9\n"), "check shared bob.csv", add_west] {
+      outcome = run_command(command)
+      expect outcome.exit_code == 1
+        and outcome.stderr.starts_with(`safe-tables: "shared/district-000001.json" is ` + why)
+    }
+
+    expect output_of("show shared 1") == "{header}North,all,40\n"
+  })
+}
+
+test "the latest district is missed if a release was made with it" with scenarios {
+  with_folder(() => {
+    _ = output_of(add_west)
+    _ = release_rows("ann", "all,all,40\n")
+    remove_file("shared/district-000001.json")
+    expect run_command(prepare("bob", "East,all,9\n"))
+      == refusal(`"shared/district-000001.json" is missing, and has to be restored`)
+  })
+}
+
+test "no district is added in place of a lost one that a release was made with" with scenarios {
+  with_folder(() => {
+    _ = output_of(add_west) + release_rows("ann", "all,all,100\n")
+
+    // The latest release needn't be the one that shows the loss.
+    write_release(2, [north_row], title: "The North")
+    if each(false, true) { _ = output_of(withdraw_first) }
+    remove_file("shared/district-000001.json")
+    names = io.list_names("shared")
+    expect run_command("add-district shared " + each("Central", "West", "North", "all"))
+      == refusal(`"shared/district-000001.json" is missing, and has to be restored`)
+    expect io.list_names("shared") == names
+  })
+}
+
+type Event = addition | release_of_all | release_of_blank | withdrawal
+type Events = List<Event> where it.size <= 6
+data Loss { from_end: u8, leaves_empty_file: Bool }
+type Losses = List<Loss> where 1 <= it.size <= 2
+
+test "whichever files are lost, add-district stops just when check does" (
+  events: Events,
+  losses: Losses,
+) with scenarios {
+  with_folder(() => {
+    _ = output_of(add_west) + release_rows("ann", "North,all,40\n")
+    for index, event in events {
+      _ = output_of(match event {
+        :addition => "add-district shared New{index}"
+        :release_of_all => prepare("bob{index}", "all,all,100\n")
+        :release_of_blank => prepare("bob{index}", "East,all,1\n")
+        :withdrawal => withdraw_first
+      })
+    }
+
+    for loss in losses {
+      files = io.list_names("shared").reversed()
+      file = "shared/{files[Int(loss.from_end) % files.size]}"
+      remove_file(file)
+      if loss.leaves_empty_file { write_file(file, "") }
+    }
+
+    names = io.list_names("shared")
+    checked = run_command("check shared ann.csv")
+    added = run_command("add-district shared " + each("North", "Central"))
+    if checked.exit_code == 0 {
+      expect added.exit_code == 0
+    } else {
+      expect added == checked and io.list_names("shared") == names
+    }
+  })
+}
+
+test "of two districts that are added at once, neither is lost or doubled" with scenarios {
+  with_folder(() => check_concurrent(add_west, "add-district shared " + each("Central", "WEST")))
+}
+
+test "four people at once add each of three districts once" with scenarios {
+  with_folder(() => {
+    names: List<Text> = ["West", "Central", "west", "Coast"]
+    said =
+      simulate(only: [], () => tasks.map(names, name => output_of("add-district shared {name}")))
+
+    expect said.count(line => line.contains("is now")) == 3
+    expect said[1] == now_added("Central") and said[3] == now_added("Coast")
+    for name in names {
+      expect output_of("add-district shared {name}") == already_added(name)
+    }
+
+    expect io.list_names("shared").size == 4
+  })
+}
+
+test "a release that's overtaken by a new district's table keeps its own all" with scenarios {
+  with_empty_disk(() => {
+    rival = Rival { district: "West", table: "{header}West,all,98\nall,65+,52\n" }
+    expect report_of_lost_race("{header}all,all,100\nNorth,65+,50\n", [rival]) == """
+      Released as number 2: 1 published, 1 blanked.
+      Release 1 got there first, and forced a blank in row 2.
+        row 2 (North, ages 65+): too close to row 2 of release 1
+      {privacy}{caveat}
+      """
+  })
+}
+
+test "wherever a release is suspended for an addition, its all is kept as it was screened"
+    with scenarios {
+  with_folder(() => {
+    command = prepare("ann", "North;South;East,all,102\nall,65+,100\nall,0-17,50\n")
+    operation = each(1..=past_last_operation)
+    (report, said) =
+      sim.pause_at_file_operation(operation, 1m, () => output_of(command), _ => output_of(add_west))
+
+    if operation == past_last_operation { expect said is none }
+    if said is none { return }
+
+    // Her first row covers her second just if that leaves out the West.
+    has_west = report.contains("0 blanked")
+    if operation == 1 { expect has_west }
+    expect said == now_added("West")
+    expect release_rows("bob", "West,0-17,48\n").contains("row 3 of release 1") == has_west
+  })
+}
+
+// ## A second spelling
+
+fn second_spelling(name: Str, saved: Str) -> CommandResult {
+  refusal("\"{name}\" looks like a second spelling of the district {saved}")
+}
+
+test "a second spelling is refused, and the saved one is given" with scenarios {
+  with_empty_disk(() => {
+    _ = output_of("init shared --threshold 5 --age-bands 0+ Diyarbakır León 'Saint Denis'")
+    _ = output_of("add-district shared \"L'Aquila\"")
+    (name, saved) = each(
+      ("DİYARBAKIR", "Diyarbakır"),
+      ("l’ aquila", "L'Aquila"),
+      ("Saint  Denis", "Saint Denis"),
+      ("Saint\u{a0}Denis", "Saint Denis"),
+      ("León\u{200b}", "León"),
+    )
+
+    expect run_command("add-district shared '{name}'") == second_spelling(name, saved)
+    expect io.list_names("shared") == ["district-000001.json", "policy.json"]
+    expect output_of("add-district shared LEÓN") == already_added("LEÓN")
+    expect output_of("add-district shared Leon") == now_added("Leon")
+  })
+}
+
+// Each row is one letter or digit, whichever way it's typed.
+table Letter  | ways: Str {
+  i           | "i I İ ı i\u{307} I\u{307}"
+  i_acute     | "í Í ı\u{301} İ\u{301}"
+  i_dot_below | "ị Ị İ\u{323}"
+  z           | "z Z"
+  z_dot       | "ż Ż z\u{307}"
+  sigma       | "σ Σ ς"
+  ka          | "क"
+  kaa         | "का क\u{200d}ा"
+  one         | "1"
+  arabic_two  | "٢"
+}
+
+// None of these is a letter, a letter's mark or a digit.
+const fillers: List<Text> = [
+  "",
+  "",
+  " ",
+  "  ",
+  "\u{a0}",
+  "\u{200b}",
+  "\u{2060}",
+  "\u{3164}",
+  "\u{fe0f}",
+  "’",
+  "-",
+  ".",
+  "≠",
+  " \u{301}",
+]
+
+type Letters = List<Letter> where 1 <= it.size <= 3
+
+fn some_spelling(letters: [Letter]) -> Text {
+  typed = letters.map(letter => sim.one_of(fillers) + sim.one_of(letter.ways.split(' ').list()))
+  (typed.join("") + sim.one_of(fillers)).trim()
+}
+
+test "however it's typed, a name is added just if it has other letters, marks or digits" (
+  letters: Letters,
+  changed: Letter,
+) with scenarios {
+  with_folder(() => {
+    saved = some_spelling(letters)
+    expect output_of("add-district shared -- '{saved}'") == now_added(saved)
+
+    // A table can use just the spellings that were already there.
+    name = some_spelling(letters)
+    _ = prepare("ann", "{name},all,40\n")
+    is_known = run_command("check shared ann.csv").exit_code == 0
+    expect run_command("add-district shared -- '{name}'")
+      == if is_known {
+        CommandResult { stdout: already_added(name) }
+      } else {
+        second_spelling(name, saved)
+      }
+
+    expect io.list_names("shared") == ["district-000001.json", "policy.json"]
+
+    others = letters[1..] + [changed]
+    other = some_spelling(others)
+    said = run_command("add-district shared -- '{other}'").stdout
+    expect (said == now_added(other)) == (others != letters)
+  })
+}
+
+test "of two spellings that are added at once, one is refused" with scenarios {
+  with_folder(() => {
+    check_concurrent("add-district shared Diyarbakır", "add-district shared DİYARBAKIR")
+    _ = run_command("add-district shared Diyarbakır")
+    _ = run_command("add-district shared DİYARBAKIR")
+    expect io.list_names("shared") == ["district-000001.json", "policy.json"]
+  })
+}
+
+test "a folder that has both spellings works as before" with scenarios {
+  with_empty_disk(() => {
+    _ = output_of("init shared --threshold 5 --age-bands 0-17,18+ Diyarbakır DİYARBAKIR 'A\"B'")
+    write_file("shared/district-000001.json", `{"name":"Diyar bakır"}`)
+    expect release_rows("ann", "Diyarbakır,all,40\nDİYARBAKIR,18+,38\nDiyar bakır,18+,39\n")
+      .starts_with("Released as number 1: 3 published")
+    expect output_of("add-district shared dİyarbakir") == already_added("dİyarbakir")
+    expect run_command("add-district shared Diyarbakir")
+      == second_spelling("Diyarbakir", "Diyarbakır")
+    expect run_command("add-district shared AB") == second_spelling("AB", "A\"B")
+    expect output_of(add_west) == now_added("West")
   })
 }
 
