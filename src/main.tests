@@ -1,14 +1,11 @@
 // These tests run the real main on a simulated machine.
-import file_details
 import io
 import sim
 import tasks
-import time
 import server/scenarios {
-  CommandResult, check_all_or_nothing, check_concurrent, power_loss, read_file, remove_file,
-  run_command, start_command, write_file,
+  CommandResult, check_concurrent, read_file, remove_file, run_command, write_file,
 }
-import ./model { Model, Sample, Samples, to_csv }
+import ./model { Model, Samples, to_csv }
 
 // ## Folders and commands
 
@@ -37,7 +34,7 @@ pub const header = "districts,ages,count\n"
 pub const dated_header = "districts,ages,period,count\n"
 
 // Saves an analyst's table, and returns the command that releases it.
-fn prepare_table(analyst: Str, table: Str) -> Text {
+pub fn prepare_table(analyst: Str, table: Str) -> Text {
   write_file("{analyst}.csv", table)
   "release shared {analyst}.csv --analyst {analyst} --title Cases"
 }
@@ -62,13 +59,13 @@ pub const privacy =
 
 pub fn now_added(name: Str) -> Text { "{name} is now one of this folder's districts.\n" }
 
-fn already_added(name: Str) -> Text { "{name} was already one of this folder's districts.\n" }
+pub fn already_added(name: Str) -> Text { "{name} was already one of this folder's districts.\n" }
 
 pub fn refusal(message: Str) -> CommandResult {
   CommandResult { exit_code: 1, stderr: "safe-tables: {message}\n" }
 }
 
-fn unclear_all(number: Int) -> CommandResult {
+pub fn unclear_all(number: Int) -> CommandResult {
   refusal(
     "this table matches release {number}, whose \"all\" meant other districts. Write out the "
       + "districts, or change the title if the counts include the added ones"
@@ -103,7 +100,7 @@ pub fn saved_file(path: Str) -> Text { read_file(path) else panic("the file was 
 pub const past_last_operation = 60
 
 // Kills a command just before this file operation, if it gets that far.
-fn kill_at(operation: Int, command: Str) {
+pub fn kill_at(operation: Int, command: Str) {
   _ = sim.pause_at_file_operation(
     operation,
     1m,
@@ -114,7 +111,7 @@ fn kill_at(operation: Int, command: Str) {
 
 // Kills a command as soon as it has created this file, which is before it has synced the folder.
 // That moment is found by killing it a little later each time.
-fn kill_once_created(command: Str, name: Str) {
+pub fn kill_once_created(command: Str, name: Str) {
   for operation in 1..=past_last_operation {
     kill_at(operation, command)
     if read_file("shared/{name}") is not none { return }
@@ -124,15 +121,15 @@ fn kill_once_created(command: Str, name: Str) {
 }
 
 // The seed decides which of the changes that weren't synced are kept.
-fn cut_power(seed: Int) { scenarios.main_host().edit_disk(disk => disk.restart(seed)) }
+pub fn cut_power(seed: Int) { scenarios.main_host().edit_disk(disk => disk.restart(seed)) }
 
 // Someone who may add a district, and then releases a table.
-data Rival { district: Text? = none, analyst: Text = "bob", table: Text }
+pub data Rival { district: Text? = none, analyst: Text = "bob", table: Text }
 
 // Pauses a release just after it has checked its table, while the rivals release theirs, and
 // returns its report. That moment is found by trying each of its file operations, on a new folder
 // each time.
-fn report_of_lost_race(table: Str, rivals: [Rival]) -> Text {
+pub fn report_of_lost_race(table: Str, rivals: [Rival]) -> Text {
   for operation in 1..100 {
     folder = "race{operation}"
     _ = output_of(init_command.replace("shared", folder))
@@ -153,524 +150,6 @@ fn report_of_lost_race(table: Str, rivals: [Rival]) -> Text {
   }
 
   panic("the release was never overtaken")
-}
-
-// ## Releasing at the same time
-
-fn report_when_overtaken(rows: Str, rivals: [Str]) -> Text {
-  report_of_lost_race(header + rows, rivals.map(rival => Rival { table: header + rival }))
-}
-
-test "the loser of a race is told which release forced each additional blank" with scenarios {
-  with_empty_disk(() => {
-    rows = "North,all,40\nSouth,all,60\nEast,all,2\nNorth,65+,10\nSouth,65+,20\n"
-    rivals: [Str] = ["South,0-64,58\n", "East,0-17,0\n", "North,0-64,37\nNorth,18+,12\n"]
-    expect report_when_overtaken(rows, rivals) == """
-      Released as number 4: 1 published, 4 blanked.
-      Release 1 got there first, and forced a blank in row 2.
-      Release 2 got there first, and forced no more blanks.
-      Release 3 got there first, and forced a blank in row 1, row 4.
-        row 1 (North, ages all): too close to row 1 of release 3
-        row 2 (South, ages all): too close to row 1 of release 1
-        row 3 (East, ages all): below the threshold
-        row 4 (North, ages 65+): too close to row 2 of release 3
-      {privacy}{caveat}
-      """
-  })
-}
-
-test "a release that frees one row is named for the blank that this causes" with scenarios {
-  with_empty_disk(() => {
-    rows = "North,0-17,40\nNorth,0-64,44\nNorth,all,48\n"
-    expect report_when_overtaken(rows, ["North,0-17,36\n"]) == """
-      Released as number 2: 1 published, 2 blanked.
-      Release 1 got there first, and forced a blank in row 1, row 3.
-        row 1 (North, ages 0-17): too close to row 1 of release 1
-        row 3 (North, ages all): too close to row 2 of this table
-      {privacy}{caveat}
-      """
-  })
-}
-
-test "a blank that a later release frees again isn't reported" with scenarios {
-  with_empty_disk(() => {
-    rows = "North,0-17,40\nNorth,0-64,44\nNorth,all,48\nNorth,0+,48\nSouth,all,70\nEast,all,80\n"
-    rivals: [Str] = ["North,0-17,36\nSouth,18+,69\nEast,18+,79\n", "North,18-64,41\n"]
-    expect report_when_overtaken(rows, rivals) == """
-      Released as number 3: 2 published, 4 blanked.
-      Release 1 got there first, and forced a blank in row 1, row 5, row 6.
-      Release 2 got there first, and forced a blank in row 2.
-        row 1 (North, ages 0-17): too close to row 1 of release 1
-        row 2 (North, ages 0-64): too close to row 1 of release 2
-        row 5 (South, ages all): too close to row 2 of release 1
-        row 6 (East, ages all): too close to row 3 of release 1
-      {privacy}{caveat}
-      """
-  })
-}
-
-test "a release that forces no blank is still named for a row that it's close to" with scenarios {
-  with_empty_disk(() => {
-    rivals: [Str] = ["South,all,9\n", "North,0-17,33\n", "North,18-64,34\n"]
-    expect report_when_overtaken("North,all,40\nNorth,0-64,37\n", rivals) == """
-      Released as number 4: 1 published, 1 blanked.
-      Release 1 got there first, and forced no more blanks.
-      Release 2 got there first, and forced no more blanks.
-      Release 3 got there first, and forced no more blanks.
-        row 2 (North, ages 0-64): too close to row 1 of release 2
-      {privacy}{caveat}
-      """
-  })
-}
-
-fn main_within(cpu: Duration) -> u8 {
-  tasks.isolated(limits: tasks.Limits { cpu: :total(cpu) }, () => main()) catch _ { 99 }
-}
-
-// In a test, CPU time is a count of steps. The limit allows a few screenings, and not thirteen.
-test "a release isn't screened or written again for each table that forces no blank" (
-  drawn: Samples,
-) with scenarios {
-  set_time_limit(120s)
-  scenarios.run(() => main_within(6ms), autostart: false, () => {
-    // No drawn count is over 30, so one can change the second row's reason, but no row's blank.
-    var table = "{dated_header}all,all,2025-01,35\nall,all,2025-01,31\n"
-    for year in 1900..2000 {
-      table.add("North,all,{year},700100\nSouth,all,{year},700200\n")
-    }
-
-    rival_table = to_csv(Model.new(5).as_table(drawn))
-    rivals = List.filled_by(12, index => Rival { analyst: "bob{index}", table: rival_table })
-    report = report_of_lost_race(table, rivals)
-    expect report.starts_with("Released as number 13: 201 published, 1 blanked.")
-    expect report.count("got there first, and forced no more blanks") == 12
-
-    // Each folder that was tried has had one draft of hers.
-    folders = io.list_names(".").count(name => name.starts_with("race"))
-    expect scenarios.count_writes_containing("700100") == folders
-  })
-}
-
-test "a release that loses its number overnight isn't dated before the winner" with scenarios {
-  with_folder(() => {
-    (command, rival) = (prepare("ann", "North,all,40\n"), prepare("bob", "South,all,50\n"))
-    midnight = time.date(Clock.now()).start_of_day() + 24h
-    _ = tasks.sleep(midnight - 10s - Clock.now())
-    _ = sim.pause_at_file_operation(
-      each(1..=past_last_operation),
-      1m,
-      () => output_of(command),
-      _ => {
-        _ = tasks.sleep(20s)
-        output_of(rival)
-      },
-    )
-
-    expect output_of("list shared")
-      .lines()
-      .filter(line => line.contains("Cases"))
-      .map(line => copy line.first_bytes(18).last_bytes(10))
-      .is_sorted()
-  })
-}
-
-test "three analysts at once publish only one of three counts that clash" with scenarios {
-  with_folder(() => {
-    commands = [
-      prepare("ann", "North,0-17,40\n"),
-      prepare("bob", "North,0-64,41\n"),
-      prepare("cat", "North,all,42\n"),
-    ]
-
-    reports = simulate(only: [], () => tasks.map_index(3, index => output_of(commands[index])))
-    expect reports.map(report => report.lines()[0]).sorted() == [
-      "Released as number 1: 1 published, 0 blanked.",
-      "Released as number 2: 0 published, 1 blanked.",
-      "Released as number 3: 0 published, 1 blanked.",
-    ]
-    expect [1, 2, 3].map(number => output_of("show shared {number}").ends_with(",\n"))
-      == [false, true, true]
-  })
-}
-
-test "wherever a release is suspended, another goes ahead, and the later one yields"
-    with scenarios {
-  with_folder(() => {
-    (part, total) = (prepare("ann", "North,all,40\n"), prepare("bob", "North;East,all,42\n"))
-    operation = each(1..=past_last_operation)
-    (_, waited) = sim.pause_at_file_operation(
-      operation,
-      1m,
-      () => output_of(part),
-      _ => {
-        start = Clock.monotonic()
-        _ = output_of(total)
-        Clock.monotonic() - start
-      },
-    )
-
-    if operation == past_last_operation { expect waited is none }
-    if waited is some(time) {
-      expect time < 1s
-      shown = (output_of("show shared 1"), output_of("show shared 2"))
-      expect shown == ("{header}North,all,40\n", "{header}\"North;East\",\"all\",\"\"\n")
-        or shown == ("{header}\"North;East\",\"all\",\"42\"\n", "{header}North,all,\n")
-    }
-  })
-}
-
-// ## With the same districts
-
-test "the same table takes no new number, unless it was withdrawn" with scenarios {
-  with_folder(() => {
-    rows = "North,0-17,40\nNorth,0-64,44\nNorth,all,48\nEast,all,1\n"
-    _ = release_rows("ann", rows)
-    _ = release_rows("bob", "North,0-64,44\nSouth,all,9\n")
-    expect release_rows("ann", rows)
-      .starts_with("Already released as number 1: 2 published, 2 blanked.")
-    expect release_rows("ann", rows + "South,all,9\n").starts_with("Released as number 3:")
-    expect release_rows("cat", rows).starts_with("Released as number 4:")
-    _ = output_of(withdraw_first)
-    expect release_rows("ann", rows).starts_with("Released as number 5:")
-  })
-}
-
-test "a table isn't a repeat if its title, a label or a published count differs" with scenarios {
-  with_folder(() => {
-    _ = release_rows("ann", "North,all,40\n")
-    (title, row) = each(
-      ("Deaths", "North,all,40\n"),
-      ("cases", "North,all,40\n"),
-      ("Cases", "South,all,40\n"),
-      ("Cases", "North,0+,40\n"),
-      ("Cases", "North,all,50\n"),
-    )
-
-    second = prepare("ann", row).replace("Cases", title)
-    expect output_of(second).starts_with("Released as number 2:")
-    expect output_of(second).starts_with("Already released as number 2:")
-    expect output_of("show shared 2") == header + row
-  })
-}
-
-test "the same table, released twice at once, takes one number" with scenarios {
-  with_folder(() => {
-    command = prepare("ann", "North,all,40\n")
-    reports = simulate(only: [], () => tasks.map_index(2, _ => output_of(command)))
-    expect reports.map(report => report.lines()[0]).sorted() == [
-      "Already released as number 1: 1 published, 0 blanked.",
-      "Released as number 1: 1 published, 0 blanked.",
-    ]
-    expect run_command("show shared 2") == refusal("there's no release 2")
-  })
-}
-
-test "a repeat's report says that a release has been withdrawn since" with scenarios {
-  with_folder(() => {
-    _ = release_rows("ann", "North,all,40\n")
-    _ = release_rows("bob", "North,18+,39\n")
-    _ = output_of(withdraw_first)
-    expect release_rows("bob", "North,18+,39\n") == """
-      Already released as number 2: 0 published, 1 blanked.
-        row 1 (North, ages 18+): too close to row 1 of release 1 (withdrawn, but already seen)
-      {privacy}{caveat}
-      """
-  })
-}
-
-test "a repeat is found among other periods' tables that have its title" with scenarios {
-  with_folder(() => {
-    command = prepare("ann", "North,all,40\n")
-    for week in 1..=3 { _ = output_of("{command} --period 2025-W0{week}") }
-    week = each(1..=3)
-    expect output_of("{command} --period 2025-W0{week}")
-      .starts_with("Already released as number {week}:")
-  })
-}
-
-test "a table is a repeat only if its periods are typed in the same way" with scenarios {
-  with_folder(() => {
-    rows = "North,all,2020-Q1,40\nEast,all,2020-Q2,1\n"
-    _ = release_dated("ann", rows)
-    expect release_dated("ann", rows.replace("Q1", "Q1 "))
-      .starts_with("Already released as number 1:")
-    (before, after) = each(("Q1", "q1"), ("Q1", "01..2020-03"), ("Q1", "Q3"), ("Q2", "Q3"))
-    expect release_dated("ann", rows.replace(before, after)).starts_with("Released as number 2:")
-    expect release_rows("ann", "North,all,40\nEast,all,1\n").starts_with("Released as number 3:")
-  })
-}
-
-// ## After a district is added
-
-test "a table that names its districts is still a repeat after an addition" with scenarios {
-  with_folder(() => {
-    rows = each("North,all,40\n", "North;South;East,all,40\n")
-    _ = release_rows("ann", rows)
-    _ = output_of(add_west)
-    expect release_rows("ann", rows).starts_with("Already released as number 1:")
-  })
-}
-
-test "a table that says all is refused if it's run again after an addition" with scenarios {
-  with_folder(() => {
-    total = prepare("ann", "all,all,100\n")
-    adults = prepare("bob", "all,18+,98\nSouth,18+,30\n")
-    north = prepare("cat", "North,all,40\nNorth,18+,38\n")
-    for command in [total, adults, north, withdraw_first, add_west] { _ = output_of(command) }
-
-    names = io.list_names("shared")
-    expect run_command(adults) == unclear_all(2)
-    expect run_command(total) == unclear_all(1)
-    expect output_of(north) == """
-      Already released as number 3: 1 published, 1 blanked.
-        row 2 (North, ages 18+): too close to row 1 of release 3
-      {privacy}{caveat}
-      """
-    expect io.list_names("shared") == names
-    expect output_of("check shared bob.csv")
-      == "Nothing was released. As things stand: 2 published, 0 blanked.\n{caveat}"
-    expect output_of(total.replace("Cases", "'Total with the West'"))
-      == "Released as number 4: 1 published, 0 blanked.\n{caveat}"
-  })
-}
-
-test "a count for the wider all isn't taken for a repeat" with scenarios {
-  with_folder(() => {
-    command = prepare("ann", each("all,all,100\n", "North,65+,9\n ALL ,all,100\n"))
-    _ = output_of(command) + output_of(add_west)
-    expect run_command(command) == unclear_all(1)
-  })
-}
-
-test "only the same heading, labels and published counts get a table refused" with scenarios {
-  with_folder(() => {
-    rows = "all,all,2025,100\nEast,65+,2024,3\n"
-    _ = release_dated("ann", rows) + output_of(add_west)
-    (before, after, is_refused) = each(
-      (",3\n", ",30\n", true),
-      ("100", "101", false),
-      ("all,all", "ALL,all", false),
-      ("East", "east", false),
-      ("65+", "18+", false),
-      ("2024", "2024..2024", false),
-      (",3\n", ",3\nNorth,all,2023,9\n", false),
-      ("Cases", "Deaths", false),
-      ("analyst ann", "analyst bob", false),
-    )
-
-    command = prepare_dated("ann", rows.replace(before, after)).replace(before, after)
-    if is_refused {
-      expect run_command(command) == unclear_all(1)
-    } else {
-      expect output_of(command).starts_with("Released as number 2:")
-      expect output_of(command).starts_with("Already released as number 2:")
-    }
-  })
-}
-
-test "the earliest release with another all is named, even beside a true repeat" with scenarios {
-  with_folder(() => {
-    command = prepare("ann", "all,all,100\n")
-    for step in [command, withdraw_first, command, add_west] { _ = output_of(step) }
-
-    // An older copy would have saved this.
-    saved = saved_file("shared/release-000001.json")
-    write_file("shared/release-000003.json", saved.replace(`"rows"`, `"added_districts":1,"rows"`))
-    expect run_command(command) == unclear_all(1)
-  })
-}
-
-test "wherever a release is suspended, it's not saved with two meanings of all" with scenarios {
-  with_folder(() => {
-    _ = release_rows("bob", "all,all,100\n")
-    command = prepare("ann", "all,18+,98\n")
-    (first, other) = sim.pause_at_file_operation(
-      each(1..=past_last_operation),
-      1m,
-      () => run_command(command),
-      _ => {
-        _ = output_of(add_west)
-        run_command(command)
-      },
-    )
-
-    second = other else return
-    (winner, loser) = if first.stdout.starts_with("Released") {
-      (first, second)
-    } else {
-      (second, first)
-    }
-
-    expect winner.stdout.starts_with("Released as number 2:")
-
-    // It's a repeat only if she hadn't read her table yet.
-    expect loser == unclear_all(2)
-      or loser.stdout.starts_with("Already released as number 2: 1 pub")
-    expect run_command("show shared 3") == refusal("there's no release 3")
-  })
-}
-
-type Between = add_district | withdraw_hers | other_release(Samples)
-type Betweens = List<Between> where 1 <= it.size <= 4
-
-// Any two of its counts are equal or too close, so whether a row is blanked turns on its group.
-fn close_table(model: Model, drawn: Samples) -> Text {
-  to_csv(model.as_table(drawn).map(sample => Sample { ..sample, count: 10 + sample.count % 5 }))
-}
-
-test "running a release again never publishes a count that it blanked" (
-  hers: Samples,
-  betweens: Betweens,
-) with scenarios {
-  with_folder(() => {
-    var model = Model.new(5), has_grown = false
-    _ = release_rows("bob", each("all,all,12\n", "North;South;East,18+,12\n", "East,65+,12\n"))
-    command = prepare_table("ann", close_table(model, hers))
-    _ = output_of(command)
-    shown = output_of("show shared 2")
-    for index, between in betweens {
-      _ = output_of(match between {
-        :add_district => "add-district shared {model.add_district().0}"
-        :withdraw_hers => "withdraw shared 2 --analyst ann --reason Early"
-        :other_release(samples) => prepare_table("cat{index}", close_table(model, samples))
-      })
-
-      again = run_command(command)
-      if again.stdout.strip_prefix("Released as number ") is some(rest) {
-        expect output_of("show shared {rest.cut(':').0}") == shown
-      }
-
-      has_grown = has_grown or between is :add_district
-      if has_grown and hers.any(sample => sample.says_all) {
-        expect again == unclear_all(2)
-      } else {
-        expect again.exit_code == 0
-      }
-    }
-  })
-}
-
-// ## Releases and withdrawals
-
-test "whatever fails, a table is released whole and once, or not at all" with scenarios {
-  with_folder(() => {
-    _ = release_rows("ann", "North,all,40\n")
-    command = prepare("bob", "North,0-64,39\nSouth,all,50\n")
-    check_all_or_nothing(command, reads: ["show shared 1", "show shared 2", "show shared 3"])
-  })
-}
-
-test "whatever fails, a withdrawal is made or not" with scenarios {
-  with_folder(() => {
-    _ = release_rows("ann", "North,all,40\n")
-    check_all_or_nothing(withdraw_first, reads: ["show shared 1"])
-  })
-}
-
-test "a table that has been shown outlasts a power cut, wherever its release was killed"
-    with scenarios {
-  with_folder(() => {
-    command = prepare("ann", "North,all,40\n")
-    kill_at(each(1..=past_last_operation), command)
-    shown = run_command("show shared 1")
-    power_loss()
-    if shown.exit_code == 0 { expect run_command("show shared 1") == shown }
-  })
-}
-
-test "a power cut doesn't keep a release and lose the one before it" with scenarios {
-  with_folder(() => {
-    kill_once_created(prepare("ann", "North,all,40\n"), "release-000001.json")
-    kill_once_created(prepare("bob", "South,all,50\n"), "release-000002.json")
-    cut_power(each(0..16))
-    expect release_rows("cat", "East,all,60\n").starts_with("Released as number")
-  })
-}
-
-test "after a power cut, a folder works, and has all that anyone was told of" (seed: u16)
-    with scenarios {
-  with_empty_disk(() => {
-    writes: List<(Text, Text)> = [
-      (init_command, "policy.json"),
-      (prepare("ann", "North,all,40\n"), "release-000001.json"),
-      (withdraw_first, "withdrawal-000001.json"),
-      (prepare("bob", "South,all,50\n"), "release-000002.json"),
-    ]
-
-    // No command gets as far as its last sync, and each builds on what the one before it left.
-    for (command, name) in writes[..sim.one_of([1, 2, 3, 4])] { kill_once_created(command, name) }
-
-    // The empty command stands for nobody asking, since it doesn't open the folder.
-    question = sim.one_of(["", "list shared", "show shared 1", "show shared 2"])
-    answer = run_command(question)
-    cut_power(seed)
-    if answer.exit_code == 0 or answer.stderr.contains("was withdrawn") {
-      expect run_command(question) == answer
-    }
-
-    _ = output_of(init_command)
-    expect release_rows("cat", "East,all,60\n").starts_with("Released as number")
-  })
-}
-
-test "wherever a release is killed, others can't read a count that wasn't published"
-    with scenarios {
-  with_folder(() => {
-    command = prepare("ann", "North,all,70001\nNorth,0-64,70002\n")
-    kill_at(each(1..=past_last_operation), command)
-
-    // What's left doesn't get in the way of a release that makes ann's first count unsafe.
-    _ = release_rows("bob", "North,18+,70000\n")
-    var files_with_a_count = 0
-    for entry in io.list("shared") {
-      if entry.stat.kind is :folder {
-        expect file_details.metadata("shared/{entry.name}", false)?.mode == 0o700
-      } else {
-        contents = io.read_text("shared/{entry.name}")
-        expect not contents.contains(":70002")
-        if contents.contains(":70000") or contents.contains(":70001") { files_with_a_count += 1 }
-      }
-    }
-
-    expect files_with_a_count == 1
-  })
-}
-
-test "a release whose report is lost says that it went through" with scenarios {
-  with_folder(() => {
-    process = start_command(prepare("ann", "North,all,40\n"))
-    process.close_output()
-    expect process.wait_for_exit(1m) == 3
-    expect output_of("show shared 1") == "{header}North,all,40\n"
-  })
-}
-
-// ## Policies and districts
-
-test "whatever fails, a policy is saved whole or not at all" with scenarios {
-  with_empty_disk(() => check_all_or_nothing(init_command))
-}
-
-test "whatever fails, a district is added once or not at all" with scenarios {
-  with_folder(() => check_all_or_nothing(add_west))
-}
-
-test "a power cut doesn't keep a release and lose the district that it names" with scenarios {
-  with_folder(() => {
-    kill_once_created(add_west, "district-000001.json")
-    kill_once_created(prepare("ann", "West,all,40\n"), "release-000001.json")
-    cut_power(each(0..16))
-    expect release_rows("cat", "West,all,60\n").starts_with("Released as number")
-  })
-}
-
-test "a district that's said to be there already outlasts a power cut" with scenarios {
-  with_folder(() => {
-    kill_once_created(add_west, "district-000001.json")
-    expect output_of(add_west) == already_added("West")
-    cut_power(each(0..16))
-    expect output_of(add_west) == already_added("West")
-  })
 }
 
 // ## Adding a district
