@@ -83,8 +83,10 @@ pub fn write_release(
   analyst: Str = "Ann",
   title: Str = "Old",
   released_at: Str = "2025-06-02T09:30:00.300648Z",
+  added_districts: Int = 0,
 ) {
-  heading = "\"analyst\":\"{analyst}\",\"title\":\"{title}\",\"released_at\":\"{released_at}\""
+  var heading = "\"analyst\":\"{analyst}\",\"title\":\"{title}\",\"released_at\":\"{released_at}\""
+  if added_districts > 0 { heading.add(",\"added_districts\":{added_districts}") }
   write_file("shared/release-{number.zero_pad(6)}.json", "\{{heading},\"rows\":[{rows.join(",")}]}")
 }
 

@@ -73,7 +73,7 @@ test "adding a district takes no number, and changes nothing that's shown or lis
   })
 }
 
-test "a folder from before takes a district, which tables can then name" with scenarios {
+test "a folder with old releases takes a district, which tables can then name" with scenarios {
   with_empty_disk(() => {
     write_file("shared/policy.json", saved_policy)
     write_release(1, [north_row, blank_row])

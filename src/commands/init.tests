@@ -33,7 +33,8 @@ test "spaces around a district or an age band aren't part of the policy" with sc
 
 test "an invalid policy isn't saved" with scenarios {
   with_empty_disk(() => {
-    expect run_command("init shared --threshold 1 --age-bands 0+ North").exit_code == 2
+    outcome = run_command("init shared --threshold 1 --age-bands 0+ North")
+    expect outcome.exit_code == 2 and outcome.stdout == "" and outcome.stderr.contains("threshold")
     expect run_command("init shared --threshold 5 --age-bands 0-9,5+ North")
       == refusal(`the age band "5+" doesn't start right after the one before it`)
     expect read_file("shared/policy.json") is none

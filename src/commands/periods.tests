@@ -90,7 +90,7 @@ test "a table can't have both a period column and --period, even if they agree" 
   })
 }
 
-test "a folder from before periods takes dated tables, and still protects its counts"
+test "a folder of undated releases takes dated tables, and protects its own counts from them"
     with scenarios {
   with_folder(() => {
     write_release(1, [north_row, blank_row])
@@ -122,7 +122,7 @@ test "a folder from before periods takes dated tables, and still protects its co
   })
 }
 
-test "an undated release is saved as it was before periods" with scenarios {
+test "an undated release is saved with no field for periods or added districts" with scenarios {
   with_folder(() => {
     _ = release_rows("ann", "North,all,40\nEast,65+,3\n")
     saved = saved_file("shared/release-000001.json")

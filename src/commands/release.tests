@@ -1,8 +1,8 @@
 // Releasing a table, and showing it.
 import server/scenarios { read_file, remove_file, run_command, write_file }
 import ../main {
-  caveat, header, init_command, output_of, prepare, privacy, refusal, release_rows, saved_file,
-  with_empty_disk, with_folder,
+  caveat, header, init_command, output_of, prepare, prepare_table, privacy, refusal, release_rows,
+  saved_file, with_empty_disk, with_folder, withdraw_first,
 }
 
 test "a table is checked against itself and every earlier release" with scenarios {
@@ -114,5 +114,41 @@ test "someone's own file isn't taken for a release or a withdrawal" with scenari
     write_file("shared/" + each("release-2027.json", "withdrawal-1.json"), "notes")
     expect release_rows("ann", "North,all,40\n").starts_with("Already released as number 1:")
     expect release_rows("bob", "South,all,50\n").starts_with("Released as number 2:")
+  })
+}
+
+test "a table's columns can come in any order, and its labels are shown as typed" with scenarios {
+  with_empty_disk(() => {
+    expect output_of("init shared --threshold 10 --age-bands 0,1-17,18+ North South =X")
+      == "The release folder is ready, with a threshold of 10.\n"
+    table = """
+      Count,Ages,Districts
+      0,0,North
+      9,0,South
+      10,1-17,North
+      10,0-17,north
+      19,all,North
+      20,0+,North
+      30,18+,=X
+      """
+    expect output_of(prepare_table("ann", table)) == """
+      Released as number 1: 5 published, 2 blanked.
+        row 2 (South, ages 0): below the threshold
+        row 5 (North, ages all): too close to row 3 of this table
+      {privacy}{caveat}
+      """
+    expect output_of("show shared 1") == """
+      districts,ages,count
+      North,0,0
+      South,0,
+      North,1-17,10
+      north,0-17,10
+      North,all,
+      North,0+,20
+      "'=X","18+","30"
+
+      """
+    expect output_of(withdraw_first) == "Release 1 is withdrawn. Its counts still count as seen.\n"
+    expect run_command("show shared 1") == refusal("release 1 was withdrawn: Miscounted")
   })
 }

@@ -6,7 +6,7 @@ import server/scenarios { run_command, write_file }
 import ../main {
   add_west, caveat, header, output_of, past_last_operation, prepare, prepare_dated, prepare_table,
   privacy, refusal, release_dated, release_rows, saved_file, unclear_all, with_folder,
-  withdraw_first,
+  withdraw_first, write_release,
 }
 import ../model { Model, Sample, Samples, to_csv }
 
@@ -168,6 +168,16 @@ test "the earliest release with another all is named, even beside a true repeat"
     saved = saved_file("shared/release-000001.json")
     write_file("shared/release-000003.json", saved.replace(`"rows"`, `"added_districts":1,"rows"`))
     expect run_command(command) == unclear_all(1)
+  })
+}
+
+test "a release with another all gets a table refused even if it comes after a true repeat"
+    with scenarios {
+  with_folder(() => {
+    command = prepare("ann", "all,all,100\n")
+    _ = output_of(add_west) + output_of(command)
+    write_release(2, [`{"districts":"all","ages":"all","count":100}`], "ann", "Cases")
+    expect run_command(command) == unclear_all(2)
   })
 }
 

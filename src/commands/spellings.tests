@@ -106,7 +106,7 @@ test "of two spellings that are added at once, one is refused" with scenarios {
   })
 }
 
-test "a folder that has both spellings works as before" with scenarios {
+test "a folder that already has both spellings keeps them as two districts" with scenarios {
   with_empty_disk(() => {
     _ = output_of("init shared --threshold 5 --age-bands 0-17,18+ Diyarbakır DİYARBAKIR 'A\"B'")
     write_file("shared/district-000001.json", `{"name":"Diyar bakır"}`)
