@@ -1,26 +1,20 @@
 #!/usr/bin/env python3
 # Ann releases 54,000 rows while Bob releases a small table for each district, one after another.
 # Hers takes under a second, and would wait out his whole batch if each lost race cost a new draft.
-import os, random, re, subprocess, threading, time
+import random, re, threading, time
+from tool import district_names, init, release_command, run, write_table
 
-program = os.environ["PROGRAM"]
-DISTRICTS = [f"d{district}" for district in range(1, 3001)]
+DISTRICTS = district_names(3000)
+TIMEOUT = 15
 rng = random.Random(1)
 
 
-def run(*args):
-    done = subprocess.run([program, *args], check=True, capture_output=True, text=True, timeout=15)
-    return done.stdout
-
-
 def save(name, districts):
-    with open(name, "w") as file:
-        file.write("districts,ages,count\n")
-        file.writelines(f"{d},{b},{rng.randrange(30)}\n" for d in districts for b in range(18))
+    write_table(name, [(d, band, rng.randrange(30)) for d in districts for band in range(18)])
 
 
 def release(table, analyst, title, period):
-    return run("release", "f", table, "--analyst", analyst, "--title", title, "--period", period)
+    return run(*release_command("f", table, analyst, title), "--period", period, timeout=TIMEOUT)
 
 
 def release_batch():
@@ -32,15 +26,15 @@ def release_batch():
             return
 
 
-run("init", "f", "--threshold", "5", "--age-bands", ",".join(map(str, range(18))), *DISTRICTS)
+init("f", DISTRICTS, range(18), timeout=TIMEOUT)
 save("year.csv", DISTRICTS)
-checked = run("check", "f", "year.csv", "--period", "2024").splitlines()
+checked = run("check", "f", "year.csv", "--period", "2024", timeout=TIMEOUT).splitlines()
 
 has_begun, is_over = threading.Event(), threading.Event()
 bob = threading.Thread(target=release_batch)
 bob.start()
 try:
-    assert has_begun.wait(15)
+    assert has_begun.wait(TIMEOUT)
     start = time.monotonic()
     report = release("year.csv", "Ann", "Year", "2024")
     print(f"{time.monotonic() - start:.2f} s")

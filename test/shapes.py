@@ -1,27 +1,20 @@
 #!/usr/bin/env python3
 # Releases large tables of a rare disease, whose counts are close and whose groups overlap a lot.
 # Each takes about a second, and would take minutes if every pair of groups were compared in full.
-import os, random, subprocess
+import random
+from tool import district_names, init, release_command, run, write_table
 
-program = os.environ["PROGRAM"]
 rng = random.Random(1)
 
 
 def release_twice(folder, district_count, band_count, rows):
-    names = [f"D{district}" for district in range(district_count)]
-    bands = ",".join(map(str, range(band_count)))
-    init = ["init", folder, "--threshold", "5", "--age-bands", bands, *names]
-    subprocess.run([program, *init], check=True, capture_output=True)
-    with open("table.csv", "w") as file:
-        file.write("districts,ages,count\n")
-        for districts, ages, count in rows:
-            file.write(f"{';'.join(names[each] for each in districts)},{ages},{count}\n")
-
+    names = district_names(district_count)
+    init(folder, names, range(band_count))
+    write_table("table.csv", [(";".join(names[d] for d in group), *rest) for group, *rest in rows])
     for number in (1, 2):
-        release = ["release", folder, "table.csv", "--analyst", "ann", "--title", str(number)]
-        run = subprocess.run([program, *release], check=True, capture_output=True, timeout=20)
+        report = run(*release_command(folder, "table.csv", title=str(number)), timeout=20)
         totals = f"Released as number {number}: {len(rows)} published, 0 blanked.\n"
-        assert run.stdout.decode().startswith(totals), run.stdout[:200]
+        assert report.startswith(totals), report[:200]
 
 
 # Each district is pooled with the capital.

@@ -1,7 +1,8 @@
 #!/usr/bin/env python3
 # Real analysts' processes race for one folder, and some are killed. Every pair of counts that came
 # out is then compared, by a check that shares nothing with the program.
-import csv, itertools, os, random, re, subprocess, time
+import csv, itertools, random, re
+from tool import init, race, release_command, run, write_table
 
 THRESHOLD = 5
 DISTRICTS = ["A", "B", "C", "D", "E", "F"]
@@ -15,15 +16,10 @@ PERIODS = {
     "2025-02..2025-Q1": {2, 3},
     "2025-q1": {1, 2, 3},
 }
-program = os.environ["PROGRAM"]
 rng = random.Random(1)
 cases = {
     each: rng.choice([0, 0, 1, 2, 3, 9]) for each in itertools.product(DISTRICTS, BANDS, [1, 2, 3])
 }
-
-
-def run(*args):
-    return subprocess.run([program, *args], check=True, capture_output=True, text=True).stdout
 
 
 def people(row):
@@ -38,38 +34,26 @@ def true_count(row):
     return sum(cases[d, b, month] for d, b in people(row) for month in months(row))
 
 
-def write_table(name, is_dated):
-    with open(name, "w", newline="") as file:
-        writer = csv.DictWriter(file, ["districts", "ages", "count"] + ["period"] * is_dated)
-        writer.writeheader()
-        for _ in range(12):
-            row = {
-                "districts": ";".join(rng.sample(DISTRICTS, rng.randint(1, 6))),
-                "ages": ";".join(rng.sample(BANDS, rng.randint(1, 3))),
-            }
-            if is_dated:
-                row["period"] = rng.choice(list(PERIODS))
-            writer.writerow({**row, "count": true_count(row)})
+def random_row(is_dated):
+    row = {
+        "districts": ";".join(rng.sample(DISTRICTS, rng.randint(1, 6))),
+        "ages": ";".join(rng.sample(BANDS, rng.randint(1, 3))),
+    }
+    if is_dated:
+        row["period"] = rng.choice(list(PERIODS))
+    return (*row.values(), true_count(row))
 
 
-run("init", "shared", "--threshold", str(THRESHOLD), "--age-bands", ",".join(BANDS), *DISTRICTS)
+init("shared", DISTRICTS, BANDS, THRESHOLD)
 commands = []
 for n in range(40):
-    write_table(f"{n}.csv", is_dated=n % 3 > 0)
-    commands.append(["release", "shared", f"{n}.csv", "--analyst", f"a{n}", "--title", "Cases"])
+    write_table(f"{n}.csv", [random_row(is_dated=n % 3 > 0) for _ in range(12)])
+    commands.append(release_command("shared", f"{n}.csv", analyst=f"a{n}"))
 
-analysts = [subprocess.Popen([program, *c], stdout=subprocess.PIPE, text=True) for c in commands]
 victims = range(3, len(commands), 4)
-for n in reversed(victims):
-    analysts[n].kill()
-    time.sleep(0.002)
-
-reports = [analyst.communicate()[0] for analyst in analysts]
-for n, analyst in enumerate(analysts):
-    if n in victims:
-        reports[n] = run(*commands[n])
-    else:
-        assert analyst.returncode == 0, f"analyst {n} exited with {analyst.returncode}"
+reports = race(commands, victims)
+for n in victims:
+    reports[n] = run(*commands[n])
 
 numbers = [int(re.search(r"as number (\d+)", report)[1]) for report in reports]
 assert sorted(numbers) == list(range(1, len(commands) + 1)), numbers

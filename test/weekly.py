@@ -1,13 +1,8 @@
 #!/usr/bin/env python3
 # Releases the next table after five years of weekly ones, of about 3,000 rows each. That takes
 # under a second, and would take several if a count were compared with every week's in full.
-import datetime, os, subprocess, time
-
-program = os.environ["PROGRAM"]
-
-
-def run(*args):
-    return subprocess.run([program, *args], check=True, capture_output=True, text=True).stdout
+import datetime, time
+from tool import district_names, init, release_command, run, write_table
 
 
 def week(index):
@@ -16,25 +11,20 @@ def week(index):
 
 def release(folder, period):
     start = time.monotonic()
-    heading = ["--analyst", "ann", "--title", "Weekly"]
-    report = run("release", "--period", period, folder, "table.csv", *heading)
+    report = run(*release_command(folder, "table.csv", title="Weekly"), "--period", period)
     print(f"{folder}, {period}: {time.monotonic() - start:.2f} s")
     assert time.monotonic() - start < 20
     return report.splitlines()[0]
 
 
 def try_five_years(folder, district_count, groups):
-    names = [f"D{district}" for district in range(district_count)]
-    run("init", folder, "--threshold", "5", "--age-bands", ",".join(map(str, range(18))), *names)
+    init(folder, district_names(district_count), range(18))
 
-    def write_table(extra):
-        with open("table.csv", "w") as file:
-            file.write("districts,ages,count\n")
-            for row, (districts, ages) in enumerate(groups):
-                file.write(f"{districts},{ages},{5 + row % 3 * 5 + extra}\n")
+    def rows_with(extra):
+        return [(*group, 5 + row % 3 * 5 + extra) for row, group in enumerate(groups)]
 
     # The later weeks are copies of the first, since releasing each would take a minute in all.
-    write_table(0)
+    write_table("table.csv", rows_with(0))
     release(folder, week(0))
     with open(f"{folder}/release-000001.json") as file:
         first = file.read()
@@ -43,7 +33,7 @@ def try_five_years(folder, district_count, groups):
             file.write(first.replace(week(0), week(index)))
 
     # Every count is close to an earlier week's, which only matters to a period that has that week.
-    write_table(1)
+    write_table("table.csv", rows_with(1))
     rows = len(groups)
     assert release(folder, week(260)) == f"Released as number 261: {rows} published, 0 blanked."
     assert release(folder, "1900..2025") == f"Released as number 262: 0 published, {rows} blanked."
