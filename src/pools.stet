@@ -77,7 +77,6 @@ pub fn Pools.search_parts(self, edit search: Search) {
   }
 
   for bands, pool in @by_bands {
-    invariant search.builds_on(old search)
     invariant every position, other in search.counts {
       if @has(other.cell, position)
           and is_part(other.cell, search.cell)
@@ -105,7 +104,6 @@ fn Pool.search_parts(self, edit search: Search) {
 
   days = search.cell.period.map(period => period.days.ends())
   for ends, entries in @dated {
-    invariant search.builds_on(old search)
     invariant every position, other in search.counts {
       if other.cell.period is some(period)
           and not _rest.has(period.days.ends())

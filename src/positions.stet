@@ -137,8 +137,10 @@ proof fn no_larger_below(part: Positions, whole: Positions, end: Int) {
   if end > 0 {
     no_larger_below(part, whole, end - 1)
 
-    // Each set gains the position `end - 1` if it has it, and the whole has it if the part does.
+    // The part gains the position `end - 1` if it has it.
     one_more(part.runs, end - 1)
+
+    // So does the whole, which has that position if the part does.
     one_more(whole.runs, end - 1)
   }
 }

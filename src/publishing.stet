@@ -126,7 +126,6 @@ fn Race.try_numbers(edit self, folder: ReleaseFolder, staged: StagedRelease) -> 
   loop {
     invariant @builds_on(old self) and @can_offer(staged.release)
     invariant @has_no_namesake_since(old @history.size, staged.release)
-    invariant ReleaseFolder.create_release never returned true
 
     proof is_safe_as_saved(self, staged.release)
     if @claim_next_number(folder, staged) { return @history.size + 1 }
