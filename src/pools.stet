@@ -4,6 +4,7 @@ import ./disclosure { Cell, Threshold, covers, may_span }
 import ./positions { Positions, Run }
 import ./search { Entry, Search, are_in_order, bucket_of }
 
+// The entries of one list share their periods' ends or have none, so they need no further detail.
 type Entries = List<Entry<()>>
 
 data Pool {

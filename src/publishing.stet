@@ -67,6 +67,7 @@ pub fn release(
       and ReleaseFolder.create_release never returned true
   }
 
+  // Each pass writes the table once. There's only another if that file goes out of date.
   var race = Race.start(folder, own, table)
   loop {
     invariant identical(race.own, own) and race.table == table
@@ -110,7 +111,8 @@ fn Race.start(folder: ReleaseFolder, own: Policy, table: Table) -> Race {
   Race { table, own, history, withdrawn: listing.withdrawn, draft }
 }
 
-// Returns the number that the staged release got, or none if it went out of date first.
+// Offers the staged release for one number after another. Returns the number that it got, or none
+// if it went out of date first.
 fn Race.try_numbers(edit self, folder: ReleaseFolder, staged: StagedRelease) -> Size? {
   proved require @can_offer(staged.release)
   claim if succeeds { @builds_on(old self) }
@@ -184,6 +186,7 @@ fn Race.catch_up(edit self, folder: ReleaseFolder, offer: Release) -> Bool {
     and time.date(Clock.now()) == time.date(offer.released_at)
 }
 
+// Brings the reasons for the blanks up to date, for the report.
 fn Race.finish(take self, number: Size, is_repeat: Bool) -> Outcome {
   claim result.number == number and result.is_repeat == is_repeat
   claim have_same_blanks(result.draft.verdicts, (old self).draft.verdicts)

@@ -61,6 +61,7 @@ pub spec fn are_in_order<Detail: Plain>(entries: [Entry<Detail>], end: Int) -> B
   }
 }
 
+// Passes over the entries whose details `may_clash` rules out.
 pub fn Search.try_entries<Detail: Plain>(
   edit self,
   entries: [Entry<Detail>],

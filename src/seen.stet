@@ -13,10 +13,10 @@
 // and then by period, and the pools by age bands and then by period or size.
 import ./disclosure { Cell, Threshold, covers, leaks }
 import ./pools { Pools }
+import ./positions
 import ./search { Place, Published, Search, bucket_of }
 import ./series { Series }
 import ./shelves { Shelves, is_broad, is_broad_among }
-import ./positions
 
 pub type Seen {
   pub readonly threshold: Threshold,

@@ -11,7 +11,8 @@ type Shelf =
   | each_district(Size)  // the other groups, by each district, for those that may cover a new one
   | one_district(Size)   // the same groups, by just one, for those that a new one may cover
 
-// Each section has its own shelves. They share one map, which is quicker than a map for each.
+// A section, such as a bucket of counts, has shelves of its own and is searched by itself. The
+// sections share one map, which is quicker than a map for each.
 pub type Shelves<Section: Key + Plain> {
   pub readonly district_count: Size,
   positions: Map<(Shelf, Section), List<Size>> = Map(),
