@@ -59,8 +59,8 @@ These are the rules that neither SPEC.md nor README.md gives.
 - Dates in `list` are in UTC. Its `period` column takes in withdrawn releases and blanked rows.
 
 ### Districts and the folder
-- Districts match whatever their case, surrounding spaces or way of typing accents. A name can't be
-  empty or "all", or have a semicolon or a control character.
+- Apart from some Turkish letters, districts match whatever their case, surrounding spaces or way of
+  typing accents. A name can't be empty or "all", or have a semicolon or a control character.
 - `add-district` reports a fault in the folder ahead of an invalid name, and an invalid name ahead
   of a match.
 - In looking for a second spelling, Unicode says what's a letter, a mark or a digit. So `ʼ` (U+02BC)
